@@ -1,0 +1,59 @@
+// The backends to drain, as read from the engineer's CSV file.
+import csv
+import time
+import unicode
+
+// These two limits keep a decay curve's numbers within what a float holds exactly.
+const max_count = 1_000_000_000
+const max_half_life = 365 * 24h
+
+pub type Count = Int where 0 <= it <= max_count, "has to be from 0 to 1,000,000,000"
+pub type PositiveCount = Int where 1 <= it <= max_count, "has to be from 1 to 1,000,000,000"
+pub type HalfLife = Duration where 0s < it <= max_half_life
+
+pub data Backend { name: Text, capacity: PositiveCount, sessions: Count, half_life: HalfLife }
+
+data Row { name: Text, capacity: PositiveCount, sessions: Count, half_life: Text }
+Row is csv.Csv
+
+pub type InvalidPool =
+  | no_backends
+  | blank_name(line: Int)
+  | repeated_name(line: Int, first_line: Int)
+  | bad_half_life(line: Int)
+
+pub InvalidPool is Shown {
+  fn text(self) -> LogLine {
+    match self {
+      :no_backends => "there are no backends"
+      :blank_name(line) => "line {line}: the name is blank"
+      :repeated_name(line, first_line) => "line {line}: the name is already on line {first_line}"
+      :bad_half_life(line) =>
+        "line {line}: half_life has to be a time such as 90s or 1.5h, above 0 and at most 365d"
+    }
+  }
+}
+
+// Returns one backend for each row, in the file's order. No two of them have the same name.
+pub fn parse(text: Str) -> List<Backend> {
+  var reader = csv.named_reader(text, ',')
+  reader.rename_columns(column => column.trim().lower_ascii())
+
+  var backends = List<Backend>(), line_of_name = Map<Text, Int>()
+  while reader.next() {
+    row = reader.decode<Row>(csv.RecordOptions { trim_cells: true })
+    line = reader.line
+    name = unicode.trim(row.name)
+    if name.is_empty() { fail InvalidPool.blank_name(line) }
+    if line_of_name.get(name) is some(first) { fail InvalidPool.repeated_name(line, first) }
+    line_of_name[name] = line
+
+    half_life = parse_half_life(row.half_life) else fail InvalidPool.bad_half_life(line)
+    backends.push(Backend { name, capacity: row.capacity, sessions: row.sessions, half_life })
+  }
+
+  if backends.is_empty() { fail InvalidPool.no_backends }
+  backends
+}
+
+fn parse_half_life(text: Str) -> HalfLife? { HalfLife.of(try time.parse_duration(text)) }

@@ -1,0 +1,44 @@
+const header = "name,capacity,sessions,half_life\n"
+
+// The message for a file with these rows.
+fn complaint(rows: Str) -> Text {
+  _ = parse(header + rows) catch e { return "{e}" }
+  "accepted"
+}
+
+test "each row is a backend" {
+  expect parse(header + "web-1,1000,640,90s\nweb-2,500,0,1.5h\n") == [
+    Backend { name: "web-1", capacity: 1000, sessions: 640, half_life: 90s },
+    Backend { name: "web-2", capacity: 500, sessions: 0, half_life: 90m },
+  ]
+}
+
+test "a spreadsheet's export is read, whatever its columns' order, case and spacing" {
+  expect parse("\u{feff}Half_Life, Name, Rack, Sessions, Capacity\r\n5m, web-1 ,r7, 12, 10\r\n\r\n")
+    == [Backend { name: "web-1", capacity: 10, sessions: 12, half_life: 5m }]
+}
+
+test "a pool needs backends, each with a name of its own" {
+  expect parse(header) fails InvalidPool.no_backends
+  expect complaint(" ,10,1,5m") == "line 2: the name is blank"
+  expect complaint("a,10,1,5m\nb,10,1,5m\na ,20,2,1m") == "line 4: the name is already on line 2"
+}
+
+test "a half-life needs a unit, and has to be in range" {
+  expect parse(
+    header + "a,10,1,{each("", "90", "0s", "-5m", "366d", "soon")}"
+  ) fails InvalidPool.bad_half_life(2)
+  expect complaint("a,10,1,{each("1ms", "365d")}") == "accepted"
+}
+
+test "counts are whole numbers in range" {
+  expect complaint("a,1000000000,1000000000,5m") == "accepted"
+  expect complaint("a,{each("0", "-1", "1.5", "", "1000000001")},1,5m").contains("capacity")
+  expect complaint("a,10,{each("-1", "1.5", "", "1000000001")},5m").contains("sessions")
+}
+
+test "a damaged file gives a pool or a complaint, and never a panic" (position: u8, byte: u8) {
+  var rows = copy "web-1,1000,640,90s\n\"web,2\",500,0,1h30m\n".bytes
+  rows[Int(position) % rows.size] = byte
+  expect not complaint(rows.utf8_lossy()).is_empty()
+}
