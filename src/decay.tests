@@ -1,0 +1,57 @@
+import big { Nat }
+
+test "a count halves with each half-life, and is rounded up" {
+  curve = Curve { sessions: 100, half_life: 2m, step: 1m }
+  expect List.filled_by(16, age => Int(curve.count_after(age)))
+    == [100, 71, 50, 36, 25, 18, 13, 9, 7, 5, 4, 3, 2, 2, 1, 1]
+  expect curve.steps_until(1) == 14
+  expect curve.steps_until(25) == 4
+  expect curve.steps_until(100) == 0
+}
+
+test "an exact half isn't rounded up any further" {
+  halvings = each(0..=27)
+  curve = Curve { sessions: 7 << 27, half_life: each(7s, 365 * 24h), step: 1s }
+  expect curve.count_after(halvings * curve.half_life.seconds()) == 7 << (27 - halvings)
+}
+
+test "a backend with no sessions stays at zero" {
+  expect Curve { sessions: 0, half_life: 1m, step: 1m }.count_after(each(0, 1, 1000)) == 0
+}
+
+test "the extremes of each range" {
+  slowest = Curve { sessions: 1_000_000_000, half_life: 365 * 24h, step: 1s }
+  expect slowest.count_after(1) == 999_999_979
+  expect slowest.steps_until(1) == 942_842_920
+  expect Curve { sessions: 1_000_000_000, half_life: 1us, step: 1h }.count_after(1) == 1
+}
+
+// Whether count >= sessions * 2^(-age / half_life), in exact whole numbers.
+fn covers(count: Int, sessions: Int, half_life: Size, age: Size) -> Bool {
+  left = Nat.from_u64(u64(count)).pow(half_life).shl(age)
+  left.compare(Nat.from_u64(u64(sessions)).pow(half_life)) >= 0
+}
+
+type ShortTime = Int where 1 <= it <= 60
+
+test "a count is the exact projection, rounded up" (
+  sessions: PositiveCount,
+  half_life: ShortTime,
+  step: ShortTime,
+) {
+  curve = Curve { sessions, half_life: half_life * 1s, step: step * 1s }
+  for age in 0..40 {
+    count = curve.count_after(age)
+    expect covers(count, sessions, half_life, age * step)
+    expect not covers(count - 1, sessions, half_life, age * step)
+  }
+}
+
+test "a count is first reached at the step that steps_until gives" (
+  curve: Curve,
+  count: PositiveCount,
+) {
+  age = curve.steps_until(count)
+  expect curve.count_after(age) <= count
+  if age > 0 { expect curve.count_after(age - 1) > count }
+}
