@@ -1,0 +1,25 @@
+const web = Backend { name: "web", capacity: 100, sessions: 8, half_life: 1m }
+
+fn lingering_from_start(drain: Drain, steps: Size) -> List<Int> {
+  List.filled_by(steps, age => Int(drain.lingering(drain.start + age)))
+}
+
+test "a drain ends at the cutoff, where the last sessions are closed" {
+  to_one = Drain(web, 8, 10, Timing { step: 1m, maintenance: 0s, cutoff: 1 })
+  expect lingering_from_start(to_one, 5) == [8, 4, 2, 0, 0]
+  expect (to_one.drained, to_one.back) == (13, 13)
+
+  to_three = Drain(web, 8, 10, Timing { step: 1m, maintenance: 0s, cutoff: 3 })
+  expect lingering_from_start(to_three, 5) == [8, 4, 0, 0, 0]
+}
+
+test "maintenance is rounded up to whole steps, and the backend is out until it ends" {
+  drain = Drain(web, 8, 10, Timing { step: 1m, maintenance: 61s, cutoff: 1 })
+  expect (drain.drained, drain.back) == (13, 15)
+  expect [9, 10, 14, 15].map(at => drain.is_out(at)) == [false, true, true, false]
+}
+
+test "an idle backend takes one step" {
+  drain = Drain(web, each(0, 1), 0, Timing { step: 1m, maintenance: 0s, cutoff: 1 })
+  expect drain.back == 1
+}
