@@ -1,0 +1,136 @@
+// The order of the drains, and when each one starts.
+import ./decay { Curve }
+import ./drain { Drain, Timing }
+import ./load { Gate, Spread, capacity_out, demand, fits, full_capacity, lingering_total }
+import ./pool { Backend }
+
+// Even with every other backend in service, they can't hold the pool's sessions without this one.
+pub data CannotSpare { name: Text, sessions: Int, others_capacity: Int }
+
+// Returns the drains in the order that they start.
+pub fn plan(backends: [Backend], timing: Timing) -> List<Drain> {
+  claim fails == any backend in backends { not can_spare(backends, backend) }
+  claim if succeeds { is_permutation(result.map(drain => drain.backend), backends) }
+  claim if succeeds {
+    every turn in 0..result.size { starts_on_time(backends, result, turn) }
+  }
+
+  // The harm: at no step of the job is there less capacity in service than there are sessions.
+  claim if succeeds and backends.size > 0 { always_has_capacity(backends, result) }
+
+  require_spare_capacity(backends)
+
+  order = drain_order(backends, timing)
+  var drains = List<Drain>()
+  for turn, next in order {
+    invariant drains.map(drain => drain.backend) == order[..turn]
+    invariant every done in 0..drains.size { starts_on_time(backends, drains, done) }
+    invariant every drain in drains { drain.start < next_turn(drains) }
+    invariant if backends.size > 0 { always_has_capacity(backends, drains) }
+
+    start = earliest_start(backends, drains, next)
+
+    // The drain begins with all that the backend held a step ago, including its share of moved
+    // load.
+    sessions = Spread(backends, drains, max(start - 1, 0)).sessions_on(next)
+    drains.push(Drain(next, sessions, start, timing))
+  }
+
+  drains
+}
+
+// The step at which the last backend is back in service.
+pub fn finish(drains: [Drain]) -> Size {
+  claim every drain in drains { drain.back <= result }
+
+  drains.map(drain => drain.back).max() else 0
+}
+
+spec fn can_spare(backends: [Backend], backend: Backend) -> Bool {
+  demand(backends) <= full_capacity(backends) - backend.capacity
+}
+
+// A drain starts at the first step after the previous start at which it fits.
+spec fn starts_on_time(backends: [Backend], drains: [Drain], turn: Int) -> Bool {
+  require 0 <= turn < drains.size
+
+  is_first_fit(backends, drains[..turn], drains[turn].backend, drains[turn].start)
+}
+
+spec fn is_first_fit(backends: [Backend], earlier: [Drain], next: Backend, start: Size) -> Bool {
+  next_turn(earlier) <= start and fits(backends, earlier, next, start) and every at: Size {
+    if next_turn(earlier) <= at < start { not fits(backends, earlier, next, at) }
+  }
+}
+
+spec fn next_turn(earlier: [Drain]) -> Int {
+  if earlier.last() is some(previous) { previous.start + 1 } else { 0 }
+}
+
+spec fn always_has_capacity(backends: [Backend], drains: [Drain]) -> Bool {
+  every at: Size {
+    demand(backends) <= full_capacity(backends) - capacity_out(drains, at)
+  }
+}
+
+fn require_spare_capacity(backends: [Backend]) {
+  claim fails == any backend in backends { not can_spare(backends, backend) }
+
+  largest = backends.max_by(backend => backend.capacity) else return
+  sessions = backends.sum(backend => Int(backend.sessions))
+  others_capacity = backends.sum(backend => Int(backend.capacity)) - largest.capacity
+  if sessions > others_capacity {
+    fail CannotSpare { name: largest.name, sessions, others_capacity }
+  }
+}
+
+// The slowest drain goes first, so that quicker ones can overlap its long tail. Ties keep their
+// order.
+fn drain_order(backends: [Backend], timing: Timing) -> List<Backend> {
+  claim is_permutation(result, backends)
+
+  backends.sorted_by(backend => {
+    curve = Curve { sessions: backend.sessions, half_life: backend.half_life, step: timing.step }
+    -curve.steps_until(timing.cutoff)
+  })
+}
+
+// Waiting never closes the gate, and it's open once every backend is back, so this can bisect.
+fn earliest_start(backends: [Backend], earlier: [Drain], next: Backend) -> Size {
+  proved require can_spare(backends, next)
+  proved require every drain in earlier { drain.start < next_turn(earlier) }
+
+  claim is_first_fit(backends, earlier, next, result)
+
+  first: Size = if earlier.last() is some(previous) { previous.start + 1 } else { 0 }
+  if Gate(backends, earlier, next, first).is_open() { return first }
+
+  var closed: Size = first, open: Size = finish(earlier)
+  prove lingering_total(earlier, open) == 0 and capacity_out(earlier, open) == 0
+  while open - closed > 1 {
+    invariant first <= closed < open
+    invariant fits(backends, earlier, next, open) and not fits(backends, earlier, next, closed)
+
+    middle = (closed + open) / 2
+    if Gate(backends, earlier, next, middle).is_open() { open = middle } else { closed = middle }
+  }
+
+  prove every at: Size {
+    if first <= at <= closed { not fits(backends, earlier, next, at) }
+  } by {
+    if first <= at <= closed { waiting_only_helps(earlier, at, closed) }
+  }
+
+  open
+}
+
+proof fn waiting_only_helps(drains: [Drain], at: Size, later: Size) {
+  require at <= later, every drain in drains { drain.start <= at }
+
+  claim 0 <= lingering_total(drains, later) <= lingering_total(drains, at)
+  claim capacity_out(drains, later) <= capacity_out(drains, at)
+
+  prove every each in drains { each.lingering(later) <= each.lingering(at) } by {
+    drain.lingering_never_rises(each, at, later)
+  }
+}

@@ -1,0 +1,47 @@
+const each_minute = Timing { step: 1m, maintenance: 0s, cutoff: 1 }
+
+fn backend(
+  name: Str,
+  capacity: pool.PositiveCount,
+  sessions: pool.Count,
+  half_life: pool.HalfLife,
+) -> Backend {
+  Backend { name, capacity, sessions, half_life }
+}
+
+// Each drain as "name sessions start-drained-back".
+fn outline(drains: [Drain]) -> List<Text> {
+  drains.map(d => "{d.backend.name} {d.curve.sessions} {d.start}-{d.drained}-{d.back}")
+}
+
+test "a drain waits for lingering sessions to fit, or for a backend to return" {
+  backends = [backend("c", 100, 20, 1m), backend("b", 100, 30, 1m), backend("a", 100, 40, 1m)]
+
+  // With two backends out, 10 lingering sessions fit, which is what a has after two minutes.
+  expect outline(plan(backends, each_minute)) == ["a 40 0-6-6", "c 42 2-8-8", "b 90 6-13-13"]
+}
+
+test "a pool that can only just spare a backend drains one after another" {
+  backends = [backend("a", 16, 8, 1m), backend("b", 16, 8, 1m)]
+  drains = plan(backends, Timing { ..each_minute, maintenance: 10m })
+  expect outline(drains) == ["a 8 0-3-13", "b 16 13-17-27"]
+  expect finish(drains) == 27
+}
+
+test "even in an idle pool, only one drain starts at each step" {
+  expect outline(plan([backend("a", 5, 0, 1m), backend("b", 5, 0, 1h)], each_minute))
+    == ["a 0 0-1-1", "b 0 1-2-2"]
+}
+
+test "a pool is refused if it can't spare its largest backend" {
+  expect plan(
+    [backend("small", 16, 8, 1m), backend("big", 99, 9, 1m)],
+    each_minute,
+  ) fails CannotSpare { name: "big", sessions: 17, others_capacity: 16 }
+  expect plan([backend("only", 100, 1, 1m)], each_minute) fails CannotSpare { .. }
+}
+
+test "a job of decades is planned by the second without visiting each step" {
+  backends = ["a", "b"].map(name => backend(name, 1_000_000_000, 500_000_000, 365 * 24h))
+  expect finish(plan(backends, Timing { ..each_minute, step: 1s })) == 911_306_920 + 942_842_920
+}
