@@ -1,7 +1,8 @@
 // How a draining backend's session count falls, step by step.
-import ./pool { Count, HalfLife, PositiveCount }
+import ./pool { Count, HalfLife, PositiveCount, year }
 
-pub type StepLength = Duration where it >= 1s, "has to be at least 1s"
+pub type StepLength = Duration
+  where 1s <= it <= year and it.round_down(1s) == it, "has to be whole seconds, from 1s to 365d"
 
 // After a time t, `sessions * 2^(-t / half_life)` sessions are left.
 pub data Curve { sessions: Count, half_life: HalfLife, step: StepLength }

@@ -1,8 +1,8 @@
 // One backend's time out of service. Times are counted in steps from the start of the job.
 import ./decay { Curve, StepLength }
-import ./pool { Backend, Count, PositiveCount }
+import ./pool { Backend, Count, PositiveCount, year }
 
-pub type Downtime = Duration where it >= 0s, "can't be negative"
+pub type Downtime = Duration where 0s <= it <= year, "has to be from 0s to 365d"
 
 // A drain ends when at most `cutoff` sessions are left, and the backend's maintenance follows.
 pub data Timing { step: StepLength, maintenance: Downtime, cutoff: PositiveCount }

@@ -3,13 +3,13 @@ import csv
 import time
 import unicode
 
-// These two limits keep a decay curve's numbers within what a float holds exactly.
+// Limits on counts and times, which keep a decay curve's numbers within what a float holds exactly.
 const max_count = 1_000_000_000
-const max_half_life = 365 * 24h
+pub const year = 365 * 24h
 
 pub type Count = Int where 0 <= it <= max_count, "has to be from 0 to 1,000,000,000"
 pub type PositiveCount = Int where 1 <= it <= max_count, "has to be from 1 to 1,000,000,000"
-pub type HalfLife = Duration where 0s < it <= max_half_life
+pub type HalfLife = Duration where 0s < it <= year
 
 pub data Backend { name: Text, capacity: PositiveCount, sessions: Count, half_life: HalfLife }
 

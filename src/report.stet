@@ -1,0 +1,72 @@
+// The schedule in words, for a terminal.
+import printf
+import unicode
+import ./drain { Drain, Timing }
+import ./load { Gate }
+import ./pool { Backend }
+import ./schedule
+
+const key = """
+  Times are from the start of the job. A drain starts once lingering + moved <= room:
+    lingering  sessions that are still on backends drained earlier
+    moved      load of the backends that are out, including this one
+    room       the survivors' capacity, less their own sessions
+  """
+
+pub fn schedule_text(backends: [Backend], drains: [Drain], timing: Timing) -> Text {
+  var rows: List<List<Text>> = [
+    ["#", "backend", "start", "drained", "back", "sessions", "lingering", "moved", "room"],
+  ]
+  for turn, drain in drains {
+    gate = Gate(backends, drains[..turn], drain.backend, drain.start)
+    times = [drain.start, drain.drained, drain.back].map(at => elapsed(at, timing))
+    counts = [drain.curve.sessions, gate.lingering, gate.moved, gate.room].map(n => n.with_commas())
+    rows.push(["{turn + 1}", drain.backend.name] + times + counts)
+  }
+
+  alignments =
+    List.filled_by(rows[0].size, column => if column == 1 { unicode.Align.left } else { :right })
+  "{headline(drains, timing)}\n{assumptions(timing)}\n\n{unicode.format_table(rows, alignments)}\n{key}\n"
+}
+
+pub fn headline(drains: [Drain], timing: Timing) -> Text {
+  total = elapsed(schedule.finish(drains), timing)
+  "Draining {drains.size.with_noun("backend", "backends")} takes {total}"
+}
+
+pub fn assumptions(timing: Timing) -> Text {
+  cutoff = timing.cutoff.with_noun("session", "sessions")
+  maintenance = if timing.maintenance == 0s {
+    "No time is allowed for maintenance."
+  } else {
+    "Maintenance takes {span(timing.maintenance.round_up(timing.step).seconds())} each."
+  }
+
+  "Steps of {span(timing.step.seconds())}. A drain ends at {cutoff} left. {maintenance}"
+}
+
+pub fn refusal(problem: schedule.CannotSpare) -> Text {
+  name = printf.replace_control_chars(problem.name)
+  "{name} can't be drained: the pool has {problem.sessions.with_noun("session", "sessions")}, "
+    + "and the other backends can hold only {problem.others_capacity.with_commas()}"
+}
+
+fn elapsed(steps: Size, timing: Timing) -> Text { span(steps * timing.step.seconds()) }
+
+const units: List<(Int, Text)> = [(86_400, "d"), (3600, "h"), (60, "m"), (1, "s")]
+
+// A length of time such as "1h 5m", without the units that are zero.
+pub fn span(seconds: Size) -> Text {
+  if seconds == 0 { return "0s" }
+
+  var parts = List<Text>(), left = seconds
+  for (length, symbol) in units {
+    if left >= length { parts.push("{left / length}{symbol}") }
+    left %= length
+  }
+
+  parts.join(" ")
+}
+
+expect [0, 59, 60, 3900, 90_061].map(seconds => span(seconds))
+  == ["0s", "59s", "1m", "1h 5m", "1d 1h 1m 1s"]
