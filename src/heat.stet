@@ -1,0 +1,74 @@
+// The color for a backend's load, relative to its capacity.
+import shading { Rgb, srgb }
+import ./pool { Count, PositiveCount }
+
+// The load in percent, rounded up. Any load above the capacity has the one hottest level.
+pub const overloaded = 101
+pub type Level = Int where 0 <= it <= overloaded
+
+pub fn level(sessions: Count, capacity: PositiveCount) -> Level {
+  claim (result == overloaded) == (sessions > capacity)
+  claim if sessions <= capacity {
+    (result - 1) * capacity < sessions * 100 <= result * capacity
+  }
+
+  if sessions > capacity { overloaded } else { (sessions * 100).ceil_div(capacity) }
+}
+
+// The color as 0xrrggbb. Hotter is brighter, so the order survives in gray and to color-blind eyes.
+pub fn color(heat: Level) -> u32 { palette[heat] }
+
+// Evenly spaced from idle to full: night blue, violet, crimson, orange and yellow.
+const stops: [Rgb; 6] = [
+  srgb(0x141a38),
+  srgb(0x46207f),
+  srgb(0x92287c),
+  srgb(0xdb4a4c),
+  srgb(0xf98e1c),
+  srgb(0xfce45c),
+]
+
+const palette: List<u32> = List.filled_by(overloaded + 1, heat => to_hex(shade(heat)))
+
+fn shade(heat: Int) -> Rgb {
+  if heat == overloaded { return shading.white }
+
+  gap = 100 / (stops.size - 1)
+  below = min(heat / gap, stops.size - 2)
+  stops[below].mix(stops[below + 1], F32(heat - below * gap) / F32(gap))
+}
+
+fn to_hex(light: Rgb) -> u32 {
+  [red, green, blue, _] = light.opaque().to_packed().le_bytes()
+  (u32(red) << 16) | (u32(green) << 8) | u32(blue)
+}
+
+// How bright a color looks: its relative luminance, in millionths.
+fn luminance(hex: u32) -> Int {
+  light = srgb(hex)
+  weighted = 0.2126 * light.r + 0.7152 * light.g + 0.0722 * light.b
+  (F64(weighted) * 1e6).to_int() else panic("a luminance is from 0 to 1")
+}
+
+// The build stops if a color is darker than the one before it.
+type Rising = List<Int> where it.size == overloaded + 1 and it.is_sorted()
+const brightness: Rising = palette.map(hex => luminance(hex))
+
+pub proof fn heavier_is_never_cooler(
+  light: Count,
+  light_capacity: PositiveCount,
+  heavy: Count,
+  heavy_capacity: PositiveCount,
+) {
+  require light * heavy_capacity <= heavy * light_capacity
+
+  claim level(light, light_capacity) <= level(heavy, heavy_capacity)
+  claim brightness[level(light, light_capacity)] <= brightness[level(heavy, heavy_capacity)]
+
+  rising_is_in_order(brightness, level(light, light_capacity), level(heavy, heavy_capacity))
+}
+
+proof fn rising_is_in_order(values: Rising, low: Level, high: Level) {
+  require low <= high
+  claim values[low] <= values[high]
+}
