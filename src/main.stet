@@ -1,25 +1,31 @@
-// drain-curves POOL [--step TIME] [--maintenance TIME] [--cutoff N]
+// drain-curves POOL [--out FILE] [--step TIME] [--maintenance TIME] [--cutoff N]
 import cli
 import io
 import system
 import ./decay { StepLength }
 import ./drain { Downtime, Timing }
+import ./picture
 import ./pool { Backend, PositiveCount }
 import ./report
 import ./schedule
 
-// Plans a rolling drain of load-balancer backends, and prints the schedule.
+// Plans a rolling drain of load-balancer backends, prints the schedule, and saves heat strips.
 // POOL is a CSV file, or - for standard input. Its columns are name, capacity, sessions and
 // half_life, as in web-01,4000,2300,90s.
 data Options {
   pool: cli.FileOrDash,
+  out: cli.File?,              // where to save the SVG picture (drain.svg by default)
   step: StepLength = 1m,       // the time from one step of the plan to the next
   maintenance: Downtime = 0s,  // how long each backend stays out after it has drained
   cutoff: PositiveCount = 1,   // end a drain when N sessions are left, and close them
 }
 
 Options is cli.Cli {
-  pool as "POOL", step as "--step TIME", maintenance as "--maintenance TIME", cutoff as "--cutoff N"
+  pool as "POOL",
+  out as "-o --out FILE",
+  step as "--step TIME",
+  maintenance as "--maintenance TIME",
+  cutoff as "--cutoff N"
 }
 
 table Fault   | exit_code: u8 {
@@ -39,11 +45,30 @@ fn read_pool(source: cli.FileOrDash) -> List<Backend> {
   pool.parse(text) catch e { fail Failure { fault: :bad_input, message: "{e}" } }
 }
 
+fn refuse_to_overwrite(source: cli.FileOrDash, out: Path) {
+  input = source.path() else return
+  is_same = io.is_same_file(input, out) catch e {
+    fail Failure { fault: :bad_input, message: "{e}" }
+  }
+
+  if is_same {
+    fail Failure { fault: :bad_input, message: "the picture would overwrite the pool" }
+  }
+}
+
 fn run(options: Options) {
+  out: Path = if options.out is some(file) { file.path() } else { "drain.svg" }
+  refuse_to_overwrite(options.pool, out)
+
   backends = read_pool(options.pool)
   timing = Timing { step: options.step, maintenance: options.maintenance, cutoff: options.cutoff }
   drains = schedule.plan(backends, timing) catch e {
     fail Failure { fault: :no_plan, message: report.refusal(e) }
+  }
+
+  // This comes first, so that a reader who stops early, as `head` does, still gets the picture.
+  io.save_or_print(out, add => add(picture.svg(backends, drains, timing))) catch e {
+    fail Failure { fault: :lost_output, message: "the picture wasn't saved: {e}" }
   }
 
   io.with_stdout(add => add(report.schedule_text(backends, drains, timing))) catch e {

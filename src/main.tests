@@ -1,5 +1,5 @@
 // These tests run the real main on a simulated machine.
-import server/scenarios { CommandResult, run_command }
+import server/scenarios { CommandResult, read_file, run_command }
 
 const header = "name,capacity,sessions,half_life\n"
 const three = header + "c,100,20,1m\nb,100,30,1m\na,100,40,1m\n"
@@ -63,5 +63,34 @@ test "bad input exits with 2" with scenarios {
     for option in ["--step 0s", "--step 1.5s", "--step 366d", "--maintenance=-1s", "--cutoff 0"] {
       expect run_command("pool.csv {option}").exit_code == 2
     }
+  })
+}
+
+test "the picture is saved as drain.svg, or where --out says" with scenarios {
+  with_tool(() => {
+    expect run_command("pool.csv --out team.svg").exit_code == 0
+    expect read_file("drain.svg") is none
+    expect run_command("pool.csv").exit_code == 0
+
+    saved = read_file("drain.svg") else panic("there's no picture")
+    expect saved.contains("<title>Draining 3 backends takes 13m</title>")
+    expect read_file("team.svg") == saved
+  })
+}
+
+test "the picture never replaces the pool, and a refused pool saves nothing" with scenarios {
+  with_tool(() => {
+    expect run_command("pool.csv -o ./pool.csv")
+      == complaint(2, "the picture would overwrite the pool")
+    expect read_file("pool.csv") == three
+    expect run_command("-", input: header + "a,100,60,1m\n").exit_code == 1
+    expect read_file("drain.svg") is none
+  })
+}
+
+test "a picture that can't be saved exits with 3" with scenarios {
+  with_tool(() => {
+    expect run_command("pool.csv -o nowhere/a.svg")
+      == complaint(3, "the picture wasn't saved: \"nowhere/a.svg\": no such file or folder")
   })
 }

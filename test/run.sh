@@ -21,6 +21,7 @@ expect_text() {
 printf 'name,capacity,sessions,half_life\na,16,8,1m\nb,16,8,1m\n' > pool.csv
 expect_exit 0 "$PROGRAM" pool.csv
 expect_text out 'Draining 2 backends takes 7m'
+expect_text drain.svg '</svg>'
 
 expect_exit 2 "$PROGRAM" missing
 expect_text err 'no such file or folder'

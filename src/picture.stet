@@ -1,0 +1,161 @@
+// The heat strips as an SVG picture. All lengths are in pixels.
+import markup
+import unicode
+import ./drain { Drain, Timing }
+import ./heat { Level }
+import ./pool { Backend }
+import ./report
+import ./schedule
+import ./strips
+
+const margin = 32
+const plot_width = 900
+const plot_top = 124
+const row_height = 40
+const strip_height = 26
+const bar_height = 3
+const max_name_columns = 28
+const name_column_width = 8  // enough for a character of the monospaced font
+const min_tick_gap = 90
+
+const ink = "#e8eaf2"
+const faint_ink = "#9aa1b8"
+const draining_color = "#4fd1c5"
+const maintenance_color = "#7c869f"
+
+// Places the job's steps across the page.
+data Axis { left: Int, steps: Size }
+
+// Edges go on whole pixels, so that neighbors meet without a seam.
+fn Axis.x(self, step: Int) -> Int { @left + step * plot_width / @steps }
+
+pub fn svg(backends: [Backend], drains: [Drain], timing: Timing) -> Text {
+  require not drains.is_empty()
+
+  labels = drains.map(drain => unicode.truncate(drain.backend.name, max_name_columns))
+  label_columns = labels.map(label => unicode.display_width(label)).max() else never
+  axis = Axis {
+    left: margin + label_columns * name_column_width + 12,
+    steps: schedule.finish(drains),
+  }
+
+  plot_bottom = plot_top + drains.size * row_height
+  width = axis.left + plot_width + margin + 8
+  height = plot_bottom + 84
+
+  column_steps = axis.steps.ceil_div(plot_width)
+  var rows = List<Html>()
+  for row, levels in strips.levels(backends, drains, column_steps) {
+    rows.push("""
+      <g transform="translate(0 {plot_top + row * row_height})">
+      <text x="{axis.left - 12}" y="18" text-anchor="end" font-family="monospace" font-size="13" fill="{ink}">{labels[row]}</text>
+      <g class="strip">{strip(levels, column_steps, axis)}</g>
+      {phase_bars(drains[row], axis)}
+      </g>
+
+      """)
+  }
+
+  headline = report.headline(drains, timing)
+  picture: Html = """
+    <svg xmlns="http://www.w3.org/2000/svg" width="{width}" height="{height}" viewBox="0 0 {width} {height}" font-family="sans-serif" font-size="12" fill="{faint_ink}" shape-rendering="crispEdges">
+    <title>{headline}</title>
+    <rect width="{width}" height="{height}" fill="#090b12"/>
+    <text x="{margin}" y="48" font-size="24" font-weight="bold" fill="{ink}">{headline}</text>
+    <text x="{margin}" y="72" font-size="13">{report.assumptions(timing)}</text>
+    {time_ticks(axis, timing, plot_bottom)}
+    {rows}<g transform="translate({axis.left} {plot_bottom + 28})">{legend()}</g>
+    </svg>
+
+    """
+  picture.xml()
+}
+
+// One rectangle for each run of columns that have the same level.
+fn strip(levels: [Level], column_steps: Size, axis: Axis) -> List<Html> {
+  var rectangles = List<Html>(), from = 0
+  for run in levels.chunks_by(level => level) {
+    to = min(from + run.size * column_steps, axis.steps)
+    rectangles.push(block(axis.x(from), axis.x(to), 0, strip_height, heat_fill(run[0])))
+    from = to
+  }
+
+  rectangles
+}
+
+// These go below the strip, since anything drawn over it would change its heat.
+fn phase_bars(drain: Drain, axis: Axis) -> List<Html> {
+  phases = [
+    (drain.start, drain.drained, draining_color),
+    (drain.drained, drain.back, maintenance_color),
+  ]
+  var bars = List<Html>()
+  for (from, to, fill) in phases {
+    if from == to { continue }
+    left = axis.x(from)
+    bars.push(block(left, max(axis.x(to), left + 1), strip_height + 2, bar_height, fill))
+  }
+
+  bars
+}
+
+fn time_ticks(axis: Axis, timing: Timing, plot_bottom: Int) -> List<Html> {
+  total = axis.steps * timing.step.seconds()
+  seconds_axis = Axis { ..axis, steps: total }
+  var ticks = List<Html>()
+  for seconds in 0..=total by tick_seconds(total) {
+    x = seconds_axis.x(seconds)
+    ticks.push(block(x, x + 1, plot_top - 8, plot_bottom - plot_top + 8, "#2b3147"))
+    ticks.push(
+      "<text x='{x}' y='{plot_top - 14}' text-anchor='middle'>{report.span(seconds)}</text>"
+    )
+  }
+
+  ticks
+}
+
+const day = 86_400
+
+const round_seconds = [
+  1, 2, 5, 10, 15, 30, 60, 120, 300, 600, 900, 1800, 3600, 7200, 10_800, 21_600, 43_200,
+]
+
+// The shortest round interval that leaves room for its labels.
+fn tick_seconds(total_seconds: Size) -> Int {
+  shortest = total_seconds.ceil_div(plot_width / min_tick_gap)
+  if round_seconds.first_where(seconds => seconds >= shortest) is some(seconds) { return seconds }
+
+  var days = day
+  loop {
+    for factor in [1, 2, 5] {
+      if days * factor >= shortest { return days * factor }
+    }
+
+    days *= 10
+  }
+}
+
+fn legend() -> Html {
+  var scale = List<Html>()
+  for percent in 0..=100 {
+    scale.push(block(percent * 3, percent * 3 + 3, 0, 14, heat_fill(percent)))
+  }
+
+  for percent in 0..=100 by 25 {
+    scale.push("<text x='{percent * 3 + 1}' y='30' text-anchor='middle'>{percent}%</text>")
+  }
+
+  """
+    {scale}
+    <text x="314" y="12">load against capacity</text>
+    {block(480, 504, 0, 14, heat_fill(heat.overloaded))}<text x="512" y="12">over capacity</text>
+    {block(640, 664, 6, bar_height, draining_color)}<text x="672" y="12">draining</text>
+    {block(770, 794, 6, bar_height, maintenance_color)}<text x="802" y="12">in maintenance</text>
+    """
+}
+
+fn heat_fill(level: Level) -> Text { "#{heat.color(level).hex(6)}" }
+
+fn block(left: Int, right: Int, top: Int, height: Int, fill: Str) -> Html {
+  "<rect x='{left}' y='{top}' width='{right - left}' height='{height}' fill='{fill}'/>"
+}
