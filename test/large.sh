@@ -1,0 +1,30 @@
+#!/bin/sh
+# Runs the built program, $PROGRAM, on a large pool and on the largest numbers that it accepts.
+set -eu
+
+awk 'BEGIN {
+  print "name,capacity,sessions,half_life"
+  for (i = 0; i < 1000; i++)
+    printf "web-%d,%d,%d,%ds\n", i, 40000 + i * 7919 % 20000, 20000 + i * 104729 % 15000, 30 + i * 31337 % 43200
+}' > pool.csv
+"$PROGRAM" pool.csv --maintenance 20m > schedule
+
+# Every backend is printed once, and has a strip.
+tail -n +2 pool.csv | cut -d, -f1 | sort > expected
+awk '$2 ~ /^web-/ { print $2 }' schedule | sort | diff expected -
+[ "$(grep -c 'class="strip"' drain.svg)" = 1000 ]
+
+# In every row, lingering + moved <= room.
+tr -d , < schedule | awk '$2 ~ /^web-/ && $(NF - 2) + $(NF - 1) > $NF { print; exit 1 }'
+
+cat > extreme.csv <<END
+name,capacity,sessions,half_life
+slow,1000000000,1000000000,365d
+quick,1000000000,1000000000,1us
+spare,1000000000,0,365d
+END
+for step in 1s 365d; do
+  "$PROGRAM" extreme.csv --step "$step" --maintenance 365d -o extreme.svg > schedule
+  grep -q '^Draining 3 backends takes' schedule
+  grep -q '</svg>' extreme.svg
+done
