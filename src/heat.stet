@@ -52,7 +52,7 @@ fn luminance(hex: u32) -> Int {
 
 // The build stops if a color is darker than the one before it.
 type Rising = List<Int> where it.size == overloaded + 1 and it.is_sorted()
-const brightness: Rising = palette.map(hex => luminance(hex))
+const brightness: Rising = List.filled_by(overloaded + 1, heat => luminance(color(heat)))
 
 pub proof fn heavier_is_never_cooler(
   light: Count,

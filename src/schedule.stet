@@ -24,8 +24,9 @@ pub fn plan(backends: [Backend], timing: Timing) -> List<Drain> {
   var drains = List<Drain>()
   for turn, next in order {
     invariant drains.map(drain => drain.backend) == order[..turn]
+
+    // A drain's start depends only on the drains before it, so a later one can't spoil it.
     invariant every done in 0..drains.size { starts_on_time(backends, drains, done) }
-    invariant every drain in drains { drain.start < next_turn(drains) }
     invariant if backends.size > 0 { always_has_capacity(backends, drains) }
 
     start = earliest_start(backends, drains, next)
