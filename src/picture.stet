@@ -14,7 +14,6 @@ const plot_top = 124
 const row_height = 40
 const strip_height = 26
 const bar_height = 3
-const max_name_columns = 28
 const name_column_width = 8  // enough for a character of the monospaced font
 const min_tick_gap = 90
 
@@ -32,10 +31,9 @@ fn Axis.x(self, step: Int) -> Int { @left + step * plot_width / @steps }
 pub fn svg(backends: [Backend], drains: [Drain], timing: Timing) -> Text {
   require not drains.is_empty()
 
-  labels = drains.map(drain => unicode.truncate(drain.backend.name, max_name_columns))
-  label_columns = labels.map(label => unicode.display_width(label)).max() else never
+  name_columns = drains.map(drain => unicode.display_width(drain.backend.name)).max() else never
   axis = Axis {
-    left: margin + label_columns * name_column_width + 12,
+    left: margin + name_columns * name_column_width + 12,
     steps: schedule.finish(drains),
   }
 
@@ -48,7 +46,7 @@ pub fn svg(backends: [Backend], drains: [Drain], timing: Timing) -> Text {
   for row, levels in strips.levels(backends, drains, column_steps) {
     rows.push("""
       <g transform="translate(0 {plot_top + row * row_height})">
-      <text x="{axis.left - 12}" y="18" text-anchor="end" font-family="monospace" font-size="13" fill="{ink}">{labels[row]}</text>
+      <text x="{axis.left - 12}" y="18" text-anchor="end" font-family="monospace" font-size="13" fill="{ink}">{drains[row].backend.name}</text>
       <g class="strip">{strip(levels, column_steps, axis)}</g>
       {phase_bars(drains[row], axis)}
       </g>

@@ -52,7 +52,8 @@ test "bars show when a backend drains, and when it's in maintenance" {
 test "a name can't add markup, break the XML or run off the page" {
   picture = draw(["<script>&\u{1}", "x".repeat(200)], 1m)
   expect picture.contains(">&lt;script&gt;&amp;\u{fffd}</text>")
-  expect picture.contains(">{"x".repeat(27)}…</text>")
+  expect picture.contains(">{"x".repeat(200)}</text>")
+  expect between(picture, `width="`, `"`) == "{32 + 200 * 8 + 12 + 900 + 40}"
 }
 
 expect [1, 600, 601, 10_500, 30 * day, 1000 * day].map(total => tick_seconds(total))
