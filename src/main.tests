@@ -22,6 +22,7 @@ const schedule_of_three = """
   3  b           6m      13m   13m        90          3     50    60
 
   Times are from the start of the job. A drain starts once lingering + moved <= room:
+    sessions   what the backend holds as it starts, including its share of moved load
     lingering  sessions that are still on backends drained earlier
     moved      load of the backends that are out, including this one
     room       the survivors' capacity, less their own sessions

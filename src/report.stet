@@ -8,6 +8,7 @@ import ./schedule
 
 const key = """
   Times are from the start of the job. A drain starts once lingering + moved <= room:
+    sessions   what the backend holds as it starts, including its share of moved load
     lingering  sessions that are still on backends drained earlier
     moved      load of the backends that are out, including this one
     room       the survivors' capacity, less their own sessions
