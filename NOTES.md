@@ -20,3 +20,20 @@
    next, and never goes below zero.
 5. A drain doesn't wait longer than it has to, and I'm refused only if my pool can't spare a backend.
 6. A heavier relative load is never drawn cooler than a lighter one.
+
+## Other rules that a user would notice
+- The backend whose own sessions take longest to drain goes first, and ties keep the file's order.
+  A later backend never jumps the queue, even if it would fit.
+- Moved load is shared among the survivors in proportion to their spare capacity, each share rounded
+  up. It goes back at once when its backend returns.
+- A drain begins with what the backend held a step earlier, including its share of moved load, so it
+  can begin with more sessions than the file gives.
+- A backend may already be over its capacity. It takes no moved load, and its excess counts against
+  the survivors' room.
+- Every drain takes at least one step, and maintenance is rounded up to whole steps.
+- Load is drawn in whole percents, rounded up, and any load above capacity is white.
+- In a job of more than 900 steps, a column of the picture covers several, and shows their peak.
+- Names have to be distinct and not blank. Columns may be in any order or case, and others are ignored.
+- Counts go up to a billion and times up to 365 days, so that the arithmetic holds. A step is a whole
+  number of seconds.
+- The picture replaces an earlier one, but the command refuses to save it over the named pool file.
