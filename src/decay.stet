@@ -1,5 +1,7 @@
 // How a draining backend's session count falls, step by step.
 import ./pool { Count, HalfLife, PositiveCount, year }
+import ./powers
+import ./scaling { scaled }
 
 pub type StepLength = Duration
   where 1s <= it <= year and it.round_down(1s) == it, "has to be whole seconds, from 1s to 365d"
@@ -7,78 +9,109 @@ pub type StepLength = Duration
 // After a time t, `sessions * 2^(-t / half_life)` sessions are left.
 pub data Curve { sessions: Count, half_life: HalfLife, step: StepLength }
 
-// The first whole step at which the curve is down to `count`. All the floating point is here.
-fn Curve.age_at(self, count: PositiveCount) -> Int? {
-  halvings = (F64(@sessions) / F64(count)).log2()
-  (halvings * F64(@half_life.micros()) / F64(@step.micros())).ceil().to_int()
+// Whether that's at most `count` after `age` steps. Raising both sides to the power `half_life`
+// leaves only whole numbers: sessions^half_life <= count^half_life * 2^t.
+pub spec fn Curve.is_down_to(self, count: Int, age: Int) -> Bool {
+  half_life = @half_life.micros()
+  Int(@sessions).power(half_life) <= scaled(count.power(half_life), age * @step.micros())
+}
+
+// What's left after `age` steps, rounded up: the least whole count that the curve is down to.
+pub spec fn Curve.rounded_up(self, age: Int) -> Int {
+  claim 0 <= result <= @sessions
+
+  @least_from(0, age)
+}
+
+spec fn Curve.least_from(self, count: Int, age: Int) -> Int {
+  decreases @sessions - count
+  claim if count <= @sessions { count <= result <= @sessions }
+  claim result >= @sessions or @is_down_to(result, age)
+  claim every less in count..result { not @is_down_to(less, age) }
+
+  if count >= @sessions or @is_down_to(count, age) { count } else { @least_from(count + 1, age) }
+}
+
+// The sessions left after `age` steps, rounded up.
+pub fn Curve.count_after(self, age: Int) -> Count {
+  claim result == @rounded_up(age)
+  claim min(1, @sessions) <= result <= @sessions
+  claim if age <= 0 { result == @sessions }
+
+  proof rounds_up(self, @sessions - 1, age)
+  proof starts_full(self, age)
+  if @sessions == 0 or age <= 0 { return @sessions }
+
+  // Floats only make a first guess, which can be off by one either way.
+  halvings = F64(age) * F64(@step.micros()) / F64(@half_life.micros())
+  var count: PositiveCount =
+    (F64(@sessions) * (-halvings).exp2()).ceil().to_int_clamped(1, @sessions)
+  while not @has_reached(count, age) { count += 1 }
+  while count > 1 and @has_reached(count - 1, age) {
+    invariant @rounded_up(age) <= count
+
+    count -= 1
+  }
+
+  count
 }
 
 // The number of steps until at most `count` sessions are left.
 pub fn Curve.steps_until(self, count: PositiveCount) -> Size {
+  claim @rounded_up(result) <= count
+  claim result == 0 or @rounded_up(result - 1) > count
+
   if count >= @sessions { return 0 }
-  @age_at(count) else panic("a billion sessions halve to one within 30 years")
+
+  halvings = (F64(@sessions) / F64(count)).log2()
+  guess = (halvings * F64(@half_life.micros()) / F64(@step.micros())).ceil()
+  var age: Size = guess.to_int() else panic("a billion sessions halve to one within 30 years")
+  while not @has_reached(count, age) { age += 1 }
+  while age > 0 and @has_reached(count, age - 1) { age -= 1 }
+  age
 }
 
-fn Curve.has_reached(self, count: PositiveCount, age: Int) -> Bool {
-  @age_at(count) is some(needed) and needed <= age
+fn Curve.has_reached(self, count: Count, age: Size) -> Bool {
+  claim result == (@rounded_up(age) <= count)
+
+  proof rounds_up(self, count, age)
+  powers.is_at_most(@sessions, count, @half_life.micros(), age * @step.micros())
 }
 
-// The sessions left after `age` steps, rounded up: the least whole count that the curve has fallen
-// to. Searching by `age_at` means that a count agrees with `steps_until`, and that no rounding
-// error can make it rise.
-pub fn Curve.count_after(self, age: Int) -> Count {
-  claim min(1, @sessions) <= result <= @sessions
-  claim if age <= 0 { result == @sessions }
+// A whole number covers the rounded count exactly when it covers the unrounded one.
+pub proof fn rounds_up(curve: Curve, count: Int, age: Int) {
+  claim if count >= 0 {
+    (curve.rounded_up(age) <= count) == curve.is_down_to(count, age)
+  }
 
-  if @sessions == 0 or age <= 0 { return @sessions }
-  @least_reached(age, 1, @sessions)
-}
-
-fn Curve.least_reached(self, age: Int, low: PositiveCount, high: PositiveCount) -> PositiveCount {
-  require low <= high
-  decreases high - low
-
-  claim low <= result <= high
-  claim result == least_in(self, age, low, high)
-
-  if low == high { return low }
-  middle = (low + high) / 2
-  if @has_reached(middle, age) {
-    @least_reached(age, low, middle)
-  } else {
-    @least_reached(age, middle + 1, high)
+  if count >= 0 {
+    least = curve.rounded_up(age)
+    half_life = curve.half_life.micros()
+    power_grows_with_base(0, curve.sessions, half_life)
+    prove curve.is_down_to(least, age)
+    if least <= count {
+      power_grows_with_base(least, count, half_life)
+      scaling.keeps_order(least.power(half_life), count.power(half_life), age * curve.step.micros())
+    }
   }
 }
 
-// The same search, for the proof that a count never rises.
-spec fn least_in(curve: Curve, age: Int, low: PositiveCount, high: PositiveCount) -> Int {
-  decreases high - low
-  claim if low <= high { low <= result <= high }
+proof fn starts_full(curve: Curve, age: Int) {
+  claim curve.rounded_up(age) >= min(1, curve.sessions)
+  claim if age <= 0 { curve.rounded_up(age) == curve.sessions }
 
-  if low >= high { return low }
-  middle = (low + high) / 2
-  if curve.has_reached(middle, age) {
-    least_in(curve, age, low, middle)
-  } else {
-    least_in(curve, age, middle + 1, high)
-  }
-}
-
-proof fn least_falls(curve: Curve, age: Int, later: Int, low: PositiveCount, high: PositiveCount) {
-  require age <= later, low <= high
-  decreases high - low
-  claim least_in(curve, later, low, high) <= least_in(curve, age, low, high)
-
-  if low < high {
-    least_falls(curve, age, later, low, (low + high) / 2)
-    least_falls(curve, age, later, (low + high) / 2 + 1, high)
-  }
+  rounds_up(curve, curve.rounded_up(age), age)
+  powers.powers_keep_order(curve.sessions, curve.rounded_up(age), curve.half_life.micros())
 }
 
 pub proof fn count_never_rises(curve: Curve, age: Int, later: Int) {
   require age <= later
 
-  claim curve.count_after(later) <= curve.count_after(age)
+  claim curve.rounded_up(later) <= curve.rounded_up(age)
 
-  if curve.sessions > 0 { least_falls(curve, age, later, 1, curve.sessions) }
+  count = curve.rounded_up(age)
+  rounds_up(curve, count, age)
+  rounds_up(curve, count, later)
+  power_grows_with_base(0, count, curve.half_life.micros())
+  power_grows_with_exponent(2, max(age * curve.step.micros(), 0), later * curve.step.micros())
 }

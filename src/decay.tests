@@ -15,6 +15,39 @@ test "an exact half isn't rounded up any further" {
   expect curve.count_after(halvings * curve.half_life.seconds()) == 7 << (27 - halvings)
 }
 
+// Each p / q is closer to the square root of 2 than the last, and on the other side of it. So after
+// half a half-life, p sessions fall to just under, or just over, q.
+test "a projection that's a hair from a whole number is rounded up, and no further" {
+  var p = 1, q = 1, is_below = true
+  while p <= 500_000_000 {
+    expect Curve { sessions: p, half_life: 2m, step: 1m }.count_after(1)
+      == if is_below { q } else { q + 1 }
+    doubled = Curve { sessions: 2 * p, half_life: 2m, step: 1m }
+    expect doubled.count_after(3) == if is_below { q } else { q + 1 }
+    if q > 1 {
+      expect doubled.steps_until(q) == if is_below { 3 } else { 4 }
+    }
+
+    next_q = p + q
+    p += 2 * q
+    q = next_q
+    is_below = not is_below
+  }
+}
+
+test "46,611,179.000000001 sessions are 46,611,180" {
+  curve = Curve { sessions: 131_836_323, half_life: 2m, step: 1m }
+  expect curve.count_after(3) == 46_611_180
+  expect (curve.steps_until(46_611_180), curve.steps_until(46_611_179)) == (3, 4)
+}
+
+test "a microsecond of a year's half-life decides the rounding" {
+  year_long = Curve { sessions: 2, half_life: year - 1s, step: year - 1s }
+  expect year_long.count_after(1) == 1
+  expect Curve { ..year_long, half_life: year - 1s + 1us }.count_after(1) == 2
+  expect Curve { ..year_long, half_life: year - 1s + 1us }.steps_until(1) == 2
+}
+
 test "a backend with no sessions stays at zero" {
   expect Curve { sessions: 0, half_life: 1m, step: 1m }.count_after(each(0, 1, 1000)) == 0
 }

@@ -24,14 +24,22 @@ pub fn Drain.new(backend: Backend, sessions: Count, start: Size, timing: Timing)
 pub fn Drain.is_out(self, at: Size) -> Bool { @start <= at < @back }
 
 // The sessions that are still on the backend while it drains, and 0 at any other time.
+pub spec fn Drain.sessions_left(self, at: Size) -> Int {
+  claim result >= 0
+
+  if @start <= at < @drained { @curve.rounded_up(at - @start) } else { 0 }
+}
+
 pub fn Drain.lingering(self, at: Size) -> Count {
+  claim result == @sessions_left(at)
+
   if @start <= at < @drained { @curve.count_after(at - @start) } else { 0 }
 }
 
 pub proof fn lingering_never_rises(drain: Drain, at: Size, later: Size) {
   require drain.start <= at <= later
 
-  claim 0 <= drain.lingering(later) <= drain.lingering(at)
+  claim 0 <= drain.sessions_left(later) <= drain.sessions_left(at)
 
   decay.count_never_rises(drain.curve, at - drain.start, later - drain.start)
 }

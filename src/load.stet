@@ -38,7 +38,7 @@ pub spec fn full_capacity(backends: [Backend]) -> Int {
 }
 
 pub spec fn lingering_total(drains: [Drain], at: Size) -> Int {
-  drains.sum(drain => Int(drain.lingering(at)))
+  drains.sum(drain => drain.sessions_left(at))
 }
 
 pub spec fn capacity_out(drains: [Drain], at: Size) -> Int {

@@ -46,6 +46,15 @@ test "the options change the plan" with scenarios {
   })
 }
 
+test "a count that's a hair over a whole number is printed rounded up" with scenarios {
+  with_tool(() => {
+    idle = ["b", "c", "d"].map(name => "{name},1000000000,0,1s\n").join("")
+    printed = run_command("-", input: header + "a,1000000000,131836323,2m\n" + idle).stdout
+    expect printed.lines()[7].words().list().join(" ")
+      == "4 d 3m 4m 4m 65,918,162 46,611,180 131,836,323 2,000,000,000"
+  })
+}
+
 test "a pool that can't spare a backend exits with 1" with scenarios {
   with_tool(() => {
     expect run_command("-", input: header + "a,100,60,1m\nb,90,50,1m\n") == complaint(

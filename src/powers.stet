@@ -44,7 +44,7 @@ proof fn roots_keep_order(left: Int, right: Int, exponent: Int, doublings: Int, 
   powers_keep_order(left.power(exponent), scaled(right.power(exponent), doublings), root)
 }
 
-proof fn powers_keep_order(a: Int, b: Int, exponent: Int) {
+pub proof fn powers_keep_order(a: Int, b: Int, exponent: Int) {
   require a >= 0, b >= 0, exponent >= 1
   decreases exponent
   claim (a <= b) == (a.power(exponent) <= b.power(exponent))

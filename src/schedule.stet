@@ -131,7 +131,7 @@ proof fn waiting_only_helps(drains: [Drain], at: Size, later: Size) {
   claim 0 <= lingering_total(drains, later) <= lingering_total(drains, at)
   claim capacity_out(drains, later) <= capacity_out(drains, at)
 
-  prove every each in drains { each.lingering(later) <= each.lingering(at) } by {
+  prove every each in drains { each.sessions_left(later) <= each.sessions_left(at) } by {
     drain.lingering_never_rises(each, at, later)
   }
 }

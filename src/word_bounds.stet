@@ -16,49 +16,84 @@ pub fn try_compare(left: Size, right: Size, exponent: Size, doublings: Size) -> 
     answer == (left.power(exponent) <= scaled(right.power(exponent), doublings))
   }
 
-  a = power(left, exponent)
-  b = power(right, exponent)
-  proof scaling.keeps_order(b.least(), right.power(exponent), doublings)
-  proof scaling.keeps_order(right.power(exponent), b.most(), doublings)
-  proof scaling.shifts_add(b.low, b.shift, doublings)
-  proof scaling.shifts_add(b.high, b.shift, doublings)
-  if is_at_most(a.high, a.shift, b.low, b.shift + doublings) { return true }
-  if not is_at_most(a.low, a.shift, b.high, b.shift + doublings) { return false }
+  if right == 0 { return none }
+
+  // Dividing first leaves one power to work out: the question is now whether
+  // (left * 2^places / right)^exponent <= 2^limit.
+  places = bits - 1 - left.bit_width() + right.bit_width()
+  limit = doublings + places * exponent
+  dividend = i128(left) << places
+  quotient = Int(dividend / right)
+  ratio = power(Bounds { low: quotient, high: quotient + 1, shift: 0 }, exponent)
+
+  proof shift_is_power(places)
+  proof ratio_settles(left, right, exponent, doublings, places, quotient)
+  proof ratio_settles(left, right, exponent, doublings, places, quotient + 1)
+  if is_at_most(ratio.high, ratio.shift, 1, limit) { return true }
+  if not is_at_most(ratio.low, ratio.shift, 1, limit) { return false }
   none
 }
 
-fn power(base: Size, exponent: Size) -> Bounds {
-  decreases exponent
-  claim result.least() <= base.power(exponent) <= result.most()
+proof fn ratio_settles(
+  left: Int,
+  right: Int,
+  exponent: Int,
+  doublings: Int,
+  places: Int,
+  ratio: Int,
+) {
+  require left >= 0, right >= 1, exponent >= 0, doublings >= 0, places >= 0, ratio >= 0
 
-  if exponent == 0 { return exactly(1) }
+  spec is_within = ratio.power(exponent) <= scaled(1, doublings + places * exponent)
+  spec answer = left.power(exponent) <= scaled(right.power(exponent), doublings)
+  claim if scaled(left, places) <= ratio * right and is_within { answer }
+  claim if scaled(left, places) >= ratio * right and not is_within { not answer }
+
+  power_of_product(left, Int(2).power(places), exponent)
+  power_of_power(2, places, exponent)
+  power_of_product(ratio, right, exponent)
+  if scaled(left, places) <= ratio * right {
+    power_grows_with_base(scaled(left, places), ratio * right, exponent)
+  } else {
+    power_grows_with_base(ratio * right, scaled(left, places), exponent)
+  }
+
+  scaling.shifts_add(right.power(exponent), doublings, places * exponent)
+  scaling.keeps_order(
+    left.power(exponent),
+    scaled(right.power(exponent), doublings),
+    places * exponent,
+  )
+}
+
+fn power(base: Bounds, exponent: Size) -> Bounds {
+  decreases exponent
+  claim result.least() <= base.least().power(exponent)
+  claim result.most() >= base.most().power(exponent)
+
+  if exponent == 0 { return Bounds { low: 1, high: 1, shift: 0 } }
+  if exponent == 1 { return base }
   root = power(base, exponent / 2)
   square = root.times(root)
-  proof power_of_sum(base, exponent / 2, exponent / 2)
-  proof scaling.products_keep_order(
+  proof power_of_sum(base.least(), exponent / 2, exponent / 2)
+  proof power_of_sum(base.most(), exponent / 2, exponent / 2)
+  proof power_grows_with_base(0, base.most(), exponent / 2)
+  proof product_grows(
     root.least(),
-    base.power(exponent / 2),
+    base.least().power(exponent / 2),
+    root.least(),
+    base.least().power(exponent / 2),
+  )
+  proof product_grows(
+    base.most().power(exponent / 2),
     root.most(),
-    root.least(),
-    base.power(exponent / 2),
+    base.most().power(exponent / 2),
     root.most(),
   )
   if exponent % 2 == 0 { return square }
-  proof scaling.products_keep_order(
-    square.least(),
-    base.power(exponent - 1),
-    square.most(),
-    base,
-    base,
-    base,
-  )
-  square.times(exactly(base))
-}
-
-fn exactly(number: Size) -> Bounds {
-  claim result.least() == number and result.most() == number
-
-  Bounds { low: number, high: number, shift: 0 }
+  proof mul_monotonic(square.least(), base.least().power(exponent - 1), base.least())
+  proof mul_monotonic(base.most().power(exponent - 1), square.most(), base.most())
+  square.times(base)
 }
 
 // Keeps the product's first `bits` bits, and rounds outward.
