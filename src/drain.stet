@@ -14,14 +14,36 @@ pub data Drain { backend: Backend, curve: Curve, start: Size, drained: Size, bac
 // Drains a backend that holds `sessions` at `start`. Even an idle one takes a step.
 pub fn Drain.new(backend: Backend, sessions: Count, start: Size, timing: Timing) -> Drain {
   claim result.backend == backend and result.start == start
+  claim result.curve.sessions == sessions and result.follows(timing)
 
   curve = Curve { sessions, half_life: backend.half_life, step: timing.step }
   drained = start + max(1, curve.steps_until(timing.cutoff))
   back = drained + timing.maintenance.micros().ceil_div(timing.step.micros())
+  proof decay.count_never_rises(curve, 0, 1)
   Drain { backend, curve, start, drained, back }
 }
 
-pub fn Drain.is_out(self, at: Size) -> Bool { @start <= at < @back }
+// The drain decays by its own backend's half-life. It ends at the first step after its start at
+// which it's down to the cutoff, and its maintenance is the fewest whole steps that are long
+// enough.
+pub spec fn Drain.follows(self, timing: Timing) -> Bool {
+  length = @drained - @start
+  maintenance = (@back - @drained) * timing.step.micros()
+  @curve.half_life == @backend.half_life
+    and @curve.step == timing.step
+    and @curve.rounded_up(length) <= timing.cutoff
+    and (length == 1 or @curve.rounded_up(length - 1) > timing.cutoff)
+    and maintenance - timing.step.micros() < timing.maintenance.micros() <= maintenance
+}
+
+// A backend is out of service from the start of its drain to the end of its maintenance.
+pub spec fn Drain.is_away(self, at: Size) -> Bool { @start <= at < @back }
+
+pub fn Drain.is_out(self, at: Size) -> Bool {
+  claim result == @is_away(at)
+
+  @start <= at < @back
+}
 
 // The sessions that are still on the backend while it drains, and 0 at any other time.
 pub spec fn Drain.sessions_left(self, at: Size) -> Int {
@@ -42,4 +64,16 @@ pub proof fn lingering_never_rises(drain: Drain, at: Size, later: Size) {
   claim 0 <= drain.sessions_left(later) <= drain.sessions_left(at)
 
   decay.count_never_rises(drain.curve, at - drain.start, later - drain.start)
+}
+
+// The harm: sessions stop counting, or a backend is worked on, while more than the cutoff are left.
+pub proof fn no_session_is_forgotten(drain: Drain, timing: Timing, at: Size) {
+  require drain.follows(timing), drain.start <= at
+
+  spec projected = drain.curve.rounded_up(at - drain.start)
+  claim if projected > timing.cutoff { at < drain.drained and drain.sessions_left(at) == projected }
+
+  if at >= drain.drained {
+    decay.count_never_rises(drain.curve, drain.drained - drain.start, at - drain.start)
+  }
 }

@@ -15,12 +15,16 @@ pub data Gate {
 // The gate for starting to drain `next` at a step, after the `earlier` drains have started.
 pub fn Gate.new(backends: [Backend], earlier: [Drain], next: Backend, at: Size) -> Gate {
   claim result.is_open() == fits(backends, earlier, next, at)
+  claim result.lingering == lingering_total(earlier, at)
+  claim result.moved == load_out(earlier, at) + next.sessions
+  claim result.room + demand(backends) - result.moved
+    == full_capacity(backends) - capacity_out(earlier, at) - next.capacity
 
   moved = moved_load(earlier, at) + next.sessions
   lost = earlier.sum(drain => if drain.is_out(at) { Int(drain.backend.capacity) } else { 0 })
   capacity = backends.sum(backend => Int(backend.capacity)) - lost - next.capacity
   own = backends.sum(backend => Int(backend.sessions)) - moved
-  Gate { lingering: earlier.sum(drain => Int(drain.lingering(at))), moved, room: capacity - own }
+  Gate { lingering: count_lingering(earlier, at), moved, room: capacity - own }
 }
 
 pub fn Gate.is_open(self) -> Bool { @lingering + @moved <= @room }
@@ -42,7 +46,42 @@ pub spec fn lingering_total(drains: [Drain], at: Size) -> Int {
 }
 
 pub spec fn capacity_out(drains: [Drain], at: Size) -> Int {
-  drains.sum(drain => if drain.is_out(at) { Int(drain.backend.capacity) } else { 0 })
+  drains.sum(drain => if drain.is_away(at) { Int(drain.backend.capacity) } else { 0 })
+}
+
+pub spec fn load_out(drains: [Drain], at: Size) -> Int {
+  drains.sum(drain => if drain.is_away(at) { Int(drain.backend.sessions) } else { 0 })
+}
+
+// What the backends in service could hold, beyond their own sessions.
+pub spec fn spare_in_service(backends: [Backend], drains: [Drain], at: Size) -> Int {
+  backends.sum(backend => headroom(backend))
+    - drains.sum(drain => if drain.is_away(at) { headroom(drain.backend) } else { 0 })
+}
+
+spec fn headroom(backend: Backend) -> Int { max(backend.capacity - backend.sessions, 0) }
+
+// What a backend that's in service holds at a step.
+pub spec fn held(backends: [Backend], drains: [Drain], survivor: Backend, at: Size) -> Int {
+  with_share(survivor, load_out(drains, at), spare_in_service(backends, drains, at))
+}
+
+spec fn with_share(survivor: Backend, moved: Int, spare: Int) -> Int {
+  if spare <= 0 { return survivor.sessions }
+  survivor.sessions + (headroom(survivor) * moved + spare - 1) / spare
+}
+
+fn count_lingering(drains: [Drain], at: Size) -> Int {
+  claim result == lingering_total(drains, at)
+
+  var total = 0
+  for turn, drain in drains {
+    invariant total == lingering_total(drains[..turn], at)
+
+    total += drain.lingering(at)
+  }
+
+  total
 }
 
 fn moved_load(drains: [Drain], at: Size) -> Int {
@@ -54,6 +93,9 @@ pub data Spread { moved: Int, spare: Int } where 0 <= moved <= spare
 
 // Every one of `drains` has to have started through an open gate, so that the load fits.
 pub fn Spread.new(backends: [Backend], drains: [Drain], at: Size) -> Spread {
+  claim result.moved == load_out(drains, at)
+  claim result.spare == spare_in_service(backends, drains, at)
+
   lost = drains.sum(drain => if drain.is_out(at) { spare_of(drain.backend) } else { 0 })
   Spread { moved: moved_load(drains, at), spare: backends.sum(backend => spare_of(backend)) - lost }
 }
@@ -62,6 +104,7 @@ pub fn Spread.new(backends: [Backend], drains: [Drain], at: Size) -> Spread {
 // capacity, rounded up.
 pub fn Spread.sessions_on(self, survivor: Backend) -> Count {
   claim survivor.sessions <= result <= max(survivor.capacity, survivor.sessions)
+  claim result == with_share(survivor, @moved, @spare)
 
   if @moved == 0 { return survivor.sessions }
   survivor.sessions + (spare_of(survivor).mul_div(@moved, @spare, :ceiling) else never)

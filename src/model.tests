@@ -1,4 +1,5 @@
-// A slow, plain simulation of the job, minute by minute, which shares no logic with the planner.
+// A slow, plain simulation of the job, step by step, which shares no logic with the planner.
+import ./decay
 import ./drain { Timing }
 import ./pool { Backend }
 import ./schedule
@@ -16,23 +17,26 @@ data Server {
   is_out: Bool = false,
 }
 
-fn projected(sessions: Int, half_life: Duration, minutes: Int) -> Int {
-  exact = F64(sessions) * F64(0.5).pow(F64(minutes) / F64(half_life / 1m))
+fn projected(sessions: Int, half_life: Duration, elapsed: Duration) -> Int {
+  exact = F64(sessions) * F64(0.5).pow(F64(elapsed.micros()) / F64(half_life.micros()))
   exact.ceil().to_int() else panic("it's a small number")
 }
 
-fn minutes_to_drain(backend: Backend, cutoff: Int) -> Int {
-  var minutes = 0
-  while projected(backend.sessions, backend.half_life, minutes) > cutoff { minutes += 1 }
-  minutes
+fn steps_to_drain(backend: Backend, timing: Timing) -> Int {
+  var steps = 0
+  while projected(backend.sessions, backend.half_life, timing.step * steps) > timing.cutoff {
+    steps += 1
+  }
+
+  steps
 }
 
 fn spare(server: Server) -> Int { max(0, server.backend.capacity - server.backend.sessions) }
 
 // Returns a line for each drain in order, or none if the job gets stuck.
-fn simulate_job(backends: [Backend], maintenance: Int, cutoff: Int) -> List<Text>? {
+fn simulate_job(backends: [Backend], timing: Timing) -> List<Text>? {
   var servers = backends
-    .sorted_by(backend => -minutes_to_drain(backend, cutoff))
+    .sorted_by(backend => -steps_to_drain(backend, timing))
     .map(backend => Server { backend, held: backend.sessions })
   var lines: List<Text> = List.filled(servers.size, ""), turn = 0, now = 0
   demand = backends.sum(backend => Int(backend.sessions))
@@ -41,14 +45,15 @@ fn simulate_job(backends: [Backend], maintenance: Int, cutoff: Int) -> List<Text
     for index, edit server in servers {
       if server.is_out and server.start is some(start) {
         if server.drained is none {
-          server.held = projected(server.at_start, server.backend.half_life, now - start)
-          if server.held <= cutoff {
+          server.held =
+            projected(server.at_start, server.backend.half_life, timing.step * (now - start))
+          if server.held <= timing.cutoff {
             server.held = 0
             server.drained = now
           }
         }
 
-        if server.drained is some(drained) and now == drained + maintenance {
+        if server.drained is some(drained) and timing.step * (now - drained) >= timing.maintenance {
           server.is_out = false
           lines[index] = "{server.backend.name} {server.at_start} {start}-{drained}-{now}"
         }
@@ -99,9 +104,29 @@ test "the plan matches a minute-by-minute simulation" (
     half_life: samples[index].half_life * 1m,
   })
 
-  timing = Timing { step: 1m, maintenance: (maintenance - 1) * 1m, cutoff }
+  expect_same_plan(backends, Timing { step: 1m, maintenance: (maintenance - 1) * 1m, cutoff })
+}
 
-  expected = simulate_job(backends, maintenance - 1, cutoff) else {
+// Half-lives run from a fraction of a step to several steps, and aren't whole seconds.
+test "the plan matches the simulation at any step, with times that aren't whole steps" (
+  samples: Samples,
+  step: decay.StepLength,
+  maintenance: Small,
+  cutoff: Small,
+) {
+  backends = List.filled_by(samples.size, index => Backend {
+    name: "web-{index}",
+    capacity: 60 + samples[index].capacity * 20,
+    sessions: (samples[index].sessions - 1) * 16,
+    half_life: min(step * samples[index].half_life / 3, pool.year),
+  })
+
+  downtime = min(step * (maintenance - 1) / 3, pool.year)
+  expect_same_plan(backends, Timing { step, maintenance: downtime, cutoff })
+}
+
+fn expect_same_plan(backends: [Backend], timing: Timing) {
+  expected = simulate_job(backends, timing) else {
     expect schedule.plan(backends, timing) fails schedule.CannotSpare { .. }
     return
   }

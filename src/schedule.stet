@@ -15,6 +15,20 @@ pub fn plan(backends: [Backend], timing: Timing) -> List<Drain> {
     every turn in 0..result.size { starts_on_time(backends, result, turn) }
   }
 
+  claim if succeeds {
+    every drain in result { drain.follows(timing) }
+  }
+
+  claim if succeeds {
+    every turn in 0..result.size { begins_with_its_load(backends, result, turn) }
+  }
+
+  // The harm: a drain begins with fewer sessions than the file gives, so too few count as
+  // lingering.
+  claim if succeeds {
+    every drain in result { drain.curve.sessions >= drain.backend.sessions }
+  }
+
   // The harm: at no step of the job is there less capacity in service than there are sessions.
   claim if succeeds and backends.size > 0 { always_has_capacity(backends, result) }
 
@@ -27,6 +41,11 @@ pub fn plan(backends: [Backend], timing: Timing) -> List<Drain> {
 
     // A drain's start depends only on the drains before it, so a later one can't spoil it.
     invariant every done in 0..drains.size { starts_on_time(backends, drains, done) }
+    invariant every done in 0..drains.size { begins_with_its_load(backends, drains, done) }
+    invariant every drain in drains {
+      drain.follows(timing) and drain.curve.sessions >= drain.backend.sessions
+    }
+
     invariant if backends.size > 0 { always_has_capacity(backends, drains) }
 
     start = earliest_start(backends, drains, next)
@@ -66,6 +85,15 @@ spec fn is_first_fit(backends: [Backend], earlier: [Drain], next: Backend, start
 
 spec fn next_turn(earlier: [Drain]) -> Int {
   if earlier.last() is some(previous) { previous.start + 1 } else { 0 }
+}
+
+// A drain begins with what its backend held a step earlier, or the file's count if it's the first.
+spec fn begins_with_its_load(backends: [Backend], drains: [Drain], turn: Int) -> Bool {
+  require 0 <= turn < drains.size
+
+  drain = drains[turn]
+  drain.curve.sessions
+    == load.held(backends, drains[..turn], drain.backend, max(drain.start - 1, 0))
 }
 
 spec fn always_has_capacity(backends: [Backend], drains: [Drain]) -> Bool {
