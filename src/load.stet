@@ -61,6 +61,15 @@ pub spec fn spare_in_service(backends: [Backend], drains: [Drain], at: Size) -> 
 
 spec fn headroom(backend: Backend) -> Int { max(backend.capacity - backend.sessions, 0) }
 
+// The load that has moved is within the survivors' spare capacity.
+pub spec fn has_room(backends: [Backend], drains: [Drain], at: Size) -> Bool {
+  load_out(drains, at) <= spare_in_service(backends, drains, at)
+}
+
+pub spec fn always_has_room(backends: [Backend], drains: [Drain]) -> Bool {
+  every at: Size { has_room(backends, drains, at) }
+}
+
 // What a backend that's in service holds at a step.
 pub spec fn held(backends: [Backend], drains: [Drain], survivor: Backend, at: Size) -> Int {
   with_share(survivor, load_out(drains, at), spare_in_service(backends, drains, at))
@@ -91,13 +100,19 @@ fn moved_load(drains: [Drain], at: Size) -> Int {
 // The load that has moved at one step, and the survivors' spare capacity that it's spread over.
 pub data Spread { moved: Int, spare: Int } where 0 <= moved <= spare
 
-// Every one of `drains` has to have started through an open gate, so that the load fits.
 pub fn Spread.new(backends: [Backend], drains: [Drain], at: Size) -> Spread {
+  proved require has_room(backends, drains, at)
+
   claim result.moved == load_out(drains, at)
   claim result.spare == spare_in_service(backends, drains, at)
 
   lost = drains.sum(drain => if drain.is_out(at) { spare_of(drain.backend) } else { 0 })
-  Spread { moved: moved_load(drains, at), spare: backends.sum(backend => spare_of(backend)) - lost }
+  moved = moved_load(drains, at)
+  spare = backends.sum(backend => spare_of(backend)) - lost
+
+  // So the `where` of Spread never fails.
+  prove 0 <= moved <= spare
+  Spread { moved, spare }
 }
 
 // A survivor holds its own sessions, and a share of the moved load in proportion to its spare
@@ -111,3 +126,41 @@ pub fn Spread.sessions_on(self, survivor: Backend) -> Count {
 }
 
 fn spare_of(backend: Backend) -> Int { max(backend.capacity - backend.sessions, 0) }
+
+// Enough capacity in service means enough spare capacity, as long as no backend is out twice over.
+// `order` is the pool, beginning with the backends of `drains`.
+pub proof fn capacity_gives_room(backends: [Backend], order: [Backend], drains: [Drain], at: Size) {
+  require is_permutation(order, backends), drains.size <= order.size
+  require drains.map(drain => drain.backend) == order[..drains.size]
+  require drains.is_empty()
+    or demand(backends) <= full_capacity(backends) - capacity_out(drains, at)
+
+  claim has_room(backends, drains, at)
+
+  // Spare capacity is capacity less sessions, plus the excess of backends that are over capacity.
+  excess_out = drains.sum(drain => if drain.is_away(at) { excess(drain.backend) } else { 0 })
+  prove spare_in_service(backends, drains, at) - load_out(drains, at)
+    == full_capacity(backends)
+      - demand(backends)
+      - capacity_out(drains, at)
+      + backends.sum(backend => excess(backend))
+      - excess_out
+  prove excess_out <= drains.sum(drain => excess(drain.backend))
+  prove drains.sum(drain => excess(drain.backend))
+    == order[..drains.size].sum(backend => excess(backend))
+  prove order[..drains.size].sum(backend => excess(backend))
+    <= order.sum(backend => excess(backend))
+  permutation_sum(order, backends, backend => excess(backend))
+}
+
+spec fn excess(backend: Backend) -> Int { max(backend.sessions - backend.capacity, 0) }
+
+pub proof fn share_fits(backends: [Backend], drains: [Drain], survivor: Backend, at: Size) {
+  require has_room(backends, drains, at)
+
+  claim survivor.sessions
+    <= held(backends, drains, survivor, at)
+    <= max(survivor.capacity, survivor.sessions)
+
+  prove load_out(drains, at) >= 0
+}

@@ -3,6 +3,7 @@ import markup
 import unicode
 import ./drain { Drain, Timing }
 import ./heat { Level }
+import ./load
 import ./pool { Backend }
 import ./report
 import ./schedule
@@ -30,6 +31,7 @@ fn Axis.x(self, step: Int) -> Int { @left + step * plot_width / @steps }
 
 pub fn svg(backends: [Backend], drains: [Drain], timing: Timing) -> Text {
   require not drains.is_empty()
+  proved require load.always_has_room(backends, drains)
 
   name_columns = drains.map(drain => unicode.display_width(drain.backend.name)).max() else never
   axis = Axis {

@@ -1,7 +1,9 @@
 // The order of the drains, and when each one starts.
 import ./decay { Curve }
 import ./drain { Drain, Timing }
-import ./load { Gate, Spread, capacity_out, demand, fits, full_capacity, lingering_total }
+import ./load {
+  Gate, Spread, always_has_room, capacity_out, demand, fits, full_capacity, lingering_total,
+}
 import ./pool { Backend }
 
 // Even with every other backend in service, they can't hold the pool's sessions without this one.
@@ -32,6 +34,10 @@ pub fn plan(backends: [Backend], timing: Timing) -> List<Drain> {
   // The harm: at no step of the job is there less capacity in service than there are sessions.
   claim if succeeds and backends.size > 0 { always_has_capacity(backends, result) }
 
+  // The harm: moved load has nowhere to go, or pushes a survivor over its own capacity.
+  claim if succeeds { always_has_room(backends, result) }
+  claim if succeeds { overloads_nobody(backends, result) }
+
   require_spare_capacity(backends)
 
   order = drain_order(backends, timing)
@@ -52,10 +58,16 @@ pub fn plan(backends: [Backend], timing: Timing) -> List<Drain> {
 
     // The drain begins with all that the backend held a step ago, including its share of moved
     // load.
+    proof load.capacity_gives_room(backends, order, drains, max(start - 1, 0))
     sessions = Spread(backends, drains, max(start - 1, 0)).sessions_on(next)
     drains.push(Drain(next, sessions, start, timing))
   }
 
+  prove every at: Size { load.has_room(backends, drains, at) } by {
+    load.capacity_gives_room(backends, order, drains, at)
+  }
+
+  proof room_prevents_overload(backends, drains)
   drains
 }
 
@@ -99,6 +111,29 @@ spec fn begins_with_its_load(backends: [Backend], drains: [Drain], turn: Int) ->
 spec fn always_has_capacity(backends: [Backend], drains: [Drain]) -> Bool {
   every at: Size {
     demand(backends) <= full_capacity(backends) - capacity_out(drains, at)
+  }
+}
+
+// A backend that the file gives as over its capacity gets no more than it had.
+spec fn overloads_nobody(backends: [Backend], drains: [Drain]) -> Bool {
+  every at: Size {
+    every backend in backends {
+      load.held(backends, drains, backend, at) <= max(backend.capacity, backend.sessions)
+    }
+  }
+}
+
+proof fn room_prevents_overload(backends: [Backend], drains: [Drain]) {
+  require always_has_room(backends, drains)
+
+  claim overloads_nobody(backends, drains)
+
+  prove every at: Size {
+    every backend in backends {
+      load.held(backends, drains, backend, at) <= max(backend.capacity, backend.sessions)
+    }
+  } by {
+    load.share_fits(backends, drains, backend, at)
   }
 }
 

@@ -9,6 +9,7 @@ import ./schedule
 // spike in a long job isn't lost.
 pub fn levels(backends: [Backend], drains: [Drain], column_steps: Size) -> List<List<Level>> {
   require column_steps > 0
+  proved require load.always_has_room(backends, drains)
 
   finish = schedule.finish(drains)
   columns = finish.ceil_div(column_steps)
