@@ -6,7 +6,14 @@ import ./pool { Count, PositiveCount }
 pub const overloaded = 101
 pub type Level = Int where 0 <= it <= overloaded
 
+pub spec fn level_for(sessions: Int, capacity: PositiveCount) -> Int {
+  claim if sessions >= 0 { 0 <= result <= overloaded }
+
+  if sessions > capacity { overloaded } else { (sessions * 100 + capacity - 1) / capacity }
+}
+
 pub fn level(sessions: Count, capacity: PositiveCount) -> Level {
+  claim result == level_for(sessions, capacity)
   claim (result == overloaded) == (sessions > capacity)
   claim if sessions <= capacity {
     (result - 1) * capacity < sessions * 100 <= result * capacity

@@ -72,6 +72,10 @@ pub spec fn always_has_room(backends: [Backend], drains: [Drain]) -> Bool {
 
 // What a backend that's in service holds at a step.
 pub spec fn held(backends: [Backend], drains: [Drain], survivor: Backend, at: Size) -> Int {
+  claim result >= survivor.sessions
+
+  prove load_out(drains, at) >= 0
+
   with_share(survivor, load_out(drains, at), spare_in_service(backends, drains, at))
 }
 
