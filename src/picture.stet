@@ -4,13 +4,12 @@ import unicode
 import ./drain { Drain, Timing }
 import ./heat { Level }
 import ./load
+import ./plot { Axis, Patch }
 import ./pool { Backend }
 import ./report
 import ./schedule
-import ./strips
 
 const margin = 32
-const plot_width = 900
 const plot_top = 124
 const row_height = 40
 const strip_height = 26
@@ -23,12 +22,6 @@ const faint_ink = "#9aa1b8"
 const draining_color = "#4fd1c5"
 const maintenance_color = "#7c869f"
 
-// Places the job's steps across the page.
-data Axis { left: Int, steps: Size }
-
-// Edges go on whole pixels, so that neighbors meet without a seam.
-fn Axis.x(self, step: Int) -> Int { @left + step * plot_width / @steps }
-
 pub fn svg(backends: [Backend], drains: [Drain], timing: Timing) -> Text {
   require not drains.is_empty()
   proved require load.always_has_room(backends, drains)
@@ -40,16 +33,15 @@ pub fn svg(backends: [Backend], drains: [Drain], timing: Timing) -> Text {
   }
 
   plot_bottom = plot_top + drains.size * row_height
-  width = axis.left + plot_width + margin + 8
+  width = axis.left + plot.width + margin + 8
   height = plot_bottom + 84
 
-  column_steps = axis.steps.ceil_div(plot_width)
   var rows = List<Html>()
-  for row, levels in strips.levels(backends, drains, column_steps) {
+  for row, patches in plot.patches(backends, drains, axis) {
     rows.push("""
       <g transform="translate(0 {plot_top + row * row_height})">
       <text x="{axis.left - 12}" y="18" text-anchor="end" font-family="monospace" font-size="13" fill="{ink}">{drains[row].backend.name}</text>
-      <g class="strip">{strip(levels, column_steps, axis)}</g>
+      <g class="strip">{strip(patches)}</g>
       {phase_bars(drains[row], axis)}
       </g>
 
@@ -71,16 +63,8 @@ pub fn svg(backends: [Backend], drains: [Drain], timing: Timing) -> Text {
   picture.xml()
 }
 
-// One rectangle for each run of columns that have the same level.
-fn strip(levels: [Level], column_steps: Size, axis: Axis) -> List<Html> {
-  var rectangles = List<Html>(), from = 0
-  for run in levels.chunks_by(level => level) {
-    to = min(from + run.size * column_steps, axis.steps)
-    rectangles.push(block(axis.x(from), axis.x(to), 0, strip_height, heat_fill(run[0])))
-    from = to
-  }
-
-  rectangles
+fn strip(patches: [Patch]) -> List<Html> {
+  patches.map(patch => block(patch.left, patch.right, 0, strip_height, heat_fill(patch.level)))
 }
 
 // These go below the strip, since anything drawn over it would change its heat.
@@ -122,7 +106,7 @@ const round_seconds = [
 
 // The shortest round interval that leaves room for its labels.
 fn tick_seconds(total_seconds: Size) -> Int {
-  shortest = total_seconds.ceil_div(plot_width / min_tick_gap)
+  shortest = total_seconds.ceil_div(plot.width / min_tick_gap)
   if round_seconds.first_where(seconds => seconds >= shortest) is some(seconds) { return seconds }
 
   var days = day

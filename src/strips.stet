@@ -16,7 +16,7 @@ pub spec fn sessions_on(backends: [Backend], drains: [Drain], drain: Drain, at: 
   }
 }
 
-spec fn heat_at(backends: [Backend], drains: [Drain], drain: Drain, at: Size) -> Int {
+pub spec fn heat_at(backends: [Backend], drains: [Drain], drain: Drain, at: Size) -> Int {
   heat.level_for(sessions_on(backends, drains, drain, at), drain.backend.capacity)
 }
 
@@ -26,6 +26,10 @@ spec fn peak(backends: [Backend], drains: [Drain], drain: Drain, from: Int, to: 
   claim result >= 0
   claim every at: Size {
     if from <= at < to { heat_at(backends, drains, drain, at) <= result }
+  }
+
+  claim result == 0 or any at: Size {
+    from <= at < to and heat_at(backends, drains, drain, at) == result
   }
 
   if to <= from or to == 0 { return 0 }
