@@ -1,3 +1,7 @@
+import time
+import ./decay
+import ./reader
+
 const timing = Timing { step: 1m, maintenance: 1m, cutoff: 1 }
 
 fn draw(names: [Str], half_life: pool.HalfLife) -> Text {
@@ -54,6 +58,59 @@ test "a name can't add markup, break the XML or run off the page" {
   expect picture.contains(">&lt;script&gt;&amp;\u{fffd}</text>")
   expect picture.contains(">{"x".repeat(200)}</text>")
   expect between(picture, `width="`, `"`) == "{32 + 200 * 8 + 12 + 900 + 40}"
+}
+
+test "each of the legend's colors is the strips' color for its load, and brighter than the last" {
+  drawing = reader.read(draw(["a", "b"], 1m))
+  colors = drawing.legend()
+  expect colors == List.filled_by(heat.overloaded + 1, level => heat_fill(level))
+  expect (colors[0], colors[60], colors[100], colors[101])
+    == ("#141a38", "#db4a4c", "#fce45c", "#ffffff")
+  for level in 1..colors.size {
+    expect reader.luminance(colors[level]) > reader.luminance(colors[level - 1])
+  }
+
+  line = drawing.scan(drawing.label("over capacity").y - 4)
+  for percent in [0, 25, 50, 75, 100] {
+    label = drawing.label("{percent}%")
+    expect (line[label.x], label.anchor) == (colors[percent], "middle")
+  }
+
+  expect line[drawing.label("draining").x - 12] == draining_color
+  expect line[drawing.label("in maintenance").x - 12] == maintenance_color
+}
+
+test "each time label stands at its time along the strips" (
+  half_life: pool.HalfLife,
+  step: decay.StepLength,
+) {
+  backends = ["a", "b"].map(name => Backend { name, capacity: 16, sessions: 8, half_life })
+  stepped = Timing { ..timing, step }
+  drains = schedule.plan(backends, stepped)
+  total = schedule.finish(drains) * step.seconds()
+  drawing = reader.read(svg(backends, drains, stepped))
+
+  colors = drawing.legend()
+  left =
+    drawing.scan(drawing.label("a").y).find_where(fill => colors.has(fill)) else panic("no strip")
+  zero = drawing.label("0s")
+  labels = drawing.labels.filter(label => label.y == zero.y)
+  expect 3 <= labels.size <= 11
+
+  interval = seconds_in(labels[1].text)
+  grid = drawing.scan(zero.y + 8)
+  for index, label in labels {
+    expect seconds_in(label.text) == index * interval
+    expect (label.x, label.anchor) == (left + index * interval * 900 / total, "middle")
+    expect grid[label.x] != grid[0]
+  }
+
+  expect grid.count(fill => fill != grid[0]) == labels.size
+  expect (labels.size - 1) * interval <= total < labels.size * interval
+}
+
+fn seconds_in(label: Str) -> Int {
+  (time.parse_duration(label.replace(" ", "")) else panic("{label} isn't a time")).seconds()
 }
 
 expect [1, 600, 601, 10_500, 30 * day, 1000 * day].map(total => tick_seconds(total))
