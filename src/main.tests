@@ -1,5 +1,7 @@
 // These tests run the real main on a simulated machine.
 import server/scenarios { CommandResult, read_file, run_command }
+import ./model { Server }
+import ./reader { Drawing }
 
 const header = "name,capacity,sessions,half_life\n"
 const three = header + "c,100,20,1m\nb,100,30,1m\na,100,40,1m\n"
@@ -103,4 +105,95 @@ test "a picture that can't be saved exits with 3" with scenarios {
     expect run_command("pool.csv -o nowhere/a.svg")
       == complaint(3, "the picture wasn't saved: \"nowhere/a.svg\": no such file or folder")
   })
+}
+
+type Small = Int where 1 <= it <= 8
+data Sample { capacity: Small, sessions: Small, half_life: Small }
+type Samples = List<Sample> where 2 <= it.size <= 6
+
+test "the schedule and the saved picture show the simulated job" (
+  samples: Samples,
+  step: Small,
+  maintenance: Small,
+  cutoff: Small,
+) with scenarios {
+  backends = List.filled_by(samples.size, index => Backend {
+    name: "web-{index}",
+    capacity: 60 + samples[index].capacity * 20,
+    sessions: (samples[index].sessions - 1) * 16,
+    half_life: samples[index].half_life * 12.5s,
+  })
+
+  expect_simulated_job(backends, Timing {
+    step: step * 7s,
+    maintenance: (maintenance - 1) * 10s,
+    cutoff,
+  })
+}
+
+// The drains take 7 or 8 steps and never overlap, so these jobs have 899 to 902 steps, and so on.
+test "around 900 steps, a column goes from showing one step to the peak of several" with scenarios {
+  backends = [
+    Backend { name: "a", capacity: 16, sessions: 8, half_life: 1s },
+    Backend { name: "b", capacity: 16, sessions: 8, half_life: each(1s, 1.25s) },
+  ]
+  maintenance = each(446s, 447s, 896s, 897s, 1400s)
+  expect_simulated_job(backends, Timing { step: 1s, maintenance, cutoff: 1 })
+}
+
+test "in a long job with overlapping drains, each column shows its peak" with scenarios {
+  backends = [
+    Backend { name: "slow", capacity: 900, sessions: 700, half_life: 2m },
+    Backend { name: "spike", capacity: 400, sessions: 10, half_life: 300ms },
+    Backend { name: "over", capacity: 100, sessions: 130, half_life: 20s },
+    Backend { name: "idle", capacity: 700, sessions: 0, half_life: 1m },
+    Backend { name: "middling", capacity: 800, sessions: 300, half_life: 45s },
+  ]
+  expect_simulated_job(backends, Timing { step: 1s, maintenance: each(0s, 1s, 500s), cutoff: 2 })
+}
+
+fn expect_simulated_job(backends: [Backend], timing: Timing) {
+  rows = backends.map(b => "{b.name},{b.capacity},{b.sessions},{b.half_life}\n").join("")
+  options = "--step {timing.step} --maintenance {timing.maintenance} --cutoff {timing.cutoff}"
+  with_tool(() => {
+    outcome = run_command("- {options}", input: header + rows)
+    servers = model.simulate_job(backends, timing) else {
+      expect outcome.exit_code == 1
+      return
+    }
+
+    finish = servers.map(server => server.times()[2]).max() else panic("there are servers")
+    lines = outcome.stdout.lines()
+    expect outcome.exit_code == 0
+    expect lines[0] == "Draining {servers.size} backends takes {elapsed(finish, timing)}"
+    expect lines[4 + servers.size] == ""
+
+    drawing = reader.read(read_file("drain.svg") else panic("there's no picture"))
+    for turn, server in servers {
+      times = server.times().map(step => elapsed(step, timing))
+      counts = ([server.at_start] + server.gate).map(count => count.with_commas())
+      expect lines[4 + turn].words().list().join(" ")
+        == (["{turn + 1}", server.backend.name] + times + counts).join(" ")
+      expect_strip(drawing, server, finish)
+    }
+  })
+}
+
+fn elapsed(steps: Int, timing: Timing) -> Text { report.span(steps * timing.step.seconds()) }
+
+// Beside the server's name, each pixel has the legend's color for the peak load in its column.
+fn expect_strip(drawing: Drawing, server: Server, finish: Int) {
+  legend = drawing.legend()
+  capacity = server.backend.capacity
+  var expected = List<Text>(), steps_done = 0
+  for column in server.history[..finish].chunks(finish.ceil_div(900)) {
+    peak = column.max() else panic("a column has steps")
+    steps_done += column.size
+    expect steps_done * 900 / finish > expected.size
+    expected.grow_to(steps_done * 900 / finish, legend[min((peak * 100).ceil_div(capacity), 101)])
+  }
+
+  left = drawing.label("0s").x
+  name = drawing.label(server.backend.name)
+  expect drawing.scan(name.y)[left..left + 900] == expected
 }

@@ -8,13 +8,16 @@ type Small = Int where 1 <= it <= 8
 data Sample { capacity: Small, sessions: Small, half_life: Small }
 type Samples = List<Sample> where 2 <= it.size <= 9
 
-data Server {
+pub data Server {
   backend: Backend,
   held: Int,
   start: Int? = none,
   at_start: Int = 0,
   drained: Int? = none,
+  back: Int? = none,
   is_out: Bool = false,
+  gate: List<Int> = [],     // the lingering sessions, moved load and room as its drain starts
+  history: List<Int> = [],  // what it holds at each step
 }
 
 fn projected(sessions: Int, half_life: Duration, elapsed: Duration) -> Int {
@@ -33,16 +36,16 @@ fn steps_to_drain(backend: Backend, timing: Timing) -> Int {
 
 fn spare(server: Server) -> Int { max(0, server.backend.capacity - server.backend.sessions) }
 
-// Returns a line for each drain in order, or none if the job gets stuck.
-fn simulate_job(backends: [Backend], timing: Timing) -> List<Text>? {
+// Returns the servers in the order that they drain, or none if the job gets stuck.
+pub fn simulate_job(backends: [Backend], timing: Timing) -> List<Server>? {
   var servers = backends
     .sorted_by(backend => -steps_to_drain(backend, timing))
     .map(backend => Server { backend, held: backend.sessions })
-  var lines: List<Text> = List.filled(servers.size, ""), turn = 0, now = 0
+  var turn = 0, now = 0
   demand = backends.sum(backend => Int(backend.sessions))
 
   while turn < servers.size or servers.any(server => server.is_out) {
-    for index, edit server in servers {
+    for edit server in servers {
       if server.is_out and server.start is some(start) {
         if server.drained is none {
           server.held =
@@ -55,7 +58,7 @@ fn simulate_job(backends: [Backend], timing: Timing) -> List<Text>? {
 
         if server.drained is some(drained) and timing.step * (now - drained) >= timing.maintenance {
           server.is_out = false
-          lines[index] = "{server.backend.name} {server.at_start} {start}-{drained}-{now}"
+          server.back = now
         }
       }
     }
@@ -65,11 +68,14 @@ fn simulate_job(backends: [Backend], timing: Timing) -> List<Text>? {
       survivors = servers.filter(server => not server.is_out and server.backend.name != next)
       lingering = servers.filter(server => server.is_out).sum(server => server.held)
       if lingering + demand <= survivors.sum(server => Int(server.backend.capacity)) {
+        own = survivors.sum(server => Int(server.backend.sessions))
+        room = survivors.sum(server => server.backend.capacity - server.backend.sessions)
         servers[turn] = Server {
           ..servers[turn],
           start: now,
           at_start: servers[turn].held,
           is_out: true,
+          gate: [lingering, demand - own, room],
         }
 
         turn += 1
@@ -86,10 +92,16 @@ fn simulate_job(backends: [Backend], timing: Timing) -> List<Text>? {
       server.held = server.backend.sessions + share
     }
 
+    for edit server in servers { server.history.push(server.held) }
     now += 1
   }
 
-  lines
+  servers
+}
+
+// The steps at which its drain starts, its drain ends, and it's back.
+pub fn Server.times(self) -> List<Int> {
+  [@start, @drained, @back].map(step => step else panic("the job is over"))
 }
 
 test "the plan matches a minute-by-minute simulation" (
@@ -132,6 +144,6 @@ fn expect_same_plan(backends: [Backend], timing: Timing) {
   }
 
   drains = schedule.plan(backends, timing)
-  expect drains.map(d => "{d.backend.name} {d.curve.sessions} {d.start}-{d.drained}-{d.back}")
-    == expected
+  expect drains.map(d => "{d.backend.name} {d.curve.sessions} {[d.start, d.drained, d.back]}")
+    == expected.map(server => "{server.backend.name} {server.at_start} {server.times()}")
 }
