@@ -6,6 +6,8 @@ import ./scaling { scaled }
 pub type StepLength = Duration
   where 1s <= it <= year and it.round_down(1s) == it, "has to be whole seconds, from 1s to 365d"
 
+const max_halvings = 30
+
 // After a time t, `sessions * 2^(-t / half_life)` sessions are left.
 pub data Curve { sessions: Count, half_life: HalfLife, step: StepLength }
 
@@ -41,6 +43,12 @@ pub fn Curve.count_after(self, age: Int) -> Count {
   proof rounds_up(self, @sessions - 1, age)
   proof starts_full(self, age)
   if @sessions == 0 or age <= 0 { return @sessions }
+
+  // After this many half-lives any count is down to 1, so the time below can't overflow.
+  if age > max_halvings * @half_life.micros() / @step.micros() {
+    proof runs_out(self, age)
+    return 1
+  }
 
   // Floats only make a first guess, which can be off by one either way.
   halvings = F64(age) * F64(@step.micros()) / F64(@half_life.micros())
@@ -102,6 +110,19 @@ proof fn starts_full(curve: Curve, age: Int) {
 
   rounds_up(curve, curve.rounded_up(age), age)
   powers.powers_keep_order(curve.sessions, curve.rounded_up(age), curve.half_life.micros())
+}
+
+proof fn runs_out(curve: Curve, age: Int) {
+  require age * curve.step.micros() >= max_halvings * curve.half_life.micros()
+
+  claim curve.rounded_up(age) <= 1
+
+  half_life = curve.half_life.micros()
+  rounds_up(curve, 1, age)
+  shift_is_power(max_halvings)
+  power_grows_with_base(curve.sessions, Int(2).power(max_halvings), half_life)
+  power_of_power(2, max_halvings, half_life)
+  power_grows_with_exponent(2, max_halvings * half_life, age * curve.step.micros())
 }
 
 pub proof fn count_never_rises(curve: Curve, age: Int, later: Int) {

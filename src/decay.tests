@@ -52,6 +52,10 @@ test "a backend with no sessions stays at zero" {
   expect Curve { sessions: 0, half_life: 1m, step: 1m }.count_after(each(0, 1, 1000)) == 0
 }
 
+test "a count stays at 1, however long it's left" (curve: Curve) {
+  expect curve.count_after(each(1_000_000_000, Int.max_value())) == min(curve.sessions, 1)
+}
+
 test "the extremes of each range" {
   slowest = Curve { sessions: 1_000_000_000, half_life: 365 * 24h, step: 1s }
   expect slowest.count_after(1) == 999_999_979
