@@ -1,4 +1,5 @@
 import big { Nat }
+import ./pool { PositiveCount }
 
 type Exponent = Int where 1 <= it <= 200
 
@@ -34,4 +35,11 @@ test "near ties are settled, including those that are too close for a word" {
   }
 
   expect too_close > 10
+}
+
+// Otherwise the answers would still be right, but a large pool would be many times slower.
+test "a word settles what isn't a near tie, even at the largest exponent" (right: PositiveCount) {
+  exponent = 31_536_000_000_000
+  expect word_bounds.try_compare(2 * right - 1, right, exponent, exponent) == true
+  expect word_bounds.try_compare(2 * right + 1, right, exponent, exponent) == false
 }

@@ -1,7 +1,8 @@
-// The same bounds as in big_bounds, in a machine word each, which is far quicker.
+// Bounds on a power, as in big_bounds, but in a machine word each, which is far quicker.
 import ./scaling { scaled }
 
-const bits = 62
+const bits = 60
+const least_bits = bits - 2
 
 // A number from `low * 2^shift` to `high * 2^shift`.
 data Bounds { low: Digits, high: Digits, shift: Size }
@@ -96,23 +97,29 @@ fn power(base: Bounds, exponent: Size) -> Bounds {
   square.times(base)
 }
 
-// Keeps the product's first `bits` bits, and rounds outward.
-fn Bounds.times(self, other: Bounds) -> Bounds {
+// Keeps the product's first `bits` bits, and rounds outward. Digits always have about that many, so
+// most of the rest can be dropped by a constant shift, which is much quicker on an i128.
+inline fn Bounds.times(self, other: Bounds) -> Bounds {
   claim result.least() <= @least() * other.least()
   claim result.most() >= @most() * other.most()
 
-  low = i128(@low) * other.low
-  high = i128(@high) * other.high
-  dropped = Int(high >> bits).bit_width()
-  proof scaling.multiplies(@low, @shift, other.low, other.shift)
-  proof scaling.multiplies(@high, @shift, other.high, other.shift)
-  proof scaling.rounds_outward(low, @shift + other.shift, dropped)
-  proof scaling.rounds_outward(high, @shift + other.shift, dropped)
-  Bounds {
-    low: Int(shift_down(low, dropped)),
-    high: Int(shift_up(high, dropped)),
-    shift: @shift + other.shift + dropped,
+  low = Int((i128(@low) * other.low) >> least_bits)
+  high = Int((i128(@high) * other.high) >> least_bits)
+  excess = (high >> bits).bit_width()
+  shift = @shift + other.shift
+  proof {
+    scaling.multiplies(@low, @shift, other.low, other.shift)
+    scaling.multiplies(@high, @shift, other.high, other.shift)
+    shift_is_power(least_bits)
+    shift_is_power(excess)
+    scaling.rounds_outward(@low * other.low, shift, least_bits)
+    scaling.rounds_outward(low, shift + least_bits, excess)
+    scaling.rounds_outward(@high * other.high + 1, shift, least_bits)
+    scaling.keeps_order(@high * other.high, @high * other.high + 1, shift)
+    scaling.rounds_outward(high + 1, shift + least_bits, excess)
   }
+
+  Bounds { low: low >> excess, high: (high >> excess) + 1, shift: shift + least_bits + excess }
 }
 
 fn is_at_most(left: Digits, left_shift: Size, right: Digits, right_shift: Size) -> Bool {
@@ -126,18 +133,16 @@ fn is_at_most(left: Digits, left_shift: Size, right: Digits, right_shift: Size) 
   }
 }
 
-fn shift_down(number: i128, places: Size) -> i128 {
-  require number >= 0
+fn shift_down(number: Digits, places: Size) -> Int {
   claim result == scaling.down(number, places)
 
   proof shift_is_power(places)
-  proof shift_is_power(127)
-  proof power_grows_with_exponent(2, 127, places)
-  if places < 127 { number >> places } else { 0 }
+  proof shift_is_power(63)
+  proof power_grows_with_exponent(2, 63, places)
+  if places < 63 { number >> places } else { 0 }
 }
 
-fn shift_up(number: i128, places: Size) -> i128 {
-  require number >= 0
+fn shift_up(number: Digits, places: Size) -> Int {
   claim result == scaling.up(number, places)
 
   if number == 0 { 0 } else { shift_down(number - 1, places) + 1 }
