@@ -17,8 +17,6 @@ pub fn try_compare(left: Size, right: Size, exponent: Size, doublings: Size, bit
 
   a = power(left, exponent, bits)
   b = power(right, exponent, bits)
-  proof scaling.keeps_order(b.least(), right.power(exponent), doublings)
-  proof scaling.keeps_order(right.power(exponent), b.most(), doublings)
   proof scaling.shifts_add(b.low.value(), b.shift, doublings)
   proof scaling.shifts_add(b.high.value(), b.shift, doublings)
   if is_at_most(a.high, a.shift, b.low, b.shift + doublings) { return true }
@@ -34,14 +32,6 @@ fn power(base: Size, exponent: Size, bits: Size) -> Bounds {
   root = power(base, exponent / 2, bits)
   square = root.times(root, bits)
   proof power_of_sum(base, exponent / 2, exponent / 2)
-  proof scaling.products_keep_order(
-    root.least(),
-    base.power(exponent / 2),
-    root.most(),
-    root.least(),
-    base.power(exponent / 2),
-    root.most(),
-  )
   if exponent % 2 == 0 { return square }
   proof scaling.products_keep_order(
     square.least(),

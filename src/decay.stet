@@ -6,7 +6,7 @@ import ./scaling { scaled }
 pub type StepLength = Duration
   where 1s <= it <= year and it.round_down(1s) == it, "has to be whole seconds, from 1s to 365d"
 
-const max_halvings = 30
+const max_halvings = 30  // 2^30 is more than any count.
 
 // After a time t, `sessions * 2^(-t / half_life)` sessions are left.
 pub data Curve { sessions: Count, half_life: HalfLife, step: StepLength }
@@ -40,7 +40,6 @@ pub fn Curve.count_after(self, age: Int) -> Count {
   claim min(1, @sessions) <= result <= @sessions
   claim if age <= 0 { result == @sessions }
 
-  proof rounds_up(self, @sessions - 1, age)
   proof starts_full(self, age)
   if @sessions == 0 or age <= 0 { return @sessions }
 
@@ -55,11 +54,7 @@ pub fn Curve.count_after(self, age: Int) -> Count {
   var count: PositiveCount =
     (F64(@sessions) * (-halvings).exp2()).ceil().to_int_clamped(1, @sessions)
   while not @has_reached(count, age) { count += 1 }
-  while count > 1 and @has_reached(count - 1, age) {
-    invariant @rounded_up(age) <= count
-
-    count -= 1
-  }
+  while count > 1 and @has_reached(count - 1, age) { count -= 1 }
 
   count
 }
@@ -95,12 +90,7 @@ pub proof fn rounds_up(curve: Curve, count: Int, age: Int) {
   if count >= 0 {
     least = curve.rounded_up(age)
     half_life = curve.half_life.micros()
-    power_grows_with_base(0, curve.sessions, half_life)
-    prove curve.is_down_to(least, age)
-    if least <= count {
-      power_grows_with_base(least, count, half_life)
-      scaling.keeps_order(least.power(half_life), count.power(half_life), age * curve.step.micros())
-    }
+    if least <= count { power_grows_with_base(least, count, half_life) }
   }
 }
 
@@ -108,7 +98,6 @@ proof fn starts_full(curve: Curve, age: Int) {
   claim curve.rounded_up(age) >= min(1, curve.sessions)
   claim if age <= 0 { curve.rounded_up(age) == curve.sessions }
 
-  rounds_up(curve, curve.rounded_up(age), age)
   powers.powers_keep_order(curve.sessions, curve.rounded_up(age), curve.half_life.micros())
 }
 
@@ -118,8 +107,6 @@ proof fn runs_out(curve: Curve, age: Int) {
   claim curve.rounded_up(age) <= 1
 
   half_life = curve.half_life.micros()
-  rounds_up(curve, 1, age)
-  shift_is_power(max_halvings)
   power_grows_with_base(curve.sessions, Int(2).power(max_halvings), half_life)
   power_of_power(2, max_halvings, half_life)
   power_grows_with_exponent(2, max_halvings * half_life, age * curve.step.micros())
@@ -131,8 +118,6 @@ pub proof fn count_never_rises(curve: Curve, age: Int, later: Int) {
   claim curve.rounded_up(later) <= curve.rounded_up(age)
 
   count = curve.rounded_up(age)
-  rounds_up(curve, count, age)
   rounds_up(curve, count, later)
-  power_grows_with_base(0, count, curve.half_life.micros())
   power_grows_with_exponent(2, max(age * curve.step.micros(), 0), later * curve.step.micros())
 }

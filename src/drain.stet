@@ -19,7 +19,6 @@ pub fn Drain.new(backend: Backend, sessions: Count, start: Size, timing: Timing)
   curve = Curve { sessions, half_life: backend.half_life, step: timing.step }
   drained = start + max(1, curve.steps_until(timing.cutoff))
   back = drained + timing.maintenance.micros().ceil_div(timing.step.micros())
-  proof decay.count_never_rises(curve, 0, 1)
   Drain { backend, curve, start, drained, back }
 }
 

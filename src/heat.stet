@@ -73,7 +73,6 @@ pub proof fn heavier_is_never_cooler(
   claim brightness[level(light, light_capacity)] <= brightness[level(heavy, heavy_capacity)]
 
   levels_keep_order(light, light_capacity, heavy, heavy_capacity)
-  rising_is_in_order(brightness, level(light, light_capacity), level(heavy, heavy_capacity))
 }
 
 pub proof fn levels_keep_order(
@@ -88,27 +87,11 @@ pub proof fn levels_keep_order(
 
   if heavy <= heavy_capacity {
     percent = level_for(heavy, heavy_capacity)
-    prove heavy * 100 <= percent * heavy_capacity and percent <= 100
-    mul_monotonic(heavy * 100, percent * heavy_capacity, light_capacity)
     prove light * 100 * heavy_capacity <= percent * light_capacity * heavy_capacity
-    prove light * 100 <= percent * light_capacity
-    prove light <= light_capacity
   }
 }
 
+// Compares the brightness of two levels' colors.
 pub spec fn is_no_darker(heat: Level, other: Level) -> Bool {
   brightness[heat] >= brightness[other]
-}
-
-pub proof fn hotter_is_no_darker(heat: Level, other: Level) {
-  require heat >= other
-
-  claim is_no_darker(heat, other)
-
-  rising_is_in_order(brightness, other, heat)
-}
-
-proof fn rising_is_in_order(values: Rising, low: Level, high: Level) {
-  require low <= high
-  claim values[low] <= values[high]
 }

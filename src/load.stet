@@ -84,15 +84,12 @@ spec fn with_share(survivor: Backend, moved: Int, spare: Int) -> Int {
   survivor.sessions + (headroom(survivor) * moved + spare - 1) / spare
 }
 
+// This is a loop because a proof can't assume that `lingering` returns inside a `sum`.
 fn count_lingering(drains: [Drain], at: Size) -> Int {
   claim result == lingering_total(drains, at)
 
   var total = 0
-  for turn, drain in drains {
-    invariant total == lingering_total(drains[..turn], at)
-
-    total += drain.lingering(at)
-  }
+  for drain in drains { total += drain.lingering(at) }
 
   total
 }
@@ -158,13 +155,3 @@ pub proof fn capacity_gives_room(backends: [Backend], order: [Backend], drains: 
 }
 
 spec fn excess(backend: Backend) -> Int { max(backend.sessions - backend.capacity, 0) }
-
-pub proof fn share_fits(backends: [Backend], drains: [Drain], survivor: Backend, at: Size) {
-  require has_room(backends, drains, at)
-
-  claim survivor.sessions
-    <= held(backends, drains, survivor, at)
-    <= max(survivor.capacity, survivor.sessions)
-
-  prove load_out(drains, at) >= 0
-}

@@ -48,11 +48,9 @@ pub fn patches(backends: [Backend], drains: [Drain], axis: Axis) -> List<List<Pa
   }
 
   column_steps = axis.steps.ceil_div(width)
-  prove column_steps == axis.column_steps()
   var rows = List<List<Patch>>()
   for row, levels in strips.levels(backends, drains, column_steps) {
     invariant rows.size == row
-    invariant every strip in rows { spans(strip, axis.left, axis.left + width) }
     invariant every done, strip in rows {
       every patch in strip { shows_load(patch, backends, drains, drains[done], axis) }
     }
@@ -107,12 +105,6 @@ fn merge_columns(levels: [Level], column_steps: Size, axis: Axis) -> List<Patch>
   var strip = List<Patch>(), left = axis.left
   for column, level in levels {
     invariant left == axis.edge(column) and spans(strip, axis.left, left)
-    invariant every patch in strip { patch.right <= left }
-    invariant every patch in strip {
-      every other in 0..levels.size {
-        if patch.covers(other, axis) { patch.level == levels[other] }
-      }
-    }
 
     right = axis.x(min((column + 1) * column_steps, axis.steps))
     prove right == axis.edge(column + 1)
@@ -127,7 +119,6 @@ fn merge_columns(levels: [Level], column_steps: Size, axis: Axis) -> List<Patch>
       }
     } by {
       edges_are_in_order(axis, other + 1, column)
-      edges_are_in_order(axis, column + 1, other)
     }
 
     if strip.last() is some(last) and last.level == level {
@@ -168,13 +159,11 @@ pub proof fn heavier_is_never_drawn_cooler(
 
   claim heat.is_no_darker(heavy_patch.level, light_patch.level)
 
-  prove strips.heat_at(backends, drains, heavy, at) <= heavy_patch.level
   prove every step: Size {
     if column * axis.column_steps() <= step < min((column + 1) * axis.column_steps(), axis.steps) {
       strips.heat_at(backends, drains, light, step) <= strips.heat_at(backends, drains, heavy, at)
     }
   } by {
-    prove step / axis.column_steps() == column
     heat.levels_keep_order(
       strips.sessions_on(backends, drains, light, step),
       light.backend.capacity,
@@ -182,8 +171,6 @@ pub proof fn heavier_is_never_drawn_cooler(
       heavy.backend.capacity,
     )
   }
-
-  heat.hotter_is_no_darker(heavy_patch.level, light_patch.level)
 }
 
 // So no column's heat is squeezed out of the picture.

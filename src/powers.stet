@@ -36,11 +36,7 @@ proof fn roots_keep_order(left: Int, right: Int, exponent: Int, doublings: Int, 
     == (left.power(exponent * root) <= scaled(right.power(exponent * root), doublings * root))
 
   power_of_power(left, exponent, root)
-  power_of_power(right, exponent, root)
-  power_of_power(2, doublings, root)
   power_of_product(right.power(exponent), Int(2).power(doublings), root)
-  power_grows_with_base(0, left, exponent)
-  power_grows_with_base(0, right, exponent)
   powers_keep_order(left.power(exponent), scaled(right.power(exponent), doublings), root)
 }
 
@@ -50,6 +46,4 @@ pub proof fn powers_keep_order(a: Int, b: Int, exponent: Int) {
   claim (a <= b) == (a.power(exponent) <= b.power(exponent))
 
   if exponent > 1 { powers_keep_order(a, b, exponent - 1) }
-  power_grows_with_base(0, a, exponent - 1)
-  power_grows_with_base(0, b, exponent - 1)
 }

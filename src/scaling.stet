@@ -21,8 +21,6 @@ pub proof fn keeps_order(a: Int, b: Int, shift: Int) {
 pub proof fn shifts_add(digits: Int, first: Int, second: Int) {
   require first >= 0, second >= 0
   claim scaled(scaled(digits, first), second) == scaled(digits, first + second)
-
-  power_of_sum(2, first, second)
 }
 
 pub proof fn multiplies(a: Int, a_shift: Int, b: Int, b_shift: Int) {
@@ -44,8 +42,6 @@ pub proof fn rounds_outward(digits: Int, shift: Int, places: Int) {
 
   shifts_add(down(digits, places), places, shift)
   shifts_add(up(digits, places), places, shift)
-  keeps_order(scaled(down(digits, places), places), digits, shift)
-  keeps_order(digits, scaled(up(digits, places), places), shift)
 }
 
 // Two numbers can be compared by dropping bits from one, and never adding any.
@@ -60,9 +56,7 @@ pub proof fn compares(a: Int, a_shift: Int, b: Int, b_shift: Int) {
 
   if a_shift >= b_shift {
     shifts_add(a, a_shift - b_shift, b_shift)
-    keeps_order(scaled(a, a_shift - b_shift), b, b_shift)
   } else {
     shifts_add(b, b_shift - a_shift, a_shift)
-    keeps_order(a, scaled(b, b_shift - a_shift), a_shift)
   }
 }

@@ -127,14 +127,6 @@ proof fn room_prevents_overload(backends: [Backend], drains: [Drain]) {
   require always_has_room(backends, drains)
 
   claim overloads_nobody(backends, drains)
-
-  prove every at: Size {
-    every backend in backends {
-      load.held(backends, drains, backend, at) <= max(backend.capacity, backend.sessions)
-    }
-  } by {
-    load.share_fits(backends, drains, backend, at)
-  }
 }
 
 fn require_spare_capacity(backends: [Backend]) {

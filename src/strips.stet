@@ -202,10 +202,6 @@ proof fn cools_between_changes(
   claim heat_at(backends, drains, drain, at) <= heat_at(backends, drains, drain, before)
 
   prove every each in drains { each.is_away(at) == each.is_away(before) }
-  prove load.load_out(drains, at) == load.load_out(drains, before)
-  prove load.spare_in_service(backends, drains, at)
-    == load.spare_in_service(backends, drains, before)
 
   if drain.is_away(at) { lingering_never_rises(drain, before, at) }
-  prove sessions_on(backends, drains, drain, at) <= sessions_on(backends, drains, drain, before)
 }

@@ -78,19 +78,6 @@ fn power(base: Bounds, exponent: Size) -> Bounds {
   square = root.times(root)
   proof power_of_sum(base.least(), exponent / 2, exponent / 2)
   proof power_of_sum(base.most(), exponent / 2, exponent / 2)
-  proof power_grows_with_base(0, base.most(), exponent / 2)
-  proof product_grows(
-    root.least(),
-    base.least().power(exponent / 2),
-    root.least(),
-    base.least().power(exponent / 2),
-  )
-  proof product_grows(
-    base.most().power(exponent / 2),
-    root.most(),
-    base.most().power(exponent / 2),
-    root.most(),
-  )
   if exponent % 2 == 0 { return square }
   proof mul_monotonic(square.least(), base.least().power(exponent - 1), base.least())
   proof mul_monotonic(base.most().power(exponent - 1), square.most(), base.most())
@@ -115,7 +102,6 @@ inline fn Bounds.times(self, other: Bounds) -> Bounds {
     scaling.rounds_outward(@low * other.low, shift, least_bits)
     scaling.rounds_outward(low, shift + least_bits, excess)
     scaling.rounds_outward(@high * other.high + 1, shift, least_bits)
-    scaling.keeps_order(@high * other.high, @high * other.high + 1, shift)
     scaling.rounds_outward(high + 1, shift + least_bits, excess)
   }
 
@@ -137,8 +123,6 @@ fn shift_down(number: Digits, places: Size) -> Int {
   claim result == scaling.down(number, places)
 
   proof shift_is_power(places)
-  proof shift_is_power(63)
-  proof power_grows_with_exponent(2, 63, places)
   if places < 63 { number >> places } else { 0 }
 }
 
