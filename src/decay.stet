@@ -63,6 +63,13 @@ pub fn Curve.count_after(self, age: Int) -> Count {
 pub fn Curve.steps_until(self, count: PositiveCount) -> Size {
   claim @rounded_up(result) <= count
   claim result == 0 or @rounded_up(result - 1) > count
+  claim every age: Size { (@rounded_up(age) <= count) == (age >= result) } by {
+    if age >= result {
+      count_never_rises(self, result, age)
+    } else {
+      count_never_rises(self, age, result - 1)
+    }
+  }
 
   if count >= @sessions { return 0 }
 

@@ -13,6 +13,7 @@ pub data CannotSpare { name: Text, sessions: Int, others_capacity: Int }
 pub fn plan(backends: [Backend], timing: Timing) -> List<Drain> {
   claim fails == any backend in backends { not can_spare(backends, backend) }
   claim if succeeds { is_permutation(result.map(drain => drain.backend), backends) }
+  claim if succeeds { is_slowest_first(result.map(drain => drain.backend), timing) }
   claim if succeeds {
     every turn in 0..result.size { starts_on_time(backends, result, turn) }
   }
@@ -74,8 +75,27 @@ pub fn plan(backends: [Backend], timing: Timing) -> List<Drain> {
 // The step at which the last backend is back in service.
 pub fn finish(drains: [Drain]) -> Size {
   claim every drain in drains { drain.back <= result }
+  claim if drains.is_empty() {
+    result == 0
+  } else {
+    any drain in drains { drain.back == result }
+  }
 
   drains.map(drain => drain.back).max() else 0
+}
+
+// By the time that a backend's own sessions would be down to the cutoff, so would the next one's.
+spec fn is_slowest_first(order: [Backend], timing: Timing) -> Bool {
+  every turn in 1..order.size {
+    every age: Size {
+      if is_quiet_after(order[turn - 1], age, timing) { is_quiet_after(order[turn], age, timing) }
+    }
+  }
+}
+
+spec fn is_quiet_after(backend: Backend, age: Size, timing: Timing) -> Bool {
+  curve = Curve { sessions: backend.sessions, half_life: backend.half_life, step: timing.step }
+  curve.rounded_up(age) <= timing.cutoff
 }
 
 spec fn can_spare(backends: [Backend], backend: Backend) -> Bool {
@@ -144,11 +164,13 @@ fn require_spare_capacity(backends: [Backend]) {
 // order.
 fn drain_order(backends: [Backend], timing: Timing) -> List<Backend> {
   claim is_permutation(result, backends)
+  claim is_slowest_first(result, timing)
 
-  backends.sorted_by(backend => {
-    curve = Curve { sessions: backend.sessions, half_life: backend.half_life, step: timing.step }
-    -curve.steps_until(timing.cutoff)
-  })
+  backends.sorted_by(backend => -own_curve(backend, timing).steps_until(timing.cutoff))
+}
+
+fn own_curve(backend: Backend, timing: Timing) -> Curve {
+  Curve { sessions: backend.sessions, half_life: backend.half_life, step: timing.step }
 }
 
 // Waiting never closes the gate, and it's open once every backend is back, so this can bisect.
