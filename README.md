@@ -26,27 +26,46 @@ pool is a CSV file, or `-` for standard input. A half-life has a unit, as in `90
 Each backend drains, has its maintenance, and returns to service. The next drain starts as soon as
 the survivors can hold the whole pool's sessions plus those that still linger, so drains can
 overlap. The slowest goes first, which isn't always the shortest possible job. NOTES.md has the
-model's details. A pool of 1,000 backends takes about 5 seconds, and one of 5,000 a few minutes.
+model's details. A pool of 1,000 backends takes 2 to 5 seconds, and one of 5,000 a few minutes.
 
 It exits with 1 if the pool can't spare one of its backends, 2 for bad input or options, and 3 if
 the picture or the schedule couldn't be written.
 
 ## What's proved
 
-- The plan has every backend exactly once.
+The proofs start from the pool as it was read, and cover every run that reaches an answer. They
+don't rule out a crash or a run that never ends, which is only tested. Sums and indexes are checked
+at run time.
+
+Counts
+- A draining backend's count is exactly the half-life's projection rounded up, however close that
+  is to a whole number. It never rises from one step to the next, and never goes below zero.
+
+The plan
+- It has every backend exactly once, slowest first.
 - Each drain starts at the first step after the previous start at which the lingering sessions and
   the moved load fit within the survivors' capacity.
+- Each drain begins with what its backend held a step earlier, and decays by that backend's
+  half-life. It ends at the first step after its start at which it's down to the cutoff, and until
+  then its sessions count as lingering. The backend returns after the fewest whole steps that cover
+  its maintenance, and the job ends when the last one is back.
 - At every step, the backends in service have the capacity for the pool's sessions, and the planner
   refuses a pool only if it lacks that capacity without some one backend.
-- A draining backend's count never rises from one step to the next, and never goes below zero.
-- A survivor's share of moved load never takes it over its capacity. That the moved load is within
-  the survivors' spare capacity, which this relies on, is checked on every call.
-- A heavier relative load never gets a darker color than a lighter one.
+- At every step, the moved load is within the survivors' spare capacity, and no survivor's share
+  takes it over its own. One that the file gives as over its capacity gets no more.
+
+The strips, as far as each rectangle's edges and heat level
+- A strip's rectangles span the plot with no gap or overlap, and every column has at least a pixel.
+- A rectangle's level is its backend's peak load in each column that it covers. A column is one
+  step, unless the job has more than 900.
+- A load never gets a darker color than a column, of any strip, whose relative load is never
+  heavier. That each level's color is no darker than the last is checked when the program is built.
 
 ## What's only tested
 
-- That a count is the half-life's projection rounded up, against exact arithmetic. The projection
-  uses floats, so a count within about a millionth of a whole number could round the other way.
-- The order, each drain's starting count, and when it ends and its backend returns, against a
-  minute-by-minute simulation. The proofs about the plan take those as given.
-- Reading the file, printing the schedule, and putting each color in its place in the picture.
+- Reading the file and the options, and that backends which tie keep the file's order.
+- Printing the schedule, and writing the rectangles as SVG beside the right names. Every printed
+  row, and every pixel along each saved strip, is read back and compared with a step-by-step
+  simulation, including for jobs whose columns cover several steps.
+- The legend's colors and the places of the time labels, which are read back from the picture, and
+  the bars for draining and maintenance, which are checked for one job.
