@@ -61,7 +61,11 @@ pub fn plan(backends: [Backend], timing: Timing) -> List<Drain> {
     // load.
     proof load.capacity_gives_room(backends, order, drains, max(start - 1, 0))
     sessions = Spread(backends, drains, max(start - 1, 0)).sessions_on(next)
-    drains.push(Drain(next, sessions, start, timing))
+    planned = Drain(next, sessions, start, timing)
+
+    // Without this step, the invariant about capacity takes a long search.
+    proof start_keeps_capacity(backends, drains, planned)
+    drains.push(planned)
   }
 
   prove every at: Size { load.has_room(backends, drains, at) } by {
@@ -200,6 +204,21 @@ fn earliest_start(backends: [Backend], earlier: [Drain], next: Backend) -> Size 
   }
 
   open
+}
+
+// What's out only comes back after a start, so capacity that's enough then is enough later.
+proof fn start_keeps_capacity(backends: [Backend], earlier: [Drain], next: Drain) {
+  require always_has_capacity(backends, earlier), fits(backends, earlier, next.backend, next.start)
+  require every drain in earlier { drain.start <= next.start }
+
+  claim always_has_capacity(backends, earlier + [next])
+
+  // Before the start nothing has changed, and after it waiting only helps.
+  prove every at: Size {
+    demand(backends) <= full_capacity(backends) - capacity_out(earlier + [next], at)
+  } by {
+    if at >= next.start { waiting_only_helps(earlier, next.start, at) }
+  }
 }
 
 proof fn waiting_only_helps(drains: [Drain], at: Size, later: Size) {
