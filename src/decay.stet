@@ -124,7 +124,5 @@ pub proof fn count_never_rises(curve: Curve, age: Int, later: Int) {
 
   claim curve.rounded_up(later) <= curve.rounded_up(age)
 
-  count = curve.rounded_up(age)
-  rounds_up(curve, count, later)
   power_grows_with_exponent(2, max(age * curve.step.micros(), 0), later * curve.step.micros())
 }

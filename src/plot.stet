@@ -117,8 +117,6 @@ fn merge_columns(levels: [Level], column_steps: Size, axis: Axis) -> List<Patch>
       } else {
         true
       }
-    } by {
-      edges_are_in_order(axis, other + 1, column)
     }
 
     if strip.last() is some(last) and last.level == level {
@@ -178,8 +176,4 @@ proof fn column_has_a_pixel(axis: Axis, column: Int) {
   require 0 <= column < axis.columns()
 
   claim axis.edge(column) < axis.edge(column + 1)
-}
-
-proof fn edges_are_in_order(axis: Axis, first: Int, second: Int) {
-  claim if 0 <= first <= second { axis.edge(first) <= axis.edge(second) }
 }

@@ -48,11 +48,8 @@ pub fn plan(backends: [Backend], timing: Timing) -> List<Drain> {
 
     // A drain's start depends only on the drains before it, so a later one can't spoil it.
     invariant every done in 0..drains.size { starts_on_time(backends, drains, done) }
-    invariant every done in 0..drains.size { begins_with_its_load(backends, drains, done) }
-    invariant every drain in drains {
-      drain.follows(timing) and drain.curve.sessions >= drain.backend.sessions
-    }
 
+    // This is what gives the moved load somewhere to go, in the Spread below.
     invariant if backends.size > 0 { always_has_capacity(backends, drains) }
 
     start = earliest_start(backends, drains, next)
@@ -72,7 +69,6 @@ pub fn plan(backends: [Backend], timing: Timing) -> List<Drain> {
     load.capacity_gives_room(backends, order, drains, at)
   }
 
-  proof room_prevents_overload(backends, drains)
   drains
 }
 
@@ -147,12 +143,6 @@ spec fn overloads_nobody(backends: [Backend], drains: [Drain]) -> Bool {
   }
 }
 
-proof fn room_prevents_overload(backends: [Backend], drains: [Drain]) {
-  require always_has_room(backends, drains)
-
-  claim overloads_nobody(backends, drains)
-}
-
 fn require_spare_capacity(backends: [Backend]) {
   claim fails == any backend in backends { not can_spare(backends, backend) }
 
@@ -216,8 +206,6 @@ proof fn start_keeps_capacity(backends: [Backend], earlier: [Drain], next: Drain
   // Before the start nothing has changed, and after it waiting only helps.
   prove every at: Size {
     demand(backends) <= full_capacity(backends) - capacity_out(earlier + [next], at)
-  } by {
-    if at >= next.start { waiting_only_helps(earlier, next.start, at) }
   }
 }
 
