@@ -100,6 +100,13 @@ test "the picture never replaces the pool, and a refused pool saves nothing" wit
   })
 }
 
+test "the picture doesn't replace a pool that came by standard input" with scenarios {
+  with_tool(() => {
+    exit_code = run_command("- -o pool.csv", input: three).exit_code
+    expect (exit_code, read_file("pool.csv")) == (2, three)
+  })
+}
+
 test "a picture that can't be saved exits with 3" with scenarios {
   with_tool(() => {
     expect run_command("pool.csv -o nowhere/a.svg")
