@@ -1,5 +1,5 @@
 // These tests run the real main on a simulated machine.
-import server/scenarios { CommandResult, read_file, run_command }
+import server/scenarios { CommandResult, read_file, run_command, write_file }
 import ./model { Server }
 import ./reader { Drawing }
 
@@ -135,6 +135,51 @@ test "the schedule and the saved picture show the simulated job" (
     step: step * 7s,
     maintenance: (maintenance - 1) * 10s,
     cutoff,
+  })
+}
+
+test "a saved pool is never replaced, whatever is planned and however it's read" (
+  samples: Samples,
+  is_from_spreadsheet: Bool,
+) with scenarios {
+  rows = List.filled_by(samples.size, index => {
+    sample = samples[index]
+    "web-{index},{60 + sample.capacity},{sample.sessions},{sample.half_life}m\n"
+  })
+
+  plain = header + rows.join("")
+  saved = if is_from_spreadsheet {
+    "\u{feff}{plain.replace("name", "Name").replace("\n", "\r\n")}"
+  } else {
+    plain
+  }
+
+  (path, option) = each(("saved.csv", "-o saved.csv"), ("drain.svg", ""))
+  (source, input) = each(
+    ("./{path}", ""),
+    ("pool.csv", ""),
+    ("-", saved),
+    ("-", header + rows[1..].join("") + "spare,100,0,1m\n"),
+  )
+
+  with_tool(() => {
+    write_file(path, saved)
+    outcome = run_command("{source} {option}", input: input)
+    expect read_file(path) == saved
+    expect (outcome.exit_code, outcome.stdout) == (2, "")
+  })
+}
+
+test "the picture replaces an earlier one, or any other file that isn't a pool" (other: List<u8>)
+    with scenarios {
+  with_tool(() => {
+    expect run_command("pool.csv -o expected.svg").exit_code == 0
+    expect run_command("pool.csv --maintenance 1h").exit_code == 0
+    write_file("other", other)
+    for path in ["drain.svg", "other"] {
+      expect run_command("- -o {path}", input: three) == CommandResult { stdout: schedule_of_three }
+      expect read_file(path) == read_file("expected.svg")
+    }
   })
 }
 

@@ -23,6 +23,24 @@ expect_exit 0 "$PROGRAM" pool.csv
 expect_text out 'Draining 2 backends takes 7m'
 expect_text drain.svg '</svg>'
 
+# The pool is kept, under any of its names, whether it's named, redirected or piped.
+cp pool.csv original.csv
+ln -s pool.csv soft.svg
+ln pool.csv hard.svg
+for name in pool.csv soft.svg hard.svg; do
+  expect_exit 2 "$PROGRAM" pool.csv -o "$name"
+  expect_exit 2 "$PROGRAM" - -o "$name" < pool.csv
+  cat pool.csv | expect_exit 2 "$PROGRAM" - -o "$name"
+  cmp original.csv "$name"
+done
+
+# Looking for a pool there doesn't stop the picture from going to a pipe.
+mkfifo pipe.svg
+timeout 60 cat pipe.svg > piped.svg &
+expect_exit 0 "$PROGRAM" pool.csv -o pipe.svg
+wait
+cmp drain.svg piped.svg
+
 expect_exit 2 "$PROGRAM" missing
 expect_text err 'no such file or folder'
 
