@@ -36,4 +36,4 @@
 - Names have to be distinct and not blank. Columns may be in any order or case, and others are ignored.
 - Counts go up to a billion and times up to 365 days, so that the arithmetic holds. A step is a whole
   number of seconds.
-- The picture replaces an earlier one, but the command refuses to save it over the named pool file.
+- The picture replaces any earlier file, unless that holds a valid pool, or can't be read to find out.

@@ -45,22 +45,34 @@ fn read_pool(source: cli.FileOrDash) -> List<Backend> {
   pool.parse(text) catch e { fail Failure { fault: :bad_input, message: "{e}" } }
 }
 
-fn refuse_to_overwrite(source: cli.FileOrDash, out: Path) {
-  input = source.path() else return
-  is_same = io.is_same_file(input, out) catch e {
-    fail Failure { fault: :bad_input, message: "{e}" }
-  }
+// This goes by what the file holds, since a pool that's piped in has no name to compare.
+fn holds_a_pool(path: Path) -> Bool {
+  stat = io.stat(path) else return false
 
-  if is_same {
+  // Reading from a pipe or a terminal would wait for input.
+  if stat.kind is not :file { return false }
+
+  text = io.read(path).into_text() else return false
+  _ = pool.parse(text) catch _ { return false }
+  true
+}
+
+fn refuse_to_overwrite(out: Path) {
+  is_pool = holds_a_pool(out) catch e { fail unsaved(e) }
+  if is_pool {
     fail Failure { fault: :bad_input, message: "the picture would overwrite the pool" }
   }
 }
 
-fn run(options: Options) {
-  out: Path = if options.out is some(file) { file.path() } else { "drain.svg" }
-  refuse_to_overwrite(options.pool, out)
+fn unsaved(reason: io.Error) -> Failure {
+  Failure { fault: :lost_output, message: "the picture wasn't saved: {reason}" }
+}
 
+fn run(options: Options) {
   backends = read_pool(options.pool)
+  out: Path = if options.out is some(file) { file.path() } else { "drain.svg" }
+  refuse_to_overwrite(out)
+
   timing = Timing { step: options.step, maintenance: options.maintenance, cutoff: options.cutoff }
   drains = schedule.plan(backends, timing) catch e {
     fail Failure { fault: :no_plan, message: report.refusal(e) }
@@ -68,7 +80,7 @@ fn run(options: Options) {
 
   // This comes first, so that a reader who stops early, as `head` does, still gets the picture.
   io.save_or_print(out, add => add(picture.svg(backends, drains, timing))) catch e {
-    fail Failure { fault: :lost_output, message: "the picture wasn't saved: {e}" }
+    fail unsaved(e)
   }
 
   io.with_stdout(add => add(report.schedule_text(backends, drains, timing))) catch e {

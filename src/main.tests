@@ -1,5 +1,5 @@
 // These tests run the real main on a simulated machine.
-import server/scenarios { CommandResult, read_file, run_command, write_file }
+import server/scenarios { CommandResult, main_host, read_file, run_command, write_file }
 import ./model { Server }
 import ./reader { Drawing }
 
@@ -111,6 +111,15 @@ test "a picture that can't be saved exits with 3" with scenarios {
   with_tool(() => {
     expect run_command("pool.csv -o nowhere/a.svg")
       == complaint(3, "the picture wasn't saved: \"nowhere/a.svg\": no such file or folder")
+  })
+}
+
+test "a file that can't be checked for a pool is kept, and the command exits with 3"
+    with scenarios {
+  with_tool(() => {
+    main_host().edit_disk(disk => { disk.denied = ["pool.csv"] })
+    expect run_command("- -o pool.csv", input: three)
+      == complaint(3, "the picture wasn't saved: \"pool.csv\": access is denied")
   })
 }
 
