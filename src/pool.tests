@@ -18,6 +18,11 @@ test "a spreadsheet's export is read, whatever its columns' order, case and spac
     == [Backend { name: "web-1", capacity: 10, sessions: 12, half_life: 5m }]
 }
 
+test "two other columns may have the same heading" {
+  expect parse("name,notes,capacity,sessions,half_life,notes\nweb-1,old,10,2,5m,noisy\n")
+    == [Backend { name: "web-1", capacity: 10, sessions: 2, half_life: 5m }]
+}
+
 test "a pool needs backends, each with a name of its own" {
   expect parse(header) fails InvalidPool.no_backends
   expect complaint(" ,10,1,5m") == "line 2: the name is blank"
