@@ -23,6 +23,45 @@ test "two other columns may have the same heading" {
     == [Backend { name: "web-1", capacity: 10, sessions: 2, half_life: 5m }]
 }
 
+// Headings that repeat, differ only in case or spacing, or come close to one that's needed.
+const other_headings: List<Text> = [
+  "notes", "Notes ", "", "last\npatched", "a,\"b\"", "names", "half life", "column 1: notes",
+]
+
+data OtherColumn { position: u8, heading: u8, cell: Text }
+
+test "other columns never change the pool, wherever they are and whatever they hold" (
+  others: List<OtherColumn>,
+) {
+  var rows: List<List<Text>> = [
+    ["name", "capacity", "sessions", "half_life"],
+    ["web-1", "1000", "640", "90s"],
+    ["web-2", "500", "0", "1.5h"],
+  ]
+  for other in others {
+    position = Int(other.position) % (rows[0].size + 1)
+    rows[0].insert(position, other_headings[Int(other.heading) % other_headings.size])
+    for edit row in rows[1..] { row.insert(position, other.cell) }
+  }
+
+  var writer = csv.Writer.for_programs(',')
+  for row in rows { writer.write_row(row) }
+
+  expect parse(writer.take_text()) == parse(header + "web-1,1000,640,90s\nweb-2,500,0,1.5h\n")
+}
+
+test "a column that's needed can't be there twice" {
+  heading = each("name", "Capacity", " sessions", "half_life")
+  expect parse("{heading},{header}1,a,10,1,5m\n") fails csv.ParseError {
+    line: 1,
+    kind: :duplicate_column,
+  }
+}
+
+test "a complaint's line counts blank lines, and line breaks in other columns' headings" {
+  expect parse("\n\"a\nb\",\"a\nb\",{header},,web-1,10,1,soon\n") fails InvalidPool.bad_half_life(5)
+}
+
 test "a pool needs backends, each with a name of its own" {
   expect parse(header) fails InvalidPool.no_backends
   expect complaint(" ,10,1,5m") == "line 2: the name is blank"
