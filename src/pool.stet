@@ -36,8 +36,9 @@ pub InvalidPool is Shown {
 
 // Returns one backend for each row, in the file's order. No two of them have the same name.
 pub fn parse(text: Str) -> List<Backend> {
-  var reader = csv.named_reader(text, ',')
-  reader.rename_columns(column => column.trim().lower_ascii())
+  numbered = number_other_columns(text)
+  var reader = csv.named_reader(numbered, ',')
+  reader.rename_columns(heading => column_name(heading))
 
   var backends = List<Backend>(), line_of_name = Map<Text, Int>()
   while reader.next() {
@@ -54,6 +55,26 @@ pub fn parse(text: Str) -> List<Backend> {
 
   if backends.is_empty() { fail InvalidPool.no_backends }
   backends
+}
+
+fn column_name(heading: Str) -> Text { heading.trim().lower_ascii() }
+
+// The reader refuses any heading that's repeated, so this makes the ignored ones distinct. They
+// keep their text, which keeps the line numbers, and lets a complaint quote a misspelled one.
+fn number_other_columns(text: Str) -> Text {
+  var header = csv.reader(text, ',')
+  if not header.next() { return text }
+
+  needed = csv.column_names<Row>()
+  var changes = List<csv.Change>()
+  for index, heading in header.row {
+    if needed.has(column_name(heading)) { continue }
+    changes.push(:set(header.row_number, index, "column {index + 1}: {heading}"))
+  }
+
+  csv.with_changes(text, csv.Writer.for_programs(','), changes) catch csv.MissingRow(_) {
+    panic("the header was just read")
+  }
 }
 
 fn parse_half_life(text: Str) -> HalfLife? { HalfLife.of(try time.parse_duration(text)) }
