@@ -42,7 +42,8 @@ Counts
   is to a whole number. It never rises from one step to the next, and never goes below zero.
 
 The plan
-- It has every backend exactly once, slowest first.
+- It has every backend exactly once, slowest first by the file's counts. Moved load can make a later
+  drain take longer than an earlier one.
 - Each drain starts at the first step after the previous start at which the lingering sessions and
   the moved load fit within the survivors' capacity.
 - Each drain begins with what its backend held a step earlier, and decays by that backend's
@@ -50,7 +51,8 @@ The plan
   then its sessions count as lingering. The backend returns after the fewest whole steps that cover
   its maintenance, and the job ends when the last one is back.
 - At every step, the backends in service have the capacity for the pool's sessions, and the planner
-  refuses a pool only if it lacks that capacity without some one backend.
+  refuses a pool only if it lacks that capacity without some one backend. Nothing else limits how
+  many are out at once, so a pool with no sessions can have all of them out.
 - At every step, the moved load is within the survivors' spare capacity, and no survivor's share
   takes it over its own. One that the file gives as over its capacity gets no more.
 
@@ -58,12 +60,15 @@ The strips, as far as each rectangle's edges and heat level
 - A strip's rectangles span the plot with no gap or overlap, and every column has at least a pixel.
 - A rectangle's level is its backend's peak load in each column that it covers. A column is one
   step, unless the job has more than 900.
-- A load never gets a darker color than a column, of any strip, whose relative load is never
-  heavier. That each level's color is no darker than the last is checked when the program is built.
+- In a job of up to 900 steps, a heavier relative load never gets a darker color than a lighter one,
+  on any strip. In a longer job that holds for the columns' peaks, so a brief dip in load can be
+  drawn hotter than a heavier load elsewhere. That each level's color is no darker than the last is
+  checked when the program is built.
 
 ## What's only tested
 
 - Reading the file and the options, and that backends which tie keep the file's order.
+- That the picture is never saved over a valid pool.
 - Printing the schedule, and writing the rectangles as SVG beside the right names. Every printed
   row, and every pixel along each saved strip, is read back and compared with a step-by-step
   simulation, including for jobs whose columns cover several steps.
