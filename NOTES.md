@@ -11,6 +11,18 @@
   their own sessions, and also all that still lingers from earlier drains.
 - **Does "one at a time" let drains overlap?** Yes, since the spec has sessions lingering on several
   drained backends. Only one drain starts at each step, but drains and maintenance may overlap.
+  Only capacity limits that: ten backends at 5% load, with 30m of maintenance, have nine in
+  maintenance at once, and a pool with no sessions can have every backend out. The alternative is a
+  limit on how many may be out, or in maintenance, which would make jobs longer.
+- **May a long job's picture hide a dip in load?** In a job of more than 900 steps, a column covers
+  several and shows their peak, so that no spike is lost. That bends rule 6: in a job of four days,
+  a backend at 80% that's empty for two minutes is drawn at 80% throughout, hotter than one at 50%.
+  The alternative is to draw steps thinner than a pixel, which only show when zoomed in.
+- **Should the order allow for moved load?** It goes by the file's counts, so an idle backend goes
+  last, and by then holds moved load. Adding `spare,4000,0,12m` to README.md's example takes it
+  from 2h 55m to 4h 23m, though draining the spare first would take one step and its maintenance.
+- **Are `web-01` and `WEB-01` one backend?** Names are compared exactly, so they're two. If they're
+  one host, its capacity counts twice. The alternative is to refuse names that differ only in case.
 
 ## Rules that must always hold
 1. A drain starts only when the lingering sessions and the load that moves fit on the survivors.
@@ -32,7 +44,6 @@
   the survivors' room.
 - Every drain takes at least one step, and maintenance is rounded up to whole steps.
 - Load is drawn in whole percents, rounded up, and any load above capacity is white.
-- In a job of more than 900 steps, a column of the picture covers several, and shows their peak.
 - Names have to be distinct and not blank. Columns may be in any order or case, and others are ignored.
 - Counts go up to a billion and times up to 365 days, so that the arithmetic holds. A step is a whole
   number of seconds.
