@@ -6,6 +6,8 @@ import ./reader { Drawing }
 const header = "name,capacity,sessions,half_life\n"
 const three = header + "c,100,20,1m\nb,100,30,1m\na,100,40,1m\n"
 
+const example: Str = embed "../examples/pool.csv"
+
 fn with_tool(scene: fn()) {
   scenarios.run(main, autostart: false, files: [("pool.csv", three)], scene)
 }
@@ -45,6 +47,14 @@ test "the options change the plan" with scenarios {
       .map(line => copy line)
     expect lines[0] == "Draining 3 backends takes 25m 30s"
     expect lines[1] == "Steps of 30s. A drain ends at 10 sessions left. Maintenance takes 10m each."
+  })
+}
+
+test "a spare goes first, and doesn't hold up the end of the job" with scenarios {
+  with_tool(() => {
+    printed = run_command("- --maintenance 10m", input: example + "spare,4000,0,12m\n").stdout
+    expect printed.lines()[0] == "Draining 11 backends takes 2h 22m"
+    expect printed.contains(" 1  spare ")
   })
 }
 
