@@ -25,22 +25,23 @@ fn projected(sessions: Int, half_life: Duration, elapsed: Duration) -> Int {
   exact.ceil().to_int() else panic("it's a small number")
 }
 
-fn steps_to_drain(backend: Backend, timing: Timing) -> Int {
-  var steps = 0
-  while projected(backend.sessions, backend.half_life, timing.step * steps) > timing.cutoff {
-    steps += 1
+// Of the backends with the longest half-life, this picks the first that has the fewest sessions.
+fn queue(backends: [Backend]) -> List<Backend> {
+  var waiting = copy backends, order = List<Backend>()
+  while waiting.map(backend => backend.half_life).max() is some(longest) {
+    fewest = waiting.filter(b => b.half_life == longest).map(b => b.sessions).min()
+    next = waiting.find_where(b => b.half_life == longest and b.sessions == fewest)
+    order.push(waiting.remove(next else panic("one has the fewest")))
   }
 
-  steps
+  order
 }
 
 fn spare(server: Server) -> Int { max(0, server.backend.capacity - server.backend.sessions) }
 
 // Returns the servers in the order that they drain, or none if the job gets stuck.
 pub fn simulate_job(backends: [Backend], timing: Timing) -> List<Server>? {
-  var servers = backends
-    .sorted_by(backend => -steps_to_drain(backend, timing))
-    .map(backend => Server { backend, held: backend.sessions })
+  var servers = queue(backends).map(backend => Server { backend, held: backend.sessions })
   var turn = 0, now = 0
   demand = backends.sum(backend => Int(backend.sessions))
 

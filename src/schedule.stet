@@ -13,7 +13,10 @@ pub data CannotSpare { name: Text, sessions: Int, others_capacity: Int }
 pub fn plan(backends: [Backend], timing: Timing) -> List<Drain> {
   claim fails == any backend in backends { not can_spare(backends, backend) }
   claim if succeeds { is_permutation(result.map(drain => drain.backend), backends) }
-  claim if succeeds { is_slowest_first(result.map(drain => drain.backend), timing) }
+  claim if succeeds {
+    is_in_drain_order(result.map(drain => drain.backend), backends)
+  }
+
   claim if succeeds {
     every turn in 0..result.size { starts_on_time(backends, result, turn) }
   }
@@ -84,18 +87,14 @@ pub fn finish(drains: [Drain]) -> Size {
   drains.map(drain => drain.back).max() else 0
 }
 
-// By the time that a backend's own sessions would be down to the cutoff, so would the next one's.
-spec fn is_slowest_first(order: [Backend], timing: Timing) -> Bool {
-  every turn in 1..order.size {
-    every age: Size {
-      if is_quiet_after(order[turn - 1], age, timing) { is_quiet_after(order[turn], age, timing) }
-    }
-  }
+// No backend waits behind one that it should go before, and ties keep the file's order.
+spec fn is_in_drain_order(order: [Backend], backends: [Backend]) -> Bool {
+  order.sorted((a, b) => goes_before(a, b))
+    and keeps_ties(order, backends, (a, b) => goes_before(a, b))
 }
 
-spec fn is_quiet_after(backend: Backend, age: Size, timing: Timing) -> Bool {
-  curve = Curve { sessions: backend.sessions, half_life: backend.half_life, step: timing.step }
-  curve.rounded_up(age) <= timing.cutoff
+spec fn goes_before(a: Backend, b: Backend) -> Bool {
+  a.half_life > b.half_life or (a.half_life == b.half_life and a.sessions < b.sessions)
 }
 
 spec fn can_spare(backends: [Backend], backend: Backend) -> Bool {
@@ -158,7 +157,7 @@ fn require_spare_capacity(backends: [Backend]) {
 // order.
 fn drain_order(backends: [Backend], timing: Timing) -> List<Backend> {
   claim is_permutation(result, backends)
-  claim is_slowest_first(result, timing)
+  claim is_in_drain_order(result, backends)
 
   backends.sorted_by(backend => -own_curve(backend, timing).steps_until(timing.cutoff))
 }
