@@ -18,24 +18,21 @@
   several and shows their peak, so that no spike is lost. That bends rule 6: in a job of four days,
   a backend at 80% that's empty for two minutes is drawn at 80% throughout, hotter than one at 50%.
   The alternative is to draw steps thinner than a pixel, which only show when zoomed in.
-- **Should the order allow for moved load?** It goes by the file's counts, so an idle backend goes
-  last, and by then holds moved load. Adding `spare,4000,0,12m` to README.md's example takes it
-  from 2h 55m to 4h 23m, though draining the spare first would take one step and its maintenance.
 - **Are `web-01` and `WEB-01` one backend?** Names are compared exactly, so they're two. If they're
   one host, its capacity counts twice. The alternative is to refuse names that differ only in case.
 
 ## Rules that must always hold
 1. A drain starts only when the lingering sessions and the load that moves fit on the survivors.
 2. The job never leaves too little capacity in service, and never pushes a survivor over its own.
-3. Every backend in my file is drained exactly once.
+3. Every backend in my file is drained exactly once. The longest half-life goes first. Among equal
+   half-lives, the one with the fewest sessions in the file does, and then the file's order.
 4. A draining backend's count is rounded up to a whole session, never rises from one step to the
    next, and never goes below zero.
 5. A drain doesn't wait longer than it has to, and I'm refused only if my pool can't spare a backend.
 6. A heavier relative load is never drawn cooler than a lighter one.
 
 ## Other rules that a user would notice
-- The backend whose own sessions take longest to drain goes first, and ties keep the file's order.
-  A later backend never jumps the queue, even if it would fit.
+- A later backend never jumps the queue, even if it would fit.
 - Moved load is shared among the survivors in proportion to their spare capacity, each share rounded
   up. It goes back at once when its backend returns.
 - A drain begins with what the backend held a step earlier, including its share of moved load, so it

@@ -25,8 +25,8 @@ pool is a CSV file, or `-` for standard input. A half-life has a unit, as in `90
 
 Each backend drains, has its maintenance, and returns to service. The next drain starts as soon as
 the survivors can hold the whole pool's sessions plus those that still linger, so drains can
-overlap. The slowest goes first, which isn't always the shortest possible job. NOTES.md has the
-model's details. A pool of 1,000 backends takes 2 to 5 seconds, and one of 5,000 a few minutes.
+overlap. The longest half-life goes first, which isn't always the shortest possible job. NOTES.md
+has the model's details. A pool of 1,000 backends takes 2 to 5 seconds, and one of 5,000 a few minutes.
 
 It exits with 1 if the pool can't spare one of its backends, 2 for bad input or options, and 3 if
 the picture or the schedule couldn't be written.
@@ -42,8 +42,8 @@ Counts
   is to a whole number. It never rises from one step to the next, and never goes below zero.
 
 The plan
-- It has every backend exactly once, slowest first by the file's counts. Moved load can make a later
-  drain take longer than an earlier one.
+- It has every backend exactly once: the longest half-life first, then the fewest sessions in the
+  file, and then the file's order.
 - Each drain starts at the first step after the previous start at which the lingering sessions and
   the moved load fit within the survivors' capacity.
 - Each drain begins with what its backend held a step earlier, and decays by that backend's
@@ -67,7 +67,7 @@ The strips, as far as each rectangle's edges and heat level
 
 ## What's only tested
 
-- Reading the file and the options, and that backends which tie keep the file's order.
+- Reading the file and the options.
 - That the picture is never saved over a valid pool.
 - Printing the schedule, and writing the rectangles as SVG beside the right names. Every printed
   row, and every pixel along each saved strip, is read back and compared with a step-by-step

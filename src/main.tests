@@ -17,13 +17,13 @@ fn complaint(exit_code: u8, message: Str) -> CommandResult {
 }
 
 const schedule_of_three = """
-  Draining 3 backends takes 13m
+  Draining 3 backends takes 12m
   Steps of 1m. A drain ends at 1 session left. No time is allowed for maintenance.
 
   #  backend  start  drained  back  sessions  lingering  moved  room
-  1  a           0s       6m    6m        40          0     40   150
-  2  c           2m       8m    8m        42         10     60    70
-  3  b           6m      13m   13m        90          3     50    60
+  1  c           0s       5m    5m        20          0     20   130
+  2  b           1m       7m    7m        41         10     50    60
+  3  a           5m      12m   12m        90          3     70    80
 
   Times are from the start of the job. A drain starts once lingering + moved <= room:
     sessions   what the backend holds as it starts, including its share of moved load
@@ -45,7 +45,7 @@ test "the options change the plan" with scenarios {
     lines = run_command("pool.csv --step 30s --maintenance 9m50s --cutoff 10").stdout
       .lines()
       .map(line => copy line)
-    expect lines[0] == "Draining 3 backends takes 25m 30s"
+    expect lines[0] == "Draining 3 backends takes 24m 30s"
     expect lines[1] == "Steps of 30s. A drain ends at 10 sessions left. Maintenance takes 10m each."
   })
 }
@@ -55,6 +55,16 @@ test "a spare goes first, and doesn't hold up the end of the job" with scenarios
     printed = run_command("- --maintenance 10m", input: example + "spare,4000,0,12m\n").stdout
     expect printed.lines()[0] == "Draining 11 backends takes 2h 22m"
     expect printed.contains(" 1  spare ")
+  })
+}
+
+test "equal half-lives go by sessions and then by the file, however they're written"
+    with scenarios {
+  (one, same) = each(("1m", "60s"), ("1.1h", "66m"), ("261s", "4.35m"), ("1m 30s", "1.5m"))
+  with_tool(() => {
+    rows = "a,1000,64,{one}\nz,1000,32,{same}\nc,1000,32,{one}\nd,1000,99,2h\n"
+    lines = run_command("-", input: header + rows).stdout.lines().map(line => copy line)
+    expect lines[4..8].filter_map(line => line.words().get(1)) == ["d", "z", "c", "a"]
   })
 }
 
@@ -95,7 +105,7 @@ test "the picture is saved as drain.svg, or where --out says" with scenarios {
     expect run_command("pool.csv").exit_code == 0
 
     saved = read_file("drain.svg") else panic("there's no picture")
-    expect saved.contains("<title>Draining 3 backends takes 13m</title>")
+    expect saved.contains("<title>Draining 3 backends takes 12m</title>")
     expect read_file("team.svg") == saved
   })
 }

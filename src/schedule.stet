@@ -1,5 +1,4 @@
 // The order of the drains, and when each one starts.
-import ./decay { Curve }
 import ./drain { Drain, Timing }
 import ./load {
   Gate, Spread, always_has_room, capacity_out, demand, fits, full_capacity, lingering_total,
@@ -44,7 +43,7 @@ pub fn plan(backends: [Backend], timing: Timing) -> List<Drain> {
 
   require_spare_capacity(backends)
 
-  order = drain_order(backends, timing)
+  order = drain_order(backends)
   var drains = List<Drain>()
   for turn, next in order {
     invariant drains.map(drain => drain.backend) == order[..turn]
@@ -153,17 +152,13 @@ fn require_spare_capacity(backends: [Backend]) {
   }
 }
 
-// The slowest drain goes first, so that quicker ones can overlap its long tail. Ties keep their
-// order.
-fn drain_order(backends: [Backend], timing: Timing) -> List<Backend> {
+// The longest half-life goes first, so that quicker drains can overlap its long tail. How long the
+// file's count takes to drain is no guide, since even an idle backend takes on moved load.
+fn drain_order(backends: [Backend]) -> List<Backend> {
   claim is_permutation(result, backends)
   claim is_in_drain_order(result, backends)
 
-  backends.sorted_by(backend => -own_curve(backend, timing).steps_until(timing.cutoff))
-}
-
-fn own_curve(backend: Backend, timing: Timing) -> Curve {
-  Curve { sessions: backend.sessions, half_life: backend.half_life, step: timing.step }
+  backends.sorted_by(backend => (-backend.half_life.micros(), backend.sessions))
 }
 
 // Waiting never closes the gate, and it's open once every backend is back, so this can bisect.

@@ -15,10 +15,10 @@ fn outline(drains: [Drain]) -> List<Text> {
 }
 
 test "a drain waits for lingering sessions to fit, or for a backend to return" {
-  backends = [backend("c", 100, 20, 1m), backend("b", 100, 30, 1m), backend("a", 100, 40, 1m)]
+  backends = ["a", "b", "c"].map(name => backend(name, 100, 30, 1m))
 
-  // With two backends out, 10 lingering sessions fit, which is what a has after two minutes.
-  expect outline(plan(backends, each_minute)) == ["a 40 0-6-6", "c 42 2-8-8", "b 90 6-13-13"]
+  // With two backends out, 10 lingering sessions fit, and a is down to 8 after two minutes.
+  expect outline(plan(backends, each_minute)) == ["a 30 0-5-5", "b 45 2-8-8", "c 90 5-12-12"]
 }
 
 test "a pool that can only just spare a backend drains one after another" {
@@ -30,7 +30,7 @@ test "a pool that can only just spare a backend drains one after another" {
 
 test "even in an idle pool, only one drain starts at each step" {
   expect outline(plan([backend("a", 5, 0, 1m), backend("b", 5, 0, 1h)], each_minute))
-    == ["a 0 0-1-1", "b 0 1-2-2"]
+    == ["b 0 0-1-1", "a 0 1-2-2"]
 }
 
 test "a pool is refused if it can't spare its largest backend" {
