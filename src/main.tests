@@ -86,6 +86,22 @@ test "a pool that can't spare a backend exits with 1" with scenarios {
   })
 }
 
+test "a pool with no sessions doesn't go out altogether" with scenarios {
+  with_tool(() => {
+    idle = header + "a,10,0,1m\nb,10,0,1m\nc,10,0,1m\n"
+    printed = run_command("- --maintenance 10m", input: idle).stdout
+    expect printed.contains("3  c          11m      12m   22m ")
+  })
+}
+
+test "a pool of one backend exits with 1, even if it has no sessions" with scenarios {
+  sessions = each(0, 5)
+  with_tool(() => {
+    expect run_command("-", input: header + "solo,10,{sessions},1m\n")
+      == complaint(1, "solo can't be drained: nothing would be left in service")
+  })
+}
+
 test "bad input exits with 2" with scenarios {
   with_tool(() => {
     expect run_command("x") == complaint(2, "\"x\": no such file or folder")
