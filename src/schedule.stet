@@ -37,6 +37,13 @@ pub fn plan(backends: [Backend], timing: Timing) -> List<Drain> {
   // The harm: at no step of the job is there less capacity in service than there are sessions.
   claim if succeeds and backends.size > 0 { always_has_capacity(backends, result) }
 
+  // The harm: an outage, which enough capacity doesn't rule out if there are no sessions.
+  claim if succeeds and backends.size > 0 {
+    every at: Size {
+      any drain in result { not drain.is_away(at) }
+    }
+  }
+
   // The harm: moved load has nowhere to go, or pushes a survivor over its own capacity.
   claim if succeeds { always_has_room(backends, result) }
   claim if succeeds { overloads_nobody(backends, result) }
