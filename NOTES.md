@@ -9,11 +9,6 @@
 - **What load moves to the survivors?** The cautious reading is used. All of a backend's traffic
   moves as its drain starts, and stays until it's back. The survivors have to hold that on top of
   their own sessions, and also all that still lingers from earlier drains.
-- **Does "one at a time" let drains overlap?** Yes, since the spec has sessions lingering on several
-  drained backends. Only one drain starts at each step, but drains and maintenance may overlap.
-  Only capacity limits that: ten backends at 5% load, with 30m of maintenance, have nine in
-  maintenance at once, and a pool with no sessions can have every backend out. The alternative is a
-  limit on how many may be out, or in maintenance, which would make jobs longer.
 - **May a long job's picture hide a dip in load?** In a job of more than 900 steps, a column covers
   several and shows their peak, so that no spike is lost. That bends rule 6: in a job of four days,
   a backend at 80% that's empty for two minutes is drawn at 80% throughout, hotter than one at 50%.
@@ -24,6 +19,7 @@
 ## Rules that must always hold
 1. A drain starts only when the lingering sessions and the load that moves fit on the survivors.
 2. The job never leaves too little capacity in service, and never pushes a survivor over its own.
+   At least one backend is always in service.
 3. Every backend in my file is drained exactly once. The longest half-life goes first. Among equal
    half-lives, the one with the fewest sessions in the file does, and then the file's order.
 4. A draining backend's count is rounded up to a whole session, never rises from one step to the
@@ -32,6 +28,7 @@
 6. A heavier relative load is never drawn cooler than a lighter one.
 
 ## Other rules that a user would notice
+- Only one drain starts at each step, but drains and maintenance may overlap.
 - A later backend never jumps the queue, even if it would fit.
 - Moved load is shared among the survivors in proportion to their spare capacity, each share rounded
   up. It goes back at once when its backend returns.

@@ -28,8 +28,8 @@ the survivors can hold the whole pool's sessions plus those that still linger, s
 overlap. The longest half-life goes first, which isn't always the shortest possible job. NOTES.md
 has the model's details. A pool of 1,000 backends takes 2 to 5 seconds, and one of 5,000 a few minutes.
 
-It exits with 1 if the pool can't spare one of its backends, 2 for bad input or options, and 3 if
-the picture or the schedule couldn't be written.
+It exits with 1 if the pool has only one backend or can't spare one, 2 for bad input or options, and
+3 if the picture or the schedule couldn't be written.
 
 ## What's proved
 
@@ -45,14 +45,14 @@ The plan
 - It has every backend exactly once: the longest half-life first, then the fewest sessions in the
   file, and then the file's order.
 - Each drain starts at the first step after the previous start at which the lingering sessions and
-  the moved load fit within the survivors' capacity.
+  the moved load fit within the survivors' capacity, and one more backend may be out.
 - Each drain begins with what its backend held a step earlier, and decays by that backend's
   half-life. It ends at the first step after its start at which it's down to the cutoff, and until
   then its sessions count as lingering. The backend returns after the fewest whole steps that cover
   its maintenance, and the job ends when the last one is back.
-- At every step, the backends in service have the capacity for the pool's sessions, and the planner
-  refuses a pool only if it lacks that capacity without some one backend. Nothing else limits how
-  many are out at once, so a pool with no sessions can have all of them out.
+- At every step, at least one backend is in service, and those in service have the capacity for the
+  pool's sessions. The planner refuses a pool only if it has just one backend, or lacks that
+  capacity without some one backend.
 - At every step, the moved load is within the survivors' spare capacity, and no survivor's share
   takes it over its own. One that the file gives as over its capacity gets no more.
 

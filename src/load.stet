@@ -45,6 +45,10 @@ pub spec fn lingering_total(drains: [Drain], at: Size) -> Int {
   drains.sum(drain => drain.sessions_left(at))
 }
 
+pub spec fn number_out(drains: [Drain], at: Size) -> Int {
+  drains.count(drain => drain.is_away(at))
+}
+
 pub spec fn capacity_out(drains: [Drain], at: Size) -> Int {
   drains.sum(drain => if drain.is_away(at) { Int(drain.backend.capacity) } else { 0 })
 }
@@ -92,6 +96,12 @@ fn count_lingering(drains: [Drain], at: Size) -> Int {
   for drain in drains { total += drain.lingering(at) }
 
   total
+}
+
+pub fn count_out(drains: [Drain], at: Size) -> Size {
+  claim result == number_out(drains, at)
+
+  drains.count(drain => drain.is_out(at))
 }
 
 fn moved_load(drains: [Drain], at: Size) -> Int {

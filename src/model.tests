@@ -68,7 +68,8 @@ pub fn simulate_job(backends: [Backend], timing: Timing) -> List<Server>? {
       next = servers[turn].backend.name
       survivors = servers.filter(server => not server.is_out and server.backend.name != next)
       lingering = servers.filter(server => server.is_out).sum(server => server.held)
-      if lingering + demand <= survivors.sum(server => Int(server.backend.capacity)) {
+      fits = lingering + demand <= survivors.sum(server => Int(server.backend.capacity))
+      if fits and not survivors.is_empty() {
         own = survivors.sum(server => Int(server.backend.sessions))
         room = survivors.sum(server => server.backend.capacity - server.backend.sessions)
         servers[turn] = Server {
@@ -140,7 +141,7 @@ test "the plan matches the simulation at any step, with times that aren't whole 
 
 fn expect_same_plan(backends: [Backend], timing: Timing) {
   expected = simulate_job(backends, timing) else {
-    expect schedule.plan(backends, timing) fails schedule.CannotSpare { .. }
+    expect schedule.plan(backends, timing) fails :too_little_capacity(_, _, _)
     return
   }
 

@@ -47,9 +47,16 @@ pub fn assumptions(timing: Timing) -> Text {
 }
 
 pub fn refusal(problem: schedule.CannotSpare) -> Text {
-  name = printf.replace_control_chars(problem.name)
-  "{name} can't be drained: the pool has {problem.sessions.with_noun("session", "sessions")}, "
-    + "and the other backends can hold only {problem.others_capacity.with_commas()}"
+  (name, reason) = match problem {
+    :only_backend(name) => (name, "nothing would be left in service")
+    :too_little_capacity(name, sessions, others_capacity) => (
+      name,
+      "the pool has {sessions.with_noun("session", "sessions")}, "
+        + "and the other backends can hold only {others_capacity.with_commas()}",
+    )
+  }
+
+  "{printf.replace_control_chars(name)} can't be drained: {reason}"
 }
 
 fn elapsed(steps: Size, timing: Timing) -> Text { span(steps * timing.step.seconds()) }

@@ -2,11 +2,14 @@
 import ./drain { Drain, Timing }
 import ./load {
   Gate, Spread, always_has_room, capacity_out, demand, fits, full_capacity, lingering_total,
+  number_out,
 }
 import ./pool { Backend }
 
-// Even with every other backend in service, they can't hold the pool's sessions without this one.
-pub data CannotSpare { name: Text, sessions: Int, others_capacity: Int }
+// Why a backend can't be taken out, even with every other one in service.
+pub type CannotSpare =
+  | only_backend(name: Text)
+  | too_little_capacity(name: Text, sessions: Int, others_capacity: Int)
 
 // Returns the drains in the order that they start.
 pub fn plan(backends: [Backend], timing: Timing) -> List<Drain> {
@@ -48,7 +51,7 @@ pub fn plan(backends: [Backend], timing: Timing) -> List<Drain> {
   claim if succeeds { always_has_room(backends, result) }
   claim if succeeds { overloads_nobody(backends, result) }
 
-  require_spare_capacity(backends)
+  require_spare_backend(backends)
 
   order = drain_order(backends)
   var drains = List<Drain>()
@@ -60,6 +63,7 @@ pub fn plan(backends: [Backend], timing: Timing) -> List<Drain> {
 
     // This is what gives the moved load somewhere to go, in the Spread below.
     invariant if backends.size > 0 { always_has_capacity(backends, drains) }
+    invariant if backends.size > 0 { stays_within_limit(backends, drains) }
 
     start = earliest_start(backends, drains, next)
 
@@ -104,20 +108,31 @@ spec fn goes_before(a: Backend, b: Backend) -> Bool {
 }
 
 spec fn can_spare(backends: [Backend], backend: Backend) -> Bool {
-  demand(backends) <= full_capacity(backends) - backend.capacity
+  backends.size > 1 and demand(backends) <= full_capacity(backends) - backend.capacity
 }
 
-// A drain starts at the first step after the previous start at which it fits.
+// A drain starts at the first step after the previous start at which it fits, and one more backend
+// may be out.
 spec fn starts_on_time(backends: [Backend], drains: [Drain], turn: Int) -> Bool {
   require 0 <= turn < drains.size
 
-  is_first_fit(backends, drains[..turn], drains[turn].backend, drains[turn].start)
+  is_first_chance(backends, drains[..turn], drains[turn].backend, drains[turn].start)
 }
 
-spec fn is_first_fit(backends: [Backend], earlier: [Drain], next: Backend, start: Size) -> Bool {
-  next_turn(earlier) <= start and fits(backends, earlier, next, start) and every at: Size {
-    if next_turn(earlier) <= at < start { not fits(backends, earlier, next, at) }
+spec fn is_first_chance(backends: [Backend], earlier: [Drain], next: Backend, start: Size) -> Bool {
+  next_turn(earlier) <= start and may_start(backends, earlier, next, start) and every at: Size {
+    if next_turn(earlier) <= at < start { not may_start(backends, earlier, next, at) }
   }
+}
+
+spec fn may_start(backends: [Backend], earlier: [Drain], next: Backend, at: Size) -> Bool {
+  fits(backends, earlier, next, at) and may_be_out(number_out(earlier, at) + 1, backends)
+}
+
+spec fn may_be_out(count: Int, backends: [Backend]) -> Bool { count < backends.size }
+
+spec fn stays_within_limit(backends: [Backend], drains: [Drain]) -> Bool {
+  every at: Size { may_be_out(number_out(drains, at), backends) }
 }
 
 spec fn next_turn(earlier: [Drain]) -> Int {
@@ -148,14 +163,16 @@ spec fn overloads_nobody(backends: [Backend], drains: [Drain]) -> Bool {
   }
 }
 
-fn require_spare_capacity(backends: [Backend]) {
+fn require_spare_backend(backends: [Backend]) {
   claim fails == any backend in backends { not can_spare(backends, backend) }
 
   largest = backends.max_by(backend => backend.capacity) else return
+  if backends.size == 1 { fail CannotSpare.only_backend(largest.name) }
+
   sessions = backends.sum(backend => Int(backend.sessions))
   others_capacity = backends.sum(backend => Int(backend.capacity)) - largest.capacity
   if sessions > others_capacity {
-    fail CannotSpare { name: largest.name, sessions, others_capacity }
+    fail CannotSpare.too_little_capacity(largest.name, sessions, others_capacity)
   }
 }
 
@@ -168,34 +185,45 @@ fn drain_order(backends: [Backend]) -> List<Backend> {
   backends.sorted_by(backend => (-backend.half_life.micros(), backend.sessions))
 }
 
-// Waiting never closes the gate, and it's open once every backend is back, so this can bisect.
+// Waiting never stops a start, and any is possible once every backend is back, so this can bisect.
 fn earliest_start(backends: [Backend], earlier: [Drain], next: Backend) -> Size {
   proved require can_spare(backends, next)
   proved require every drain in earlier { drain.start < next_turn(earlier) }
 
-  claim is_first_fit(backends, earlier, next, result)
+  claim is_first_chance(backends, earlier, next, result)
 
   first: Size = if earlier.last() is some(previous) { previous.start + 1 } else { 0 }
-  if Gate(backends, earlier, next, first).is_open() { return first }
+  if can_start(backends, earlier, next, first) { return first }
 
   var closed: Size = first, open: Size = finish(earlier)
   prove lingering_total(earlier, open) == 0 and capacity_out(earlier, open) == 0
   while open - closed > 1 {
     invariant first <= closed < open
-    invariant fits(backends, earlier, next, open) and not fits(backends, earlier, next, closed)
+    invariant may_start(backends, earlier, next, open)
+    invariant not may_start(backends, earlier, next, closed)
 
     middle = (closed + open) / 2
-    if Gate(backends, earlier, next, middle).is_open() { open = middle } else { closed = middle }
+    if can_start(backends, earlier, next, middle) { open = middle } else { closed = middle }
   }
 
   prove every at: Size {
-    if first <= at <= closed { not fits(backends, earlier, next, at) }
+    if first <= at <= closed { not may_start(backends, earlier, next, at) }
   } by {
     if first <= at <= closed { waiting_only_helps(earlier, at, closed) }
   }
 
   open
 }
+
+fn can_start(backends: [Backend], earlier: [Drain], next: Backend, at: Size) -> Bool {
+  claim result == may_start(backends, earlier, next, at)
+
+  load.count_out(earlier, at) < allowed_out(backends)
+    and Gate(backends, earlier, next, at).is_open()
+}
+
+// One backend always stays in service.
+fn allowed_out(backends: [Backend]) -> Int { backends.size - 1 }
 
 // What's out only comes back after a start, so capacity that's enough then is enough later.
 proof fn start_keeps_capacity(backends: [Backend], earlier: [Drain], next: Drain) {
@@ -215,6 +243,7 @@ proof fn waiting_only_helps(drains: [Drain], at: Size, later: Size) {
 
   claim 0 <= lingering_total(drains, later) <= lingering_total(drains, at)
   claim capacity_out(drains, later) <= capacity_out(drains, at)
+  claim number_out(drains, later) <= number_out(drains, at)
 
   prove every each in drains { each.sessions_left(later) <= each.sessions_left(at) } by {
     drain.lingering_never_rises(each, at, later)

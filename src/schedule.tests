@@ -37,8 +37,8 @@ test "a pool is refused if it can't spare its largest backend" {
   expect plan(
     [backend("small", 16, 8, 1m), backend("big", 99, 9, 1m)],
     each_minute,
-  ) fails CannotSpare { name: "big", sessions: 17, others_capacity: 16 }
-  expect plan([backend("only", 100, 1, 1m)], each_minute) fails CannotSpare { .. }
+  ) fails CannotSpare.too_little_capacity("big", 17, 16)
+  expect plan([backend("only", 100, 1, 1m)], each_minute) fails CannotSpare.only_backend("only")
 }
 
 test "a job of decades is planned by the second without visiting each step" {
