@@ -19,16 +19,19 @@
 ## Rules that must always hold
 1. A drain starts only when the lingering sessions and the load that moves fit on the survivors.
 2. The job never leaves too little capacity in service, and never pushes a survivor over its own.
-   At least one backend is always in service.
+   At no step are more backends out than I allowed, and at least one is always in service.
 3. Every backend in my file is drained exactly once. The longest half-life goes first. Among equal
    half-lives, the one with the fewest sessions in the file does, and then the file's order.
 4. A draining backend's count is rounded up to a whole session, never rises from one step to the
    next, and never goes below zero.
-5. A drain doesn't wait longer than it has to, and I'm refused only if my pool can't spare a backend.
+5. A drain never waits longer than the fit and that limit require, and I'm refused only if my pool
+   can't spare a backend.
 6. A heavier relative load is never drawn cooler than a lighter one.
 
 ## Other rules that a user would notice
-- Only one drain starts at each step, but drains and maintenance may overlap.
+- Only one drain starts at each step, but drains and maintenance may overlap within the limit.
+- A backend is out from the step at which its drain starts. At the step at which it's back it's no
+  longer out, so another may start then.
 - A later backend never jumps the queue, even if it would fit.
 - Moved load is shared among the survivors in proportion to their spare capacity, each share rounded
   up. It goes back at once when its backend returns.

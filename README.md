@@ -22,11 +22,14 @@ pool is a CSV file, or `-` for standard input. A half-life has a unit, as in `90
 | `--step TIME` | 1m | the time from one step of the plan to the next |
 | `--maintenance TIME` | 0s | how long each backend stays out after it has drained |
 | `--cutoff N` | 1 | end a drain when N sessions are left, and close them |
+| `--max-out N` | all but one | the most backends that may be out at once |
 
 Each backend drains, has its maintenance, and returns to service. The next drain starts as soon as
-the survivors can hold the whole pool's sessions plus those that still linger, so drains can
-overlap. The longest half-life goes first, which isn't always the shortest possible job. NOTES.md
-has the model's details. A pool of 1,000 backends takes 2 to 5 seconds, and one of 5,000 a few minutes.
+the survivors can hold the whole pool's sessions plus those that still linger, and one more backend
+may be out. So drains can overlap, unless you give `--max-out 1`, but one backend always stays in
+service. The longest half-life goes first, which isn't always the shortest possible job. NOTES.md
+has the model's details. A pool of 1,000 backends takes 2 to 5 seconds, and one of 5,000 a few
+minutes.
 
 It exits with 1 if the pool has only one backend or can't spare one, 2 for bad input or options, and
 3 if the picture or the schedule couldn't be written.
@@ -50,6 +53,7 @@ The plan
   half-life. It ends at the first step after its start at which it's down to the cutoff, and until
   then its sessions count as lingering. The backend returns after the fewest whole steps that cover
   its maintenance, and the job ends when the last one is back.
+- At no step are more backends out than `--max-out` allows.
 - At every step, at least one backend is in service, and those in service have the capacity for the
   pool's sessions. The planner refuses a pool only if it has just one backend, or lacks that
   capacity without some one backend.

@@ -5,7 +5,12 @@ import ./pool { Backend, Count, PositiveCount, year }
 pub type Downtime = Duration where 0s <= it <= year, "has to be from 0s to 365d"
 
 // A drain ends when at most `cutoff` sessions are left, and the backend's maintenance follows.
-pub data Timing { step: StepLength, maintenance: Downtime, cutoff: PositiveCount }
+pub data Timing {
+  step: StepLength,
+  maintenance: Downtime,
+  cutoff: PositiveCount,
+  max_out: PositiveCount? = none,  // the most backends that may be out at once
+}
 
 // The backend drains from `start`, is in maintenance from `drained`, and serves again from `back`.
 pub data Drain { backend: Backend, curve: Curve, start: Size, drained: Size, back: Size }

@@ -1,4 +1,4 @@
-// drain-curves POOL [--out FILE] [--step TIME] [--maintenance TIME] [--cutoff N]
+// drain-curves POOL [--out FILE] [--step TIME] [--maintenance TIME] [--cutoff N] [--max-out N]
 import cli
 import io
 import system
@@ -18,6 +18,7 @@ data Options {
   step: StepLength = 1m,       // the time from one step of the plan to the next
   maintenance: Downtime = 0s,  // how long each backend stays out after it has drained
   cutoff: PositiveCount = 1,   // end a drain when N sessions are left, and close them
+  max_out: PositiveCount?,     // the most backends that may be out at once (all but one by default)
 }
 
 Options is cli.Cli {
@@ -25,7 +26,8 @@ Options is cli.Cli {
   out as "-o --out FILE",
   step as "--step TIME",
   maintenance as "--maintenance TIME",
-  cutoff as "--cutoff N"
+  cutoff as "--cutoff N",
+  max_out as "--max-out N"
 }
 
 table Fault   | exit_code: u8 {
@@ -73,7 +75,13 @@ fn run(options: Options) {
   out: Path = if options.out is some(file) { file.path() } else { "drain.svg" }
   refuse_to_overwrite(out)
 
-  timing = Timing { step: options.step, maintenance: options.maintenance, cutoff: options.cutoff }
+  timing = Timing {
+    step: options.step,
+    maintenance: options.maintenance,
+    cutoff: options.cutoff,
+    max_out: options.max_out,
+  }
+
   drains = schedule.plan(backends, timing) catch e {
     fail Failure { fault: :no_plan, message: report.refusal(e) }
   }

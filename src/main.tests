@@ -114,6 +114,17 @@ test "bad input exits with 2" with scenarios {
   })
 }
 
+test "--max-out is a whole number from 1 to a billion, or the command exits with 2" with scenarios {
+  with_tool(() => {
+    expect run_command("pool.csv --max-out 1000000000") == run_command("pool.csv")
+    for value in ["0", "-1", "1.5", "1,000", "two", "1000000001", "9".repeat(30), ""] {
+      outcome = run_command("pool.csv --max-out {value}")
+      expect (outcome.exit_code, outcome.stdout) == (2, "")
+      expect outcome.stderr.contains("--max-out")
+    }
+  })
+}
+
 test "the picture is saved as drain.svg, or where --out says" with scenarios {
   with_tool(() => {
     expect run_command("pool.csv --out team.svg").exit_code == 0
@@ -168,6 +179,7 @@ test "the schedule and the saved picture show the simulated job" (
   step: Small,
   maintenance: Small,
   cutoff: Small,
+  max_out: Small?,
 ) with scenarios {
   backends = List.filled_by(samples.size, index => Backend {
     name: "web-{index}",
@@ -180,6 +192,7 @@ test "the schedule and the saved picture show the simulated job" (
     step: step * 7s,
     maintenance: (maintenance - 1) * 10s,
     cutoff,
+    max_out,
   })
 }
 
@@ -251,7 +264,8 @@ test "in a long job with overlapping drains, each column shows its peak" with sc
 
 fn expect_simulated_job(backends: [Backend], timing: Timing) {
   rows = backends.map(b => "{b.name},{b.capacity},{b.sessions},{b.half_life}\n").join("")
-  options = "--step {timing.step} --maintenance {timing.maintenance} --cutoff {timing.cutoff}"
+  var options = "--step {timing.step} --maintenance {timing.maintenance} --cutoff {timing.cutoff}"
+  if timing.max_out is some(most) { options += " --max-out {most}" }
   with_tool(() => {
     outcome = run_command("- {options}", input: header + rows)
     servers = model.simulate_job(backends, timing) else {

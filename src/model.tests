@@ -69,7 +69,8 @@ pub fn simulate_job(backends: [Backend], timing: Timing) -> List<Server>? {
       survivors = servers.filter(server => not server.is_out and server.backend.name != next)
       lingering = servers.filter(server => server.is_out).sum(server => server.held)
       fits = lingering + demand <= survivors.sum(server => Int(server.backend.capacity))
-      if fits and not survivors.is_empty() {
+      is_at_limit = timing.max_out is some(most) and servers.count(server => server.is_out) >= most
+      if fits and not survivors.is_empty() and not is_at_limit {
         own = survivors.sum(server => Int(server.backend.sessions))
         room = survivors.sum(server => server.backend.capacity - server.backend.sessions)
         servers[turn] = Server {
@@ -110,6 +111,7 @@ test "the plan matches a minute-by-minute simulation" (
   samples: Samples,
   maintenance: Small,
   cutoff: Small,
+  max_out: Small?,
 ) {
   backends = List.filled_by(samples.size, index => Backend {
     name: "web-{index}",
@@ -118,7 +120,12 @@ test "the plan matches a minute-by-minute simulation" (
     half_life: samples[index].half_life * 1m,
   })
 
-  expect_same_plan(backends, Timing { step: 1m, maintenance: (maintenance - 1) * 1m, cutoff })
+  expect_same_plan(backends, Timing {
+    step: 1m,
+    maintenance: (maintenance - 1) * 1m,
+    cutoff,
+    max_out,
+  })
 }
 
 // Half-lives run from a fraction of a step to several steps, and aren't whole seconds.
@@ -127,6 +134,7 @@ test "the plan matches the simulation at any step, with times that aren't whole 
   step: decay.StepLength,
   maintenance: Small,
   cutoff: Small,
+  max_out: Small?,
 ) {
   backends = List.filled_by(samples.size, index => Backend {
     name: "web-{index}",
@@ -136,7 +144,7 @@ test "the plan matches the simulation at any step, with times that aren't whole 
   })
 
   downtime = min(step * (maintenance - 1) / 3, pool.year)
-  expect_same_plan(backends, Timing { step, maintenance: downtime, cutoff })
+  expect_same_plan(backends, Timing { step, maintenance: downtime, cutoff, max_out })
 }
 
 fn expect_same_plan(backends: [Backend], timing: Timing) {

@@ -20,7 +20,7 @@ pub fn plan(backends: [Backend], timing: Timing) -> List<Drain> {
   }
 
   claim if succeeds {
-    every turn in 0..result.size { starts_on_time(backends, result, turn) }
+    every turn in 0..result.size { starts_on_time(backends, result, turn, timing) }
   }
 
   claim if succeeds {
@@ -30,6 +30,8 @@ pub fn plan(backends: [Backend], timing: Timing) -> List<Drain> {
   claim if succeeds {
     every turn in 0..result.size { begins_with_its_load(backends, result, turn) }
   }
+
+  claim if succeeds and backends.size > 0 { stays_within_limit(backends, result, timing) }
 
   // The harm: a drain begins with fewer sessions than the file gives, so too few count as
   // lingering.
@@ -59,13 +61,13 @@ pub fn plan(backends: [Backend], timing: Timing) -> List<Drain> {
     invariant drains.map(drain => drain.backend) == order[..turn]
 
     // A drain's start depends only on the drains before it, so a later one can't spoil it.
-    invariant every done in 0..drains.size { starts_on_time(backends, drains, done) }
+    invariant every done in 0..drains.size { starts_on_time(backends, drains, done, timing) }
 
     // This is what gives the moved load somewhere to go, in the Spread below.
     invariant if backends.size > 0 { always_has_capacity(backends, drains) }
-    invariant if backends.size > 0 { stays_within_limit(backends, drains) }
+    invariant if backends.size > 0 { stays_within_limit(backends, drains, timing) }
 
-    start = earliest_start(backends, drains, next)
+    start = earliest_start(backends, drains, next, timing)
 
     // The drain begins with all that the backend held a step ago, including its share of moved
     // load.
@@ -113,26 +115,42 @@ spec fn can_spare(backends: [Backend], backend: Backend) -> Bool {
 
 // A drain starts at the first step after the previous start at which it fits, and one more backend
 // may be out.
-spec fn starts_on_time(backends: [Backend], drains: [Drain], turn: Int) -> Bool {
+spec fn starts_on_time(backends: [Backend], drains: [Drain], turn: Int, timing: Timing) -> Bool {
   require 0 <= turn < drains.size
 
-  is_first_chance(backends, drains[..turn], drains[turn].backend, drains[turn].start)
+  is_first_chance(backends, drains[..turn], drains[turn].backend, drains[turn].start, timing)
 }
 
-spec fn is_first_chance(backends: [Backend], earlier: [Drain], next: Backend, start: Size) -> Bool {
-  next_turn(earlier) <= start and may_start(backends, earlier, next, start) and every at: Size {
-    if next_turn(earlier) <= at < start { not may_start(backends, earlier, next, at) }
-  }
+spec fn is_first_chance(
+  backends: [Backend],
+  earlier: [Drain],
+  next: Backend,
+  start: Size,
+  timing: Timing,
+) -> Bool {
+  next_turn(earlier) <= start
+    and may_start(backends, earlier, next, start, timing)
+    and every at: Size {
+      if next_turn(earlier) <= at < start { not may_start(backends, earlier, next, at, timing) }
+    }
 }
 
-spec fn may_start(backends: [Backend], earlier: [Drain], next: Backend, at: Size) -> Bool {
-  fits(backends, earlier, next, at) and may_be_out(number_out(earlier, at) + 1, backends)
+spec fn may_start(
+  backends: [Backend],
+  earlier: [Drain],
+  next: Backend,
+  at: Size,
+  timing: Timing,
+) -> Bool {
+  fits(backends, earlier, next, at) and may_be_out(number_out(earlier, at) + 1, backends, timing)
 }
 
-spec fn may_be_out(count: Int, backends: [Backend]) -> Bool { count < backends.size }
+spec fn may_be_out(count: Int, backends: [Backend], timing: Timing) -> Bool {
+  count < backends.size and if timing.max_out is some(most) { count <= most } else { true }
+}
 
-spec fn stays_within_limit(backends: [Backend], drains: [Drain]) -> Bool {
-  every at: Size { may_be_out(number_out(drains, at), backends) }
+spec fn stays_within_limit(backends: [Backend], drains: [Drain], timing: Timing) -> Bool {
+  every at: Size { may_be_out(number_out(drains, at), backends, timing) }
 }
 
 spec fn next_turn(earlier: [Drain]) -> Int {
@@ -186,28 +204,28 @@ fn drain_order(backends: [Backend]) -> List<Backend> {
 }
 
 // Waiting never stops a start, and any is possible once every backend is back, so this can bisect.
-fn earliest_start(backends: [Backend], earlier: [Drain], next: Backend) -> Size {
+fn earliest_start(backends: [Backend], earlier: [Drain], next: Backend, timing: Timing) -> Size {
   proved require can_spare(backends, next)
   proved require every drain in earlier { drain.start < next_turn(earlier) }
 
-  claim is_first_chance(backends, earlier, next, result)
+  claim is_first_chance(backends, earlier, next, result, timing)
 
   first: Size = if earlier.last() is some(previous) { previous.start + 1 } else { 0 }
-  if can_start(backends, earlier, next, first) { return first }
+  if can_start(backends, earlier, next, first, timing) { return first }
 
   var closed: Size = first, open: Size = finish(earlier)
   prove lingering_total(earlier, open) == 0 and capacity_out(earlier, open) == 0
   while open - closed > 1 {
     invariant first <= closed < open
-    invariant may_start(backends, earlier, next, open)
-    invariant not may_start(backends, earlier, next, closed)
+    invariant may_start(backends, earlier, next, open, timing)
+    invariant not may_start(backends, earlier, next, closed, timing)
 
     middle = (closed + open) / 2
-    if can_start(backends, earlier, next, middle) { open = middle } else { closed = middle }
+    if can_start(backends, earlier, next, middle, timing) { open = middle } else { closed = middle }
   }
 
   prove every at: Size {
-    if first <= at <= closed { not may_start(backends, earlier, next, at) }
+    if first <= at <= closed { not may_start(backends, earlier, next, at, timing) }
   } by {
     if first <= at <= closed { waiting_only_helps(earlier, at, closed) }
   }
@@ -215,15 +233,24 @@ fn earliest_start(backends: [Backend], earlier: [Drain], next: Backend) -> Size 
   open
 }
 
-fn can_start(backends: [Backend], earlier: [Drain], next: Backend, at: Size) -> Bool {
-  claim result == may_start(backends, earlier, next, at)
+fn can_start(
+  backends: [Backend],
+  earlier: [Drain],
+  next: Backend,
+  at: Size,
+  timing: Timing,
+) -> Bool {
+  claim result == may_start(backends, earlier, next, at, timing)
 
-  load.count_out(earlier, at) < allowed_out(backends)
+  load.count_out(earlier, at) < allowed_out(backends, timing)
     and Gate(backends, earlier, next, at).is_open()
 }
 
-// One backend always stays in service.
-fn allowed_out(backends: [Backend]) -> Int { backends.size - 1 }
+// The most backends that may be out at once. One always stays in service.
+fn allowed_out(backends: [Backend], timing: Timing) -> Int {
+  all_but_one = backends.size - 1
+  if timing.max_out is some(most) { min(most, all_but_one) } else { all_but_one }
+}
 
 // What's out only comes back after a start, so capacity that's enough then is enough later.
 proof fn start_keeps_capacity(backends: [Backend], earlier: [Drain], next: Drain) {

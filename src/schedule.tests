@@ -33,6 +33,12 @@ test "even in an idle pool, only one drain starts at each step" {
     == ["b 0 0-1-1", "a 0 1-2-2"]
 }
 
+test "at the limit, a drain starts at the very step at which another backend is back" {
+  backends = ["a", "b", "c"].map(name => backend(name, 100, 8, 1m))
+  expect outline(plan(backends, Timing { ..each_minute, maintenance: 30m, max_out: 1 }))
+    == ["a 8 0-3-33", "b 12 33-37-67", "c 12 67-71-101"]
+}
+
 test "a pool is refused if it can't spare its largest backend" {
   expect plan(
     [backend("small", 16, 8, 1m), backend("big", 99, 9, 1m)],
