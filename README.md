@@ -53,7 +53,9 @@ The plan
   half-life. It ends at the first step after its start at which it's down to the cutoff, and until
   then its sessions count as lingering. The backend returns after the fewest whole steps that cover
   its maintenance, and the job ends when the last one is back.
-- At no step are more backends out than `--max-out` allows.
+- At no step are more backends out than `--max-out` allows. The two numbers that are worked out for
+  `At most 6 out at once, of 10 allowed.` are the most that are out at any step, and that limit or
+  all but one, whichever is smaller.
 - At every step, at least one backend is in service, and those in service have the capacity for the
   pool's sessions. The planner refuses a pool only if it has just one backend, or lacks that
   capacity without some one backend.

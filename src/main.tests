@@ -16,22 +16,36 @@ fn complaint(exit_code: u8, message: Str) -> CommandResult {
   CommandResult { exit_code, stderr: "drain-curves: {message}\n" }
 }
 
-const schedule_of_three = """
-  Draining 3 backends takes 12m
-  Steps of 1m. A drain ends at 1 session left. No time is allowed for maintenance.
-
-  #  backend  start  drained  back  sessions  lingering  moved  room
-  1  c           0s       5m    5m        20          0     20   130
-  2  b           1m       7m    7m        41         10     50    60
-  3  a           5m      12m   12m        90          3     70    80
+const key = """
 
   Times are from the start of the job. A drain starts once lingering + moved <= room:
     sessions   what the backend holds as it starts, including its share of moved load
     lingering  sessions that are still on backends drained earlier
     moved      load of the backends that are out, including this one
     room       the survivors' capacity, less their own sessions
+  A drain also waits until one more backend may be out.
 
   """
+
+const schedule_of_three = """
+  Draining 3 backends takes 12m
+  Steps of 1m. A drain ends at 1 session left. No time is allowed for maintenance.
+  At most 2 out at once, of 2 allowed.
+
+  #  backend  start  drained  back  sessions  lingering  moved  room
+  1  c           0s       5m    5m        20          0     20   130
+  2  b           1m       7m    7m        41         10     50    60
+  3  a           5m      12m   12m        90          3     70    80
+
+  """
+  + key
+
+// The command prints exactly these lines, and then the key.
+fn expect_schedule(input: Str, options: Str, lines: Str) {
+  with_tool(() => {
+    expect run_command("- {options}", input: input) == CommandResult { stdout: "{lines}\n{key}" }
+  })
+}
 
 test "it prints the schedule for a file, or for standard input" with scenarios {
   with_tool(() => {
@@ -51,11 +65,48 @@ test "the options change the plan" with scenarios {
 }
 
 test "a spare goes first, and doesn't hold up the end of the job" with scenarios {
-  with_tool(() => {
-    printed = run_command("- --maintenance 10m", input: example + "spare,4000,0,12m\n").stdout
-    expect printed.lines()[0] == "Draining 11 backends takes 2h 22m"
-    expect printed.contains(" 1  spare ")
-  })
+  input = example + "spare,4000,0,12m\n"
+  expect_schedule(
+    input,
+    "--maintenance 10m",
+    """
+      Draining 11 backends takes 2h 22m
+      Steps of 1m. A drain ends at 1 session left. Maintenance takes 10m each.
+      At most 6 out at once, of 10 allowed.
+
+       #  backend    start  drained    back  sessions  lingering   moved    room
+       1  spare         0s       1m     11m         0          0       0  15,220
+       2  chat-01       1m   2h 12m  2h 22m     1,900          0   1,900  14,120
+       3  chat-02       2m   1h 39m  1h 49m     1,702      1,794   3,400  12,620
+       4  video-01      3m   1h 18m  1h 28m     1,599      3,269   4,850  12,070
+       5  video-02      4m    1h 6m  1h 16m     1,223      4,507   5,550  10,770
+       6  web-02       11m    1h 9m  1h 19m     3,080      3,188   7,650  12,870
+       7  web-01       28m   1h 15m  1h 25m     3,311      1,134   9,950  11,170
+       8  web-03    1h 19m   1h 55m   2h 5m     3,652         26   9,800  13,020
+       9  api-02    1h 25m   1h 50m      2h     5,234        931  10,400  11,620
+      10  api-01    1h 49m    2h 8m  2h 18m     5,313         10  10,850  11,070
+      11  legacy        2h    2h 8m  2h 18m       998         35   8,830  14,050
+      """,
+  )
+}
+
+test "a half-life that's a second longer goes first" with scenarios {
+  input = header + "a,1000,64,1m\nz,1000,32,60s\nc,1000,32,1m\nd,1000,2,61s\n"
+  expect_schedule(
+    input,
+    "",
+    """
+      Draining 4 backends takes 10m
+      Steps of 1m. A drain ends at 1 session left. No time is allowed for maintenance.
+      At most 3 out at once, of 3 allowed.
+
+      #  backend  start  drained  back  sessions  lingering  moved   room
+      1  d           0s       2m    2m         2          0      2  2,872
+      2  z           1m       7m    7m        33          2     34  1,904
+      3  c           2m       8m    8m        50         17     64  1,934
+      4  a           3m      10m   10m        95         34    128    998
+      """,
+  )
 }
 
 test "equal half-lives go by sessions and then by the file, however they're written"
@@ -64,7 +115,7 @@ test "equal half-lives go by sessions and then by the file, however they're writ
   with_tool(() => {
     rows = "a,1000,64,{one}\nz,1000,32,{same}\nc,1000,32,{one}\nd,1000,99,2h\n"
     lines = run_command("-", input: header + rows).stdout.lines().map(line => copy line)
-    expect lines[4..8].filter_map(line => line.words().get(1)) == ["d", "z", "c", "a"]
+    expect lines[5..9].filter_map(line => line.words().get(1)) == ["d", "z", "c", "a"]
   })
 }
 
@@ -72,7 +123,7 @@ test "a count that's a hair over a whole number is printed rounded up" with scen
   with_tool(() => {
     idle = ["b", "c", "d"].map(name => "{name},1000000000,0,1s\n").join("")
     printed = run_command("-", input: header + "a,1000000000,131836323,2m\n" + idle).stdout
-    expect printed.lines()[7].words().list().join(" ")
+    expect printed.lines()[8].words().list().join(" ")
       == "4 d 3m 4m 4m 65,918,162 46,611,180 131,836,323 2,000,000,000"
   })
 }
@@ -86,12 +137,62 @@ test "a pool that can't spare a backend exits with 1" with scenarios {
   })
 }
 
+test "with --max-out 1, backends go one at a time" with scenarios {
+  input = header + "a,100,8,1m\nb,100,8,1m\nc,100,8,1m\n"
+  expect_schedule(
+    input,
+    "--maintenance 30m --max-out 1",
+    """
+      Draining 3 backends takes 1h 41m
+      Steps of 1m. A drain ends at 1 session left. Maintenance takes 30m each.
+      At most 1 out at once, of 1 allowed.
+
+      #  backend  start  drained    back  sessions  lingering  moved  room
+      1  a           0s       3m     33m         8          0      8   184
+      2  b          33m      37m   1h 7m        12          0      8   184
+      3  c        1h 7m   1h 11m  1h 41m        12          0      8   184
+      """,
+  )
+}
+
+test "a drain waits for both the fit and the limit" with scenarios {
+  input =
+    header + "a,100,32,2m\nb,100,32,2m\nc,100,32,70s\nd,200,128,1m\ne,200,128,1m\nf,60,16,30s\n"
+  expect_schedule(
+    input,
+    "--maintenance 5m --max-out 2",
+    """
+      Draining 6 backends takes 43m
+      Steps of 1m. A drain ends at 1 session left. Maintenance takes 5m each.
+      At most 2 out at once, of 2 allowed.
+
+      #  backend  start  drained  back  sessions  lingering  moved  room
+      1  a           0s      10m   15m        32          0     32   324
+      2  b           1m      12m   17m        39         23     64   256
+      3  c          15m      22m   27m        49          0     64   256
+      4  d          17m      25m   30m       146         15    160   252
+      5  e          30m      38m   43m       157          0    128   320
+      6  f          31m      34m   39m        34         79    144   276
+      """,
+  )
+}
+
 test "a pool with no sessions doesn't go out altogether" with scenarios {
-  with_tool(() => {
-    idle = header + "a,10,0,1m\nb,10,0,1m\nc,10,0,1m\n"
-    printed = run_command("- --maintenance 10m", input: idle).stdout
-    expect printed.contains("3  c          11m      12m   22m ")
-  })
+  input = header + "a,10,0,1m\nb,10,0,1m\nc,10,0,1m\n"
+  expect_schedule(
+    input,
+    "--maintenance 10m {each("", "--max-out 5")}",
+    """
+      Draining 3 backends takes 22m
+      Steps of 1m. A drain ends at 1 session left. Maintenance takes 10m each.
+      At most 2 out at once, of 2 allowed.
+
+      #  backend  start  drained  back  sessions  lingering  moved  room
+      1  a           0s       1m   11m         0          0      0    20
+      2  b           1m       2m   12m         0          0      0    10
+      3  c          11m      12m   22m         0          0      0    10
+      """,
+  )
 }
 
 test "a pool of one backend exits with 1, even if it has no sessions" with scenarios {
@@ -277,17 +378,33 @@ fn expect_simulated_job(backends: [Backend], timing: Timing) {
     lines = outcome.stdout.lines()
     expect outcome.exit_code == 0
     expect lines[0] == "Draining {servers.size} backends takes {elapsed(finish, timing)}"
-    expect lines[4 + servers.size] == ""
+    expect lines[5 + servers.size] == ""
 
     drawing = reader.read(read_file("drain.svg") else panic("there's no picture"))
+    expect_overlap(servers, timing, lines, drawing)
     for turn, server in servers {
       times = server.times().map(step => elapsed(step, timing))
       counts = ([server.at_start] + server.gate).map(count => count.with_commas())
-      expect lines[4 + turn].words().list().join(" ")
+      expect lines[5 + turn].words().list().join(" ")
         == (["{turn + 1}", server.backend.name] + times + counts).join(" ")
       expect_strip(drawing, server, finish)
     }
   })
+}
+
+// The third line counts the servers that are out, and the picture has it under its settings.
+fn expect_overlap(servers: [Server], timing: Timing, lines: [Str], drawing: Drawing) {
+  counts = List.filled_by(servers[0].history.size, step => {
+    servers.count(server => server.times()[0] <= step < server.times()[2])
+  })
+
+  most = counts.max() else panic("a job has steps")
+  allowed = min(servers.size - 1, timing.max_out else servers.size)
+  expect lines[2] == "At most {most} out at once, of {allowed} allowed."
+
+  (settings, overlap) = (drawing.label(lines[1]), drawing.label(lines[2]))
+  expect overlap.x == settings.x
+  expect settings.y + 13 < overlap.y < drawing.label("0s").y - 13
 }
 
 fn elapsed(steps: Int, timing: Timing) -> Text { report.span(steps * timing.step.seconds()) }

@@ -12,6 +12,7 @@ const key = """
     lingering  sessions that are still on backends drained earlier
     moved      load of the backends that are out, including this one
     room       the survivors' capacity, less their own sessions
+  A drain also waits until one more backend may be out.
   """
 
 pub fn schedule_text(backends: [Backend], drains: [Drain], timing: Timing) -> Text {
@@ -27,7 +28,15 @@ pub fn schedule_text(backends: [Backend], drains: [Drain], timing: Timing) -> Te
 
   alignments =
     List.filled_by(rows[0].size, column => if column == 1 { unicode.Align.left } else { :right })
-  "{headline(drains, timing)}\n{assumptions(timing)}\n\n{unicode.format_table(rows, alignments)}\n{key}\n"
+  """
+    {headline(drains, timing)}
+    {assumptions(timing)}
+    {overlap(backends, drains, timing)}
+
+    {unicode.format_table(rows, alignments)}
+    {key}
+
+    """
 }
 
 pub fn headline(drains: [Drain], timing: Timing) -> Text {
@@ -44,6 +53,12 @@ pub fn assumptions(timing: Timing) -> Text {
   }
 
   "Steps of {span(timing.step.seconds())}. A drain ends at {cutoff} left. {maintenance}"
+}
+
+pub fn overlap(backends: [Backend], drains: [Drain], timing: Timing) -> Text {
+  most = schedule.most_out(drains)
+  allowed = schedule.allowed_out(backends, timing)
+  "At most {most.with_commas()} out at once, of {allowed.with_commas()} allowed."
 }
 
 pub fn refusal(problem: schedule.CannotSpare) -> Text {

@@ -99,6 +99,17 @@ pub fn finish(drains: [Drain]) -> Size {
   drains.map(drain => drain.back).max() else 0
 }
 
+// The most backends that are out at any step.
+pub fn most_out(drains: [Drain]) -> Size {
+  claim every at: Size { number_out(drains, at) <= result } by {
+    peak_is_at_a_start(drains, at, result)
+  }
+
+  claim any at: Size { number_out(drains, at) == result }
+
+  drains.map(drain => load.count_out(drains, drain.start)).max() else 0
+}
+
 // No backend waits behind one that it should go before, and ties keep the file's order.
 spec fn is_in_drain_order(order: [Backend], backends: [Backend]) -> Bool {
   order.sorted((a, b) => goes_before(a, b))
@@ -247,7 +258,9 @@ fn can_start(
 }
 
 // The most backends that may be out at once. One always stays in service.
-fn allowed_out(backends: [Backend], timing: Timing) -> Int {
+pub fn allowed_out(backends: [Backend], timing: Timing) -> Int {
+  claim may_be_out(result, backends, timing) and not may_be_out(result + 1, backends, timing)
+
   all_but_one = backends.size - 1
   if timing.max_out is some(most) { min(most, all_but_one) } else { all_but_one }
 }
@@ -274,5 +287,19 @@ proof fn waiting_only_helps(drains: [Drain], at: Size, later: Size) {
 
   prove every each in drains { each.sessions_left(later) <= each.sessions_left(at) } by {
     drain.lingering_never_rises(each, at, later)
+  }
+}
+
+// The number that are out only rises when a drain starts.
+proof fn peak_is_at_a_start(drains: [Drain], at: Size, most: Size) {
+  require every drain in drains { number_out(drains, drain.start) <= most }
+
+  decreases at
+
+  claim number_out(drains, at) <= most
+
+  if at > 0 and every drain in drains { drain.start != at } {
+    peak_is_at_a_start(drains, at - 1, most)
+    prove number_out(drains, at) <= number_out(drains, at - 1)
   }
 }

@@ -28,3 +28,11 @@ for step in 1s 365d; do
   grep -q '^Draining 3 backends takes' schedule
   grep -q '</svg>' extreme.svg
 done
+
+# An idle pool goes out as fast as it may, and the counts have commas.
+awk 'BEGIN {
+  print "name,capacity,sessions,half_life"
+  for (i = 0; i < 1200; i++) printf "web-%d,10,0,1m\n", i
+}' > idle.csv
+"$PROGRAM" idle.csv --maintenance 1d --max-out 1100 > schedule
+[ "$(sed -n 3p schedule)" = 'At most 1,100 out at once, of 1,100 allowed.' ]
