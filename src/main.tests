@@ -203,6 +203,13 @@ test "a pool of one backend exits with 1, even if it has no sessions" with scena
   })
 }
 
+test "a host that's listed again in capitals is refused as a repeat" with scenarios {
+  with_tool(() => {
+    expect run_command("-", input: header + "web-01,100,8,1m\nweb-02,100,8,1m\nWEB-01,100,8,1m\n")
+      == complaint(2, "line 4: the name is already on line 2")
+  })
+}
+
 test "bad input exits with 2" with scenarios {
   with_tool(() => {
     expect run_command("x") == complaint(2, "\"x\": no such file or folder")
