@@ -68,6 +68,47 @@ test "a pool needs backends, each with a name of its own" {
   expect complaint("a,10,1,5m\nb,10,1,5m\na ,20,2,1m") == "line 4: the name is already on line 2"
 }
 
+// Each of these is one character, with all its spellings. Only A to Z have two, though the others
+// come in pairs that look like a change of case.
+const characters: List<List<Text>> = [
+  ["a", "A"],
+  ["z", "Z"],
+  ["é"],
+  ["É"],
+  ["@"],
+  ["`"],
+  ["k", "K"],
+  ["\u{212a}"],
+]
+
+data Keystroke { character: u8, spelling: u8 }
+type Name = List<Keystroke> where 1 <= it.size <= 2
+type Names = List<Name> where 1 <= it.size <= 12
+
+test "a pool is refused just when it has a host twice, and otherwise keeps its names as written" (
+  names: Names,
+) {
+  hosts = names.map(name => name.map(key => Int(key.character) % characters.size))
+  written = names.map(name => {
+    name
+      .map(key => {
+        spellings = characters[Int(key.character) % characters.size]
+        spellings[Int(key.spelling) % spellings.size]
+      })
+      .join("")
+  })
+
+  text = header + written.map(name => "{name},10,1,5m\n").join("")
+  for row, host in hosts {
+    if hosts[..row].find(host) is some(first) {
+      expect parse(text) fails InvalidPool.repeated_name(row + 2, first + 2)
+      return
+    }
+  }
+
+  expect parse(text).map(backend => backend.name) == written
+}
+
 test "a half-life needs a unit, and has to be in range" {
   expect parse(
     header + "a,10,1,{each("", "90", "0s", "-5m", "366d", "soon")}"
