@@ -13,8 +13,6 @@
   several and shows their peak, so that no spike is lost. That bends rule 6: in a job of four days,
   a backend at 80% that's empty for two minutes is drawn at 80% throughout, hotter than one at 50%.
   The alternative is to draw steps thinner than a pixel, which only show when zoomed in.
-- **Are `web-01` and `WEB-01` one backend?** Names are compared exactly, so they're two. If they're
-  one host, its capacity counts twice. The alternative is to refuse names that differ only in case.
 
 ## Rules that must always hold
 1. A drain starts only when the lingering sessions and the load that moves fit on the survivors.
@@ -41,7 +39,10 @@
   the survivors' room.
 - Every drain takes at least one step, and maintenance is rounded up to whole steps.
 - Load is drawn in whole percents, rounded up, and any load above capacity is white.
-- Names have to be distinct and not blank. Columns may be in any order or case, and others are ignored.
+- Names can't be blank, and have to differ by more than the case of the letters A to Z. They're
+  shown as written.
+- Columns may be in any order or case, and others are ignored.
 - Counts go up to a billion and times up to 365 days, so that the arithmetic holds. A step is a whole
   number of seconds.
 - The picture replaces any earlier file, unless that holds a valid pool, or can't be read to find out.
+  A pool whose only fault is names that differ just in case is kept too.

@@ -73,7 +73,7 @@ The strips, as far as each rectangle's edges and heat level
 
 ## What's only tested
 
-- Reading the file and the options.
+- Reading the file and the options, including that no name is there twice in any case of A to Z.
 - That the picture is never saved over a valid pool.
 - Printing the schedule, and writing the rectangles as SVG beside the right names. Every printed
   row, and every pixel along each saved strip, is read back and compared with a step-by-step

@@ -55,8 +55,7 @@ fn holds_a_pool(path: Path) -> Bool {
   if stat.kind is not :file { return false }
 
   text = io.read(path).into_text() else return false
-  _ = pool.parse(text) catch _ { return false }
-  true
+  pool.is_pool(text)
 }
 
 fn refuse_to_overwrite(out: Path) {

@@ -262,6 +262,15 @@ test "the picture doesn't replace a pool that came by standard input" with scena
   })
 }
 
+test "the picture doesn't replace a pool whose names clash only in case" with scenarios {
+  with_tool(() => {
+    clashing = three + "A,100,40,1m\n"
+    write_file("pool.csv", clashing)
+    exit_code = run_command("- -o pool.csv", input: three).exit_code
+    expect (exit_code, read_file("pool.csv")) == (2, clashing)
+  })
+}
+
 test "a picture that can't be saved exits with 3" with scenarios {
   with_tool(() => {
     expect run_command("pool.csv -o nowhere/a.svg")

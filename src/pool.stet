@@ -34,8 +34,18 @@ pub InvalidPool is Shown {
   }
 }
 
-// Returns one backend for each row, in the file's order. No two of them have the same name.
-pub fn parse(text: Str) -> List<Backend> {
+// Returns one backend for each row, in the file's order. No two of them have the same name, even if
+// the case of A to Z is ignored.
+pub fn parse(text: Str) -> List<Backend> { read_rows(text, name => name.lower_ascii()) }
+
+// Names that clash only in case stop a pool from being planned, but it's still worth keeping.
+pub fn is_pool(text: Str) -> Bool {
+  _ = read_rows(text, name => copy name) catch _ { return false }
+  true
+}
+
+// A name counts as a repeat if it has the same key as an earlier one.
+fn read_rows(text: Str, key_of: fn(Str) -> Text) -> List<Backend> {
   numbered = number_other_columns(text)
   var reader = csv.named_reader(numbered, ',')
   reader.rename_columns(heading => column_name(heading))
@@ -46,8 +56,9 @@ pub fn parse(text: Str) -> List<Backend> {
     line = reader.line
     name = unicode.trim(row.name)
     if name.is_empty() { fail InvalidPool.blank_name(line) }
-    if line_of_name.get(name) is some(first) { fail InvalidPool.repeated_name(line, first) }
-    line_of_name[name] = line
+    key = key_of(name)
+    if line_of_name.get(key) is some(first) { fail InvalidPool.repeated_name(line, first) }
+    line_of_name[key] = line
 
     half_life = parse_half_life(row.half_life) else fail InvalidPool.bad_half_life(line)
     backends.push(Backend { name, capacity: row.capacity, sessions: row.sessions, half_life })
