@@ -9,10 +9,6 @@
 - **What load moves to the survivors?** The cautious reading is used. All of a backend's traffic
   moves as its drain starts, and stays until it's back. The survivors have to hold that on top of
   their own sessions, and also all that still lingers from earlier drains.
-- **May a long job's picture hide a dip in load?** In a job of more than 900 steps, a column covers
-  several and shows their peak, so that no spike is lost. That bends rule 6: in a job of four days,
-  a backend at 80% that's empty for two minutes is drawn at 80% throughout, hotter than one at 50%.
-  The alternative is to draw steps thinner than a pixel, which only show when zoomed in.
 
 ## Rules that must always hold
 1. A drain starts only when the lingering sessions and the load that moves fit on the survivors.
@@ -24,7 +20,8 @@
    next, and never goes below zero.
 5. A drain never waits longer than the fit and that limit require, and I'm refused only if my pool
    can't spare a backend.
-6. A heavier relative load is never drawn cooler than a lighter one.
+6. A heavier relative load is never drawn cooler than a lighter one. Where a column covers several
+   steps, its load is their peak.
 
 ## Other rules that a user would notice
 - Only one drain starts at each step, but drains and maintenance may overlap within the limit.

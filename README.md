@@ -3,6 +3,7 @@
 Plans how to take a pool of load-balancer backends out for maintenance in turn. It prints the drain
 order, the start times and how long the whole job takes, and saves an SVG picture with a heat strip
 for each backend: time runs across, and a brighter color is a heavier load against capacity.
+In a job of more than 900 steps, each column shows the peak of several, and the picture says so.
 
 ## Running it
 
@@ -78,5 +79,7 @@ The strips, as far as each rectangle's edges and heat level
 - Printing the schedule, and writing the rectangles as SVG beside the right names. Every printed
   row, and every pixel along each saved strip, is read back and compared with a step-by-step
   simulation, including for jobs whose columns cover several steps.
+- Wording the line about how many are out, and the picture's note about peaks, which are read back
+  and compared with the same simulation.
 - The legend's colors and the places of the time labels, which are read back from the picture, and
   the bars for draining and maintenance, which are checked for one job.

@@ -379,6 +379,15 @@ test "in a long job with overlapping drains, each column shows its peak" with sc
   expect_simulated_job(backends, Timing { step: 1s, maintenance: each(0s, 1s, 500s), cutoff: 2 })
 }
 
+test "a long job's picture says that it shows peaks, and over how long" with scenarios {
+  (options, length) = each(("--step 1s", "10s"), ("--step 45s --maintenance 6h", "1m 30s"))
+  with_tool(() => {
+    expect run_command("- {options}", input: example).exit_code == 0
+    saved = read_file("drain.svg") else panic("there's no picture")
+    expect saved.contains(">Each column shows the highest load in {length}.<")
+  })
+}
+
 fn expect_simulated_job(backends: [Backend], timing: Timing) {
   rows = backends.map(b => "{b.name},{b.capacity},{b.sessions},{b.half_life}\n").join("")
   var options = "--step {timing.step} --maintenance {timing.maintenance} --cutoff {timing.cutoff}"
@@ -398,6 +407,7 @@ fn expect_simulated_job(backends: [Backend], timing: Timing) {
 
     drawing = reader.read(read_file("drain.svg") else panic("there's no picture"))
     expect_overlap(servers, timing, lines, drawing)
+    expect_peak_note(drawing, finish, timing)
     for turn, server in servers {
       times = server.times().map(step => elapsed(step, timing))
       counts = ([server.at_start] + server.gate).map(count => count.with_commas())
@@ -421,6 +431,19 @@ fn expect_overlap(servers: [Server], timing: Timing, lines: [Str], drawing: Draw
   (settings, overlap) = (drawing.label(lines[1]), drawing.label(lines[2]))
   expect overlap.x == settings.x
   expect settings.y + 13 < overlap.y < drawing.label("0s").y - 13
+}
+
+// Just if a column covers several steps, a note below the legend says how long a full one is.
+fn expect_peak_note(drawing: Drawing, finish: Int, timing: Timing) {
+  notes = drawing.labels.filter(label => label.text.contains("column"))
+  if finish <= 900 {
+    expect notes.is_empty()
+    return
+  }
+
+  length = elapsed(finish.ceil_div(900), timing)
+  expect notes.map(note => note.text) == ["Each column shows the highest load in {length}."]
+  expect 12 < notes[0].y - drawing.label("0%").y < 30 and notes[0].y + 12 < drawing.height
 }
 
 fn elapsed(steps: Int, timing: Timing) -> Text { report.span(steps * timing.step.seconds()) }

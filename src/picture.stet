@@ -34,7 +34,7 @@ pub fn svg(backends: [Backend], drains: [Drain], timing: Timing) -> Text {
 
   plot_bottom = plot_top + drains.size * row_height
   width = axis.left + plot.width + margin + 8
-  height = plot_bottom + 84
+  height = plot_bottom + 100
 
   var rows = List<Html>()
   for row, patches in plot.patches(backends, drains, axis) {
@@ -57,7 +57,7 @@ pub fn svg(backends: [Backend], drains: [Drain], timing: Timing) -> Text {
     <text x="{margin}" y="72" font-size="13">{report.assumptions(timing)}</text>
     <text x="{margin}" y="90" font-size="13">{report.overlap(backends, drains, timing)}</text>
     {time_ticks(axis, timing, plot_bottom)}
-    {rows}<g transform="translate({axis.left} {plot_bottom + 28})">{legend()}</g>
+    {rows}<g transform="translate({axis.left} {plot_bottom + 28})">{legend()}{peak_note(axis, timing)}</g>
     </svg>
 
     """
@@ -137,6 +137,15 @@ fn legend() -> Html {
     {block(640, 664, 6, bar_height, draining_color)}<text x="672" y="12">draining</text>
     {block(770, 794, 6, bar_height, maintenance_color)}<text x="802" y="12">in maintenance</text>
     """
+}
+
+// This goes below the legend, and only if a column covers several steps.
+fn peak_note(axis: Axis, timing: Timing) -> Html {
+  steps = axis.steps_per_column()
+  if steps == 1 { return "" }
+
+  length = report.span(steps * timing.step.seconds())
+  "<text x='0' y='52'>Each column shows the highest load in {length}.</text>"
 }
 
 fn heat_fill(level: Level) -> Text { "#{heat.color(level).hex(6)}" }

@@ -27,6 +27,12 @@ pub spec fn Axis.column_steps(self) -> Int {
   (@steps + width - 1) / width
 }
 
+pub fn Axis.steps_per_column(self) -> Size {
+  claim result == @column_steps()
+
+  @steps.ceil_div(width)
+}
+
 spec fn Axis.columns(self) -> Int { (@steps + @column_steps() - 1) / @column_steps() }
 
 // A column's first pixel, or the plot's right edge for the one after the last.
@@ -47,7 +53,7 @@ pub fn patches(backends: [Backend], drains: [Drain], axis: Axis) -> List<List<Pa
     every patch in result[row] { shows_load(patch, backends, drains, drain, axis) }
   }
 
-  column_steps = axis.steps.ceil_div(width)
+  column_steps = axis.steps_per_column()
   var rows = List<List<Patch>>()
   for row, levels in strips.levels(backends, drains, column_steps) {
     invariant rows.size == row
