@@ -1,14 +1,7 @@
 # Notes
 
 ## Open questions about the spec
-- **Do backends come back?** The spec drains every backend, which would leave the last one with no
-  survivors. So this is a rolling job: each backend returns after its drain and its maintenance, and
-  is a survivor again. The spec gives no maintenance time, so that's an option, and 0 by default.
-- **When is a drain over?** A count that's rounded up never decays below 1. So a drain ends when its
-  count is down to a cutoff, 1 by default, and the sessions that are left are closed.
-- **What load moves to the survivors?** The cautious reading is used. All of a backend's traffic
-  moves as its drain starts, and stays until it's back. The survivors have to hold that on top of
-  their own sessions, and also all that still lingers from earlier drains.
+None.
 
 ## Rules that must always hold
 1. A drain starts only when the lingering sessions and the load that moves fit on the survivors.
@@ -24,6 +17,11 @@
    steps, its load is their peak.
 
 ## Other rules that a user would notice
+- Each backend returns after its drain and its maintenance, and is a survivor again.
+- A drain ends when its count is down to the cutoff, and the sessions that are left are closed.
+- The fit is cautious. All of a backend's traffic moves as its drain starts, and stays until it's
+  back. The survivors have to hold that on top of their own sessions, and also all that still
+  lingers from earlier drains.
 - Only one drain starts at each step, but drains and maintenance may overlap within the limit.
 - A backend is out from the step at which its drain starts. At the step at which it's back it's no
   longer out, so another may start then.
@@ -43,3 +41,4 @@
   number of seconds.
 - The picture replaces any earlier file, unless that holds a valid pool, or can't be read to find out.
   A pool whose only fault is names that differ just in case is kept too.
+- If the picture and the schedule are sent to one place, they may mix, or one may replace the other.
