@@ -65,6 +65,8 @@ pub fn plan(backends: [Backend], timing: Timing) -> List<Drain> {
 
     // This is what gives the moved load somewhere to go, in the Spread below.
     invariant if backends.size > 0 { always_has_capacity(backends, drains) }
+
+    // Each drain starts below the limit, and from then on the earlier ones only come back.
     invariant if backends.size > 0 { stays_within_limit(backends, drains, timing) }
 
     start = earliest_start(backends, drains, next, timing)
@@ -214,7 +216,8 @@ fn drain_order(backends: [Backend]) -> List<Backend> {
   backends.sorted_by(backend => (-backend.half_life.micros(), backend.sessions))
 }
 
-// Waiting never stops a start, and any is possible once every backend is back, so this can bisect.
+// A drain that may start still may later, and it may once every backend is back, so this can
+// bisect.
 fn earliest_start(backends: [Backend], earlier: [Drain], next: Backend, timing: Timing) -> Size {
   proved require can_spare(backends, next)
   proved require every drain in earlier { drain.start < next_turn(earlier) }
@@ -225,6 +228,8 @@ fn earliest_start(backends: [Backend], earlier: [Drain], next: Backend, timing: 
   if can_start(backends, earlier, next, first, timing) { return first }
 
   var closed: Size = first, open: Size = finish(earlier)
+
+  // Once every backend is back, nothing lingers and nothing is out, so `open` allows a start.
   prove lingering_total(earlier, open) == 0 and capacity_out(earlier, open) == 0
   while open - closed > 1 {
     invariant first <= closed < open
@@ -300,6 +305,5 @@ proof fn peak_is_at_a_start(drains: [Drain], at: Size, most: Size) {
 
   if at > 0 and every drain in drains { drain.start != at } {
     peak_is_at_a_start(drains, at - 1, most)
-    prove number_out(drains, at) <= number_out(drains, at - 1)
   }
 }
