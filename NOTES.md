@@ -12,13 +12,24 @@ None.
 4. A draining backend's count is rounded up to a whole session, never rises from one step to the
    next, and never goes below zero.
 5. A drain never waits longer than the fit and that limit require, and I'm refused only if my pool
-   can't spare a backend.
+   can't spare a backend, or for time as in rule 8.
 6. A heavier relative load is never drawn cooler than a lighter one. Where a column covers several
    steps, its load is their peak.
+7. No drain outlasts its timeout, and none ends above the cutoff before it. A backend marked `never`
+   always drains to the cutoff.
+8. A plan never runs past my window. It uses the longest default timeout that's in time, up to the
+   one that I gave, and I'm refused for time only if there's none. No other rule is bent to meet it.
+9. Every session that the plan closes is counted, in its row and in the total.
 
 ## Other rules that a user would notice
 - Each backend returns after its drain and its maintenance, and is a survivor again.
-- A drain ends when its count is down to the cutoff, and the sessions that are left are closed.
+- A drain ends when its count is down to the cutoff, or at its timeout if that comes first. Its count
+  at that step is closed, and from that step none of it lingers.
+- A drain has timed out only if it closes more than the cutoff.
+- A timeout is from one step to 365 days as it's written, and is then rounded down to whole steps.
+  Only the column takes `never`. To have no default, leave out `--timeout`.
+- A window is above 0, and at most both 365 days and 10,000 steps as it's written. It needn't be
+  whole steps, and a job that's exactly as long is in time.
 - The fit is cautious. All of a backend's traffic moves as its drain starts, and stays until it's
   back. The survivors have to hold that on top of their own sessions, and also all that still
   lingers from earlier drains.
@@ -40,5 +51,6 @@ None.
 - Counts go up to a billion and times up to 365 days, so that the arithmetic holds. A step is a whole
   number of seconds.
 - The picture replaces any earlier file, unless that holds a valid pool, or can't be read to find out.
-  A pool whose only fault is names that differ just in case is kept too.
+  A pool whose only fault is names that differ just in case is kept too. So is any file that has a
+  pool's headings and `drain_timeout`, since a slip in that column can spoil its whole row.
 - If the picture and the schedule are sent to one place, they may mix, or one may replace the other.
