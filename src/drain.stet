@@ -62,6 +62,15 @@ pub fn Drain.lingering(self, at: Size) -> Count {
   if @start <= at < @drained { @curve.count_after(at - @start) } else { 0 }
 }
 
+// The sessions that are left when the drain ends, which the load balancer closes.
+pub spec fn Drain.left_at_end(self) -> Int { @curve.rounded_up(@drained - @start) }
+
+pub fn Drain.closed(self) -> Count {
+  claim result == @left_at_end()
+
+  @curve.count_after(@drained - @start)
+}
+
 pub proof fn lingering_never_rises(drain: Drain, at: Size, later: Size) {
   require drain.start <= at <= later
 

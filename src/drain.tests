@@ -8,9 +8,11 @@ test "a drain ends at the cutoff, where the last sessions are closed" {
   to_one = Drain(web, 8, 10, Timing { step: 1m, maintenance: 0s, cutoff: 1 })
   expect lingering_from_start(to_one, 5) == [8, 4, 2, 0, 0]
   expect (to_one.drained, to_one.back) == (13, 13)
+  expect to_one.closed() == 1
 
   to_three = Drain(web, 8, 10, Timing { step: 1m, maintenance: 0s, cutoff: 3 })
   expect lingering_from_start(to_three, 5) == [8, 4, 0, 0, 0]
+  expect to_three.closed() == 2
 }
 
 test "maintenance is rounded up to whole steps, and the backend is out until it ends" {

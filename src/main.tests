@@ -20,6 +20,7 @@ const key = """
 
   Times are from the start of the job. A drain starts once lingering + moved <= room:
     sessions   what the backend holds as it starts, including its share of moved load
+    closed     sessions that are left when the drain ends, at the cutoff or its timeout
     lingering  sessions that are still on backends drained earlier
     moved      load of the backends that are out, including this one
     room       the survivors' capacity, less their own sessions
@@ -32,10 +33,10 @@ const schedule_of_three = """
   Steps of 1m. A drain ends at 1 session left. No time is allowed for maintenance.
   At most 2 out at once, of 2 allowed.
 
-  #  backend  start  drained  back  sessions  lingering  moved  room
-  1  c           0s       5m    5m        20          0     20   130
-  2  b           1m       7m    7m        41         10     50    60
-  3  a           5m      12m   12m        90          3     70    80
+  #  backend  start  drained  back  sessions  closed  lingering  moved  room
+  1  c           0s       5m    5m        20       1          0     20   130
+  2  b           1m       7m    7m        41       1         10     50    60
+  3  a           5m      12m   12m        90       1          3     70    80
 
   """
   + key
@@ -74,18 +75,18 @@ test "a spare goes first, and doesn't hold up the end of the job" with scenarios
       Steps of 1m. A drain ends at 1 session left. Maintenance takes 10m each.
       At most 6 out at once, of 10 allowed.
 
-       #  backend    start  drained    back  sessions  lingering   moved    room
-       1  spare         0s       1m     11m         0          0       0  15,220
-       2  chat-01       1m   2h 12m  2h 22m     1,900          0   1,900  14,120
-       3  chat-02       2m   1h 39m  1h 49m     1,702      1,794   3,400  12,620
-       4  video-01      3m   1h 18m  1h 28m     1,599      3,269   4,850  12,070
-       5  video-02      4m    1h 6m  1h 16m     1,223      4,507   5,550  10,770
-       6  web-02       11m    1h 9m  1h 19m     3,080      3,188   7,650  12,870
-       7  web-01       28m   1h 15m  1h 25m     3,311      1,134   9,950  11,170
-       8  web-03    1h 19m   1h 55m   2h 5m     3,652         26   9,800  13,020
-       9  api-02    1h 25m   1h 50m      2h     5,234        931  10,400  11,620
-      10  api-01    1h 49m    2h 8m  2h 18m     5,313         10  10,850  11,070
-      11  legacy        2h    2h 8m  2h 18m       998         35   8,830  14,050
+       #  backend    start  drained    back  sessions  closed  lingering   moved    room
+       1  spare         0s       1m     11m         0       0          0       0  15,220
+       2  chat-01       1m   2h 12m  2h 22m     1,900       1          0   1,900  14,120
+       3  chat-02       2m   1h 39m  1h 49m     1,702       1      1,794   3,400  12,620
+       4  video-01      3m   1h 18m  1h 28m     1,599       1      3,269   4,850  12,070
+       5  video-02      4m    1h 6m  1h 16m     1,223       1      4,507   5,550  10,770
+       6  web-02       11m    1h 9m  1h 19m     3,080       1      3,188   7,650  12,870
+       7  web-01       28m   1h 15m  1h 25m     3,311       1      1,134   9,950  11,170
+       8  web-03    1h 19m   1h 55m   2h 5m     3,652       1         26   9,800  13,020
+       9  api-02    1h 25m   1h 50m      2h     5,234       1        931  10,400  11,620
+      10  api-01    1h 49m    2h 8m  2h 18m     5,313       1         10  10,850  11,070
+      11  legacy        2h    2h 8m  2h 18m       998       1         35   8,830  14,050
       """,
   )
 }
@@ -100,11 +101,11 @@ test "a half-life that's a second longer goes first" with scenarios {
       Steps of 1m. A drain ends at 1 session left. No time is allowed for maintenance.
       At most 3 out at once, of 3 allowed.
 
-      #  backend  start  drained  back  sessions  lingering  moved   room
-      1  d           0s       2m    2m         2          0      2  2,872
-      2  z           1m       7m    7m        33          2     34  1,904
-      3  c           2m       8m    8m        50         17     64  1,934
-      4  a           3m      10m   10m        95         34    128    998
+      #  backend  start  drained  back  sessions  closed  lingering  moved   room
+      1  d           0s       2m    2m         2       1          0      2  2,872
+      2  z           1m       7m    7m        33       1          2     34  1,904
+      3  c           2m       8m    8m        50       1         17     64  1,934
+      4  a           3m      10m   10m        95       1         34    128    998
       """,
   )
 }
@@ -124,7 +125,7 @@ test "a count that's a hair over a whole number is printed rounded up" with scen
     idle = ["b", "c", "d"].map(name => "{name},1000000000,0,1s\n").join("")
     printed = run_command("-", input: header + "a,1000000000,131836323,2m\n" + idle).stdout
     expect printed.lines()[8].words().list().join(" ")
-      == "4 d 3m 4m 4m 65,918,162 46,611,180 131,836,323 2,000,000,000"
+      == "4 d 3m 4m 4m 65,918,162 1 46,611,180 131,836,323 2,000,000,000"
   })
 }
 
@@ -147,10 +148,10 @@ test "with --max-out 1, backends go one at a time" with scenarios {
       Steps of 1m. A drain ends at 1 session left. Maintenance takes 30m each.
       At most 1 out at once, of 1 allowed.
 
-      #  backend  start  drained    back  sessions  lingering  moved  room
-      1  a           0s       3m     33m         8          0      8   184
-      2  b          33m      37m   1h 7m        12          0      8   184
-      3  c        1h 7m   1h 11m  1h 41m        12          0      8   184
+      #  backend  start  drained    back  sessions  closed  lingering  moved  room
+      1  a           0s       3m     33m         8       1          0      8   184
+      2  b          33m      37m   1h 7m        12       1          0      8   184
+      3  c        1h 7m   1h 11m  1h 41m        12       1          0      8   184
       """,
   )
 }
@@ -166,13 +167,13 @@ test "a drain waits for both the fit and the limit" with scenarios {
       Steps of 1m. A drain ends at 1 session left. Maintenance takes 5m each.
       At most 2 out at once, of 2 allowed.
 
-      #  backend  start  drained  back  sessions  lingering  moved  room
-      1  a           0s      10m   15m        32          0     32   324
-      2  b           1m      12m   17m        39         23     64   256
-      3  c          15m      22m   27m        49          0     64   256
-      4  d          17m      25m   30m       146         15    160   252
-      5  e          30m      38m   43m       157          0    128   320
-      6  f          31m      34m   39m        34         79    144   276
+      #  backend  start  drained  back  sessions  closed  lingering  moved  room
+      1  a           0s      10m   15m        32       1          0     32   324
+      2  b           1m      12m   17m        39       1         23     64   256
+      3  c          15m      22m   27m        49       1          0     64   256
+      4  d          17m      25m   30m       146       1         15    160   252
+      5  e          30m      38m   43m       157       1          0    128   320
+      6  f          31m      34m   39m        34       1         79    144   276
       """,
   )
 }
@@ -187,10 +188,10 @@ test "a pool with no sessions doesn't go out altogether" with scenarios {
       Steps of 1m. A drain ends at 1 session left. Maintenance takes 10m each.
       At most 2 out at once, of 2 allowed.
 
-      #  backend  start  drained  back  sessions  lingering  moved  room
-      1  a           0s       1m   11m         0          0      0    20
-      2  b           1m       2m   12m         0          0      0    10
-      3  c          11m      12m   22m         0          0      0    10
+      #  backend  start  drained  back  sessions  closed  lingering  moved  room
+      1  a           0s       1m   11m         0       0          0      0    20
+      2  b           1m       2m   12m         0       0          0      0    10
+      3  c          11m      12m   22m         0       0          0      0    10
       """,
   )
 }
@@ -410,7 +411,7 @@ fn expect_simulated_job(backends: [Backend], timing: Timing) {
     expect_peak_note(drawing, finish, timing)
     for turn, server in servers {
       times = server.times().map(step => elapsed(step, timing))
-      counts = ([server.at_start] + server.gate).map(count => count.with_commas())
+      counts = ([server.at_start, server.closed] + server.gate).map(count => count.with_commas())
       expect lines[5 + turn].words().list().join(" ")
         == (["{turn + 1}", server.backend.name] + times + counts).join(" ")
       expect_strip(drawing, server, finish)

@@ -14,6 +14,7 @@ pub data Server {
   start: Int? = none,
   at_start: Int = 0,
   drained: Int? = none,
+  closed: Int = 0,
   back: Int? = none,
   is_out: Bool = false,
   gate: List<Int> = [],     // the lingering sessions, moved load and room as its drain starts
@@ -52,6 +53,7 @@ pub fn simulate_job(backends: [Backend], timing: Timing) -> List<Server>? {
           server.held =
             projected(server.at_start, server.backend.half_life, timing.step * (now - start))
           if server.held <= timing.cutoff {
+            server.closed = server.held
             server.held = 0
             server.drained = now
           }
@@ -156,4 +158,5 @@ fn expect_same_plan(backends: [Backend], timing: Timing) {
   drains = schedule.plan(backends, timing)
   expect drains.map(d => "{d.backend.name} {d.curve.sessions} {[d.start, d.drained, d.back]}")
     == expected.map(server => "{server.backend.name} {server.at_start} {server.times()}")
+  expect drains.map(drain => Int(drain.closed())) == expected.map(server => server.closed)
 }

@@ -9,6 +9,7 @@ import ./schedule
 const key = """
   Times are from the start of the job. A drain starts once lingering + moved <= room:
     sessions   what the backend holds as it starts, including its share of moved load
+    closed     sessions that are left when the drain ends, at the cutoff or its timeout
     lingering  sessions that are still on backends drained earlier
     moved      load of the backends that are out, including this one
     room       the survivors' capacity, less their own sessions
@@ -17,12 +18,17 @@ const key = """
 
 pub fn schedule_text(backends: [Backend], drains: [Drain], timing: Timing) -> Text {
   var rows: List<List<Text>> = [
-    ["#", "backend", "start", "drained", "back", "sessions", "lingering", "moved", "room"],
+    [
+      "#", "backend", "start", "drained", "back", "sessions", "closed", "lingering", "moved",
+      "room",
+    ],
   ]
   for turn, drain in drains {
     gate = Gate(backends, drains[..turn], drain.backend, drain.start)
     times = [drain.start, drain.drained, drain.back].map(at => elapsed(at, timing))
-    counts = [drain.curve.sessions, gate.lingering, gate.moved, gate.room].map(n => n.with_commas())
+    counts = [drain.curve.sessions, drain.closed(), gate.lingering, gate.moved, gate.room].map(
+      n => n.with_commas()
+    )
     rows.push(["{turn + 1}", drain.backend.name] + times + counts)
   }
 
