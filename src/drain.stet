@@ -1,15 +1,18 @@
 // One backend's time out of service. Times are counted in steps from the start of the job.
 import ./decay { Curve, StepLength }
 import ./pool { Backend, Count, PositiveCount, year }
+import ./timeout { Timeout }
 
 pub type Downtime = Duration where 0s <= it <= year, "has to be from 0s to 365d"
 
-// A drain ends when at most `cutoff` sessions are left, and the backend's maintenance follows.
+// A drain ends when at most `cutoff` sessions are left, or at its timeout, and the backend's
+// maintenance follows.
 pub data Timing {
   step: StepLength,
   maintenance: Downtime,
   cutoff: PositiveCount,
   max_out: PositiveCount? = none,  // the most backends that may be out at once
+  default_timeout: Timeout? = none,
 }
 
 // The backend drains from `start`, is in maintenance from `drained`, and serves again from `back`.
@@ -22,22 +25,31 @@ pub fn Drain.new(backend: Backend, sessions: Count, start: Size, timing: Timing)
   claim result.curve.sessions == sessions and result.follows(timing)
 
   curve = Curve { sessions, half_life: backend.half_life, step: timing.step }
-  drained = start + max(1, curve.steps_until(timing.cutoff))
+  var length = max(1, curve.steps_until(timing.cutoff))
+  if timing.default_timeout is some(steps) { length = min(length, steps) }
+
+  drained = start + length
   back = drained + timing.maintenance.micros().ceil_div(timing.step.micros())
   Drain { backend, curve, start, drained, back }
 }
 
 // The drain decays by its own backend's half-life. It ends at the first step after its start at
-// which it's down to the cutoff, and its maintenance is the fewest whole steps that are long
-// enough.
+// which it's down to the cutoff or has reached its timeout, and its maintenance is the fewest whole
+// steps that are long enough.
 pub spec fn Drain.follows(self, timing: Timing) -> Bool {
   length = @drained - @start
   maintenance = (@back - @drained) * timing.step.micros()
   @curve.half_life == @backend.half_life
     and @curve.step == timing.step
-    and @curve.rounded_up(length) <= timing.cutoff
+    and (@curve.rounded_up(length) <= timing.cutoff or timing.is_overdue(length))
+    and not timing.is_overdue(length - 1)
     and (length == 1 or @curve.rounded_up(length - 1) > timing.cutoff)
     and maintenance - timing.step.micros() < timing.maintenance.micros() <= maintenance
+}
+
+// A drain of this age has reached its timeout.
+pub spec fn Timing.is_overdue(self, age: Int) -> Bool {
+  @default_timeout is some(steps) and age >= steps
 }
 
 // A backend is out of service from the start of its drain to the end of its maintenance.
@@ -71,6 +83,12 @@ pub fn Drain.closed(self) -> Count {
   @curve.count_after(@drained - @start)
 }
 
+pub fn Drain.has_timed_out(self, timing: Timing) -> Bool {
+  claim result == (@left_at_end() > timing.cutoff)
+
+  @closed() > timing.cutoff
+}
+
 pub proof fn lingering_never_rises(drain: Drain, at: Size, later: Size) {
   require drain.start <= at <= later
 
@@ -79,12 +97,15 @@ pub proof fn lingering_never_rises(drain: Drain, at: Size, later: Size) {
   decay.count_never_rises(drain.curve, at - drain.start, later - drain.start)
 }
 
-// The harm: sessions stop counting, or a backend is worked on, while more than the cutoff are left.
+// The harm: before its timeout, a backend's sessions stop counting, or it's worked on, while more
+// than the cutoff are left.
 pub proof fn no_session_is_forgotten(drain: Drain, timing: Timing, at: Size) {
   require drain.follows(timing), drain.start <= at
 
   spec projected = drain.curve.rounded_up(at - drain.start)
-  claim if projected > timing.cutoff { at < drain.drained and drain.sessions_left(at) == projected }
+  claim if projected > timing.cutoff and not timing.is_overdue(at - drain.start) {
+    at < drain.drained and drain.sessions_left(at) == projected
+  }
 
   if at >= drain.drained {
     decay.count_never_rises(drain.curve, drain.drained - drain.start, at - drain.start)

@@ -25,3 +25,18 @@ test "an idle backend takes one step" {
   drain = Drain(web, each(0, 1), 0, Timing { step: 1m, maintenance: 0s, cutoff: 1 })
   expect drain.back == 1
 }
+
+test "a drain ends at the cutoff or its timeout, and has timed out only if it closes more" {
+  (steps, counts, closed, has_timed_out) = each(
+    (1, [8, 0, 0, 0], 4, true),
+    (2, [8, 4, 0, 0], 2, true),
+    (3, [8, 4, 2, 0], 1, false),
+    (4, [8, 4, 2, 0], 1, false),
+  )
+
+  timing = Timing { step: 1m, maintenance: 2m, cutoff: 1, default_timeout: steps }
+  drain = Drain(web, 8, 10, timing)
+  expect lingering_from_start(drain, 4) == counts
+  expect (drain.closed(), drain.has_timed_out(timing)) == (closed, has_timed_out)
+  expect drain.back == 10 + min(steps, 3) + 2
+}

@@ -1,4 +1,5 @@
 // drain-curves POOL [--out FILE] [--step TIME] [--maintenance TIME] [--cutoff N] [--max-out N]
+//              [--timeout TIME]
 import cli
 import io
 import system
@@ -8,6 +9,7 @@ import ./picture
 import ./pool { Backend, PositiveCount }
 import ./report
 import ./schedule
+import ./timeout
 
 // Plans a rolling drain of load-balancer backends, prints the schedule, and saves heat strips.
 // POOL is a CSV file, or - for standard input. Its columns are name, capacity, sessions and
@@ -19,6 +21,7 @@ data Options {
   maintenance: Downtime = 0s,  // how long each backend stays out after it has drained
   cutoff: PositiveCount = 1,   // end a drain when N sessions are left, and close them
   max_out: PositiveCount?,     // the most backends that may be out at once (all but one by default)
+  timeout: Duration?,          // the default timeout, at which a drain's sessions are closed
 }
 
 Options is cli.Cli {
@@ -27,7 +30,8 @@ Options is cli.Cli {
   step as "--step TIME",
   maintenance as "--maintenance TIME",
   cutoff as "--cutoff N",
-  max_out as "--max-out N"
+  max_out as "--max-out N",
+  timeout as "--timeout TIME"
 }
 
 table Fault   | exit_code: u8 {
@@ -69,17 +73,27 @@ fn unsaved(reason: io.Error) -> Failure {
   Failure { fault: :lost_output, message: "the picture wasn't saved: {reason}" }
 }
 
-fn run(options: Options) {
-  backends = read_pool(options.pool)
-  out: Path = if options.out is some(file) { file.path() } else { "drain.svg" }
-  refuse_to_overwrite(out)
-
-  timing = Timing {
+fn read_timing(options: Options) -> Timing {
+  var timing = Timing {
     step: options.step,
     maintenance: options.maintenance,
     cutoff: options.cutoff,
     max_out: options.max_out,
   }
+
+  if options.timeout is some(length) {
+    timing.default_timeout = timeout.in_steps(length, options.step)
+      else fail Failure { fault: :bad_input, message: "--timeout has to be from one step to 365d" }
+  }
+
+  timing
+}
+
+fn run(options: Options) {
+  timing = read_timing(options)
+  backends = read_pool(options.pool)
+  out: Path = if options.out is some(file) { file.path() } else { "drain.svg" }
+  refuse_to_overwrite(out)
 
   drains = schedule.plan(backends, timing) catch e {
     fail Failure { fault: :no_plan, message: report.refusal(e) }

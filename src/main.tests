@@ -32,6 +32,7 @@ const schedule_of_three = """
   Draining 3 backends takes 12m
   Steps of 1m. A drain ends at 1 session left. No time is allowed for maintenance.
   At most 2 out at once, of 2 allowed.
+  Default timeout: none. Timed out: 0 of 3. Sessions closed: 3.
 
   #  backend  start  drained  back  sessions  closed  lingering  moved  room
   1  c           0s       5m    5m        20       1          0     20   130
@@ -74,6 +75,7 @@ test "a spare goes first, and doesn't hold up the end of the job" with scenarios
       Draining 11 backends takes 2h 22m
       Steps of 1m. A drain ends at 1 session left. Maintenance takes 10m each.
       At most 6 out at once, of 10 allowed.
+      Default timeout: none. Timed out: 0 of 11. Sessions closed: 10.
 
        #  backend    start  drained    back  sessions  closed  lingering   moved    room
        1  spare         0s       1m     11m         0       0          0       0  15,220
@@ -100,6 +102,7 @@ test "a half-life that's a second longer goes first" with scenarios {
       Draining 4 backends takes 10m
       Steps of 1m. A drain ends at 1 session left. No time is allowed for maintenance.
       At most 3 out at once, of 3 allowed.
+      Default timeout: none. Timed out: 0 of 4. Sessions closed: 4.
 
       #  backend  start  drained  back  sessions  closed  lingering  moved   room
       1  d           0s       2m    2m         2       1          0      2  2,872
@@ -116,7 +119,7 @@ test "equal half-lives go by sessions and then by the file, however they're writ
   with_tool(() => {
     rows = "a,1000,64,{one}\nz,1000,32,{same}\nc,1000,32,{one}\nd,1000,99,2h\n"
     lines = run_command("-", input: header + rows).stdout.lines().map(line => copy line)
-    expect lines[5..9].filter_map(line => line.words().get(1)) == ["d", "z", "c", "a"]
+    expect lines[6..10].filter_map(line => line.words().get(1)) == ["d", "z", "c", "a"]
   })
 }
 
@@ -124,7 +127,7 @@ test "a count that's a hair over a whole number is printed rounded up" with scen
   with_tool(() => {
     idle = ["b", "c", "d"].map(name => "{name},1000000000,0,1s\n").join("")
     printed = run_command("-", input: header + "a,1000000000,131836323,2m\n" + idle).stdout
-    expect printed.lines()[8].words().list().join(" ")
+    expect printed.lines()[9].words().list().join(" ")
       == "4 d 3m 4m 4m 65,918,162 1 46,611,180 131,836,323 2,000,000,000"
   })
 }
@@ -147,6 +150,7 @@ test "with --max-out 1, backends go one at a time" with scenarios {
       Draining 3 backends takes 1h 41m
       Steps of 1m. A drain ends at 1 session left. Maintenance takes 30m each.
       At most 1 out at once, of 1 allowed.
+      Default timeout: none. Timed out: 0 of 3. Sessions closed: 3.
 
       #  backend  start  drained    back  sessions  closed  lingering  moved  room
       1  a           0s       3m     33m         8       1          0      8   184
@@ -166,6 +170,7 @@ test "a drain waits for both the fit and the limit" with scenarios {
       Draining 6 backends takes 43m
       Steps of 1m. A drain ends at 1 session left. Maintenance takes 5m each.
       At most 2 out at once, of 2 allowed.
+      Default timeout: none. Timed out: 0 of 6. Sessions closed: 6.
 
       #  backend  start  drained  back  sessions  closed  lingering  moved  room
       1  a           0s      10m   15m        32       1          0     32   324
@@ -187,6 +192,7 @@ test "a pool with no sessions doesn't go out altogether" with scenarios {
       Draining 3 backends takes 22m
       Steps of 1m. A drain ends at 1 session left. Maintenance takes 10m each.
       At most 2 out at once, of 2 allowed.
+      Default timeout: none. Timed out: 0 of 3. Sessions closed: 0.
 
       #  backend  start  drained  back  sessions  closed  lingering  moved  room
       1  a           0s       1m   11m         0       0          0      0    20
@@ -230,6 +236,39 @@ test "--max-out is a whole number from 1 to a billion, or the command exits with
       outcome = run_command("pool.csv --max-out {value}")
       expect (outcome.exit_code, outcome.stdout) == (2, "")
       expect outcome.stderr.contains("--max-out")
+    }
+  })
+}
+
+test "a timeout is rounded down, and what a drain closes there stops lingering" with scenarios {
+  expect_schedule(
+    header + "a,100,64,4m\nb,100,30,1m\nc,100,30,1m\nd,100,60,30s\n",
+    "--maintenance 10m --timeout 210s --cutoff 7",
+    """
+      Draining 4 backends takes 28m
+      Steps of 1m. A drain ends at 7 sessions left. Maintenance takes 10m each.
+      At most 2 out at once, of 3 allowed.
+      Default timeout: 3m. Timed out: 2 of 4. Sessions closed: 64.
+
+      #  backend  start  drained  back  sessions  closed  lingering  moved  room
+      1  a           0s       3m   13m        64      39          0     64   180
+      2  b           3m       6m   16m        55       7          0     94   110
+      3  c          13m      16m   26m        90      12          0     60    76
+      4  d          16m      18m   28m        92       6          0     90   106
+      """,
+  )
+}
+
+test "--timeout is a time from one step to 365d, or the command exits with 2" with scenarios {
+  with_tool(() => {
+    for (value, shown) in [("1m", "1m"), ("119.9s", "1m"), ("365d", "365d")] {
+      expect run_command("pool.csv --timeout {value}").stdout.contains("Default timeout: {shown}.")
+    }
+
+    for value in ["59.9s", "0s", "-1m", "365d1s", "90", "never", "none", "1m --step 61s", ""] {
+      outcome = run_command("pool.csv --timeout {value}")
+      expect (outcome.exit_code, outcome.stdout) == (2, "")
+      expect outcome.stderr.contains("--timeout")
     }
   })
 }
@@ -298,6 +337,7 @@ test "the schedule and the saved picture show the simulated job" (
   maintenance: Small,
   cutoff: Small,
   max_out: Small?,
+  default_timeout: Small?,
 ) with scenarios {
   backends = List.filled_by(samples.size, index => Backend {
     name: "web-{index}",
@@ -311,6 +351,7 @@ test "the schedule and the saved picture show the simulated job" (
     maintenance: (maintenance - 1) * 10s,
     cutoff,
     max_out,
+    default_timeout,
   })
 }
 
@@ -393,6 +434,7 @@ fn expect_simulated_job(backends: [Backend], timing: Timing) {
   rows = backends.map(b => "{b.name},{b.capacity},{b.sessions},{b.half_life}\n").join("")
   var options = "--step {timing.step} --maintenance {timing.maintenance} --cutoff {timing.cutoff}"
   if timing.max_out is some(most) { options += " --max-out {most}" }
+  if timing.default_timeout is some(steps) { options += " --timeout {timing.step * steps}" }
   with_tool(() => {
     outcome = run_command("- {options}", input: header + rows)
     servers = model.simulate_job(backends, timing) else {
@@ -404,15 +446,16 @@ fn expect_simulated_job(backends: [Backend], timing: Timing) {
     lines = outcome.stdout.lines()
     expect outcome.exit_code == 0
     expect lines[0] == "Draining {servers.size} backends takes {elapsed(finish, timing)}"
-    expect lines[5 + servers.size] == ""
+    expect lines[6 + servers.size] == ""
 
     drawing = reader.read(read_file("drain.svg") else panic("there's no picture"))
     expect_overlap(servers, timing, lines, drawing)
+    expect_closures(servers, timing, lines, drawing)
     expect_peak_note(drawing, finish, timing)
     for turn, server in servers {
       times = server.times().map(step => elapsed(step, timing))
       counts = ([server.at_start, server.closed] + server.gate).map(count => count.with_commas())
-      expect lines[5 + turn].words().list().join(" ")
+      expect lines[6 + turn].words().list().join(" ")
         == (["{turn + 1}", server.backend.name] + times + counts).join(" ")
       expect_strip(drawing, server, finish)
     }
@@ -432,6 +475,19 @@ fn expect_overlap(servers: [Server], timing: Timing, lines: [Str], drawing: Draw
   (settings, overlap) = (drawing.label(lines[1]), drawing.label(lines[2]))
   expect overlap.x == settings.x
   expect settings.y + 13 < overlap.y < drawing.label("0s").y - 13
+}
+
+// The fourth line adds up what the servers close, and the picture has it under the third.
+fn expect_closures(servers: [Server], timing: Timing, lines: [Str], drawing: Drawing) {
+  length = timing.default_timeout.map(steps => elapsed(steps, timing)) else "none"
+  timed_out = servers.count(server => server.closed > timing.cutoff)
+  expect lines[3]
+    == "Default timeout: {length}. Timed out: {timed_out} of {servers.size}. "
+      + "Sessions closed: {servers.sum(server => server.closed).with_commas()}."
+
+  (overlap, closures) = (drawing.label(lines[2]), drawing.label(lines[3]))
+  expect closures.x == overlap.x
+  expect overlap.y + 13 < closures.y < drawing.label("0s").y - 13
 }
 
 // Just if a column covers several steps, a note below the legend says how long a full one is.

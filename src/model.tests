@@ -52,7 +52,7 @@ pub fn simulate_job(backends: [Backend], timing: Timing) -> List<Server>? {
         if server.drained is none {
           server.held =
             projected(server.at_start, server.backend.half_life, timing.step * (now - start))
-          if server.held <= timing.cutoff {
+          if server.held <= timing.cutoff or timing.default_timeout == now - start {
             server.closed = server.held
             server.held = 0
             server.drained = now
@@ -114,6 +114,7 @@ test "the plan matches a minute-by-minute simulation" (
   maintenance: Small,
   cutoff: Small,
   max_out: Small?,
+  default_timeout: Small?,
 ) {
   backends = List.filled_by(samples.size, index => Backend {
     name: "web-{index}",
@@ -127,6 +128,7 @@ test "the plan matches a minute-by-minute simulation" (
     maintenance: (maintenance - 1) * 1m,
     cutoff,
     max_out,
+    default_timeout: default_timeout.map(steps => steps * 5),
   })
 }
 
@@ -137,6 +139,7 @@ test "the plan matches the simulation at any step, with times that aren't whole 
   maintenance: Small,
   cutoff: Small,
   max_out: Small?,
+  default_timeout: Small?,
 ) {
   backends = List.filled_by(samples.size, index => Backend {
     name: "web-{index}",
@@ -146,7 +149,13 @@ test "the plan matches the simulation at any step, with times that aren't whole 
   })
 
   downtime = min(step * (maintenance - 1) / 3, pool.year)
-  expect_same_plan(backends, Timing { step, maintenance: downtime, cutoff, max_out })
+  expect_same_plan(backends, Timing {
+    step,
+    maintenance: downtime,
+    cutoff,
+    max_out,
+    default_timeout,
+  })
 }
 
 fn expect_same_plan(backends: [Backend], timing: Timing) {

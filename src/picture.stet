@@ -10,7 +10,7 @@ import ./report
 import ./schedule
 
 const margin = 32
-const plot_top = 142
+const plot_top = 160
 const row_height = 40
 const strip_height = 26
 const bar_height = 3
@@ -56,6 +56,7 @@ pub fn svg(backends: [Backend], drains: [Drain], timing: Timing) -> Text {
     <text x="{margin}" y="48" font-size="24" font-weight="bold" fill="{ink}">{headline}</text>
     <text x="{margin}" y="72" font-size="13">{report.assumptions(timing)}</text>
     <text x="{margin}" y="90" font-size="13">{report.overlap(backends, drains, timing)}</text>
+    <text x="{margin}" y="108" font-size="13">{report.closures(drains, timing)}</text>
     {time_ticks(axis, timing, plot_bottom)}
     {rows}<g transform="translate({axis.left} {plot_bottom + 28})">{legend()}{peak_note(axis, timing)}</g>
     </svg>

@@ -38,6 +38,7 @@ pub fn schedule_text(backends: [Backend], drains: [Drain], timing: Timing) -> Te
     {headline(drains, timing)}
     {assumptions(timing)}
     {overlap(backends, drains, timing)}
+    {closures(drains, timing)}
 
     {unicode.format_table(rows, alignments)}
     {key}
@@ -65,6 +66,14 @@ pub fn overlap(backends: [Backend], drains: [Drain], timing: Timing) -> Text {
   most = schedule.most_out(drains)
   allowed = schedule.allowed_out(backends, timing)
   "At most {most.with_commas()} out at once, of {allowed.with_commas()} allowed."
+}
+
+pub fn closures(drains: [Drain], timing: Timing) -> Text {
+  length = timing.default_timeout.map(steps => elapsed(steps, timing)) else "none"
+  timed_out = drains.count(drain => drain.has_timed_out(timing))
+  "Default timeout: {length}. "
+    + "Timed out: {timed_out.with_commas()} of {drains.size.with_commas()}. "
+    + "Sessions closed: {schedule.total_closed(drains).with_commas()}."
 }
 
 pub fn refusal(problem: schedule.CannotSpare) -> Text {

@@ -112,6 +112,16 @@ pub fn most_out(drains: [Drain]) -> Size {
   drains.map(drain => load.count_out(drains, drain.start)).max() else 0
 }
 
+// All the sessions that the job closes, at the cutoff or at a timeout.
+pub fn total_closed(drains: [Drain]) -> Int {
+  claim result == drains.sum(drain => drain.left_at_end())
+
+  var total = 0
+  for drain in drains { total += drain.closed() }
+
+  total
+}
+
 // No backend waits behind one that it should go before, and ties keep the file's order.
 spec fn is_in_drain_order(order: [Backend], backends: [Backend]) -> Bool {
   order.sorted((a, b) => goes_before(a, b))

@@ -36,3 +36,7 @@ awk 'BEGIN {
 }' > idle.csv
 "$PROGRAM" idle.csv --maintenance 1d --max-out 1100 > schedule
 [ "$(sed -n 3p schedule)" = 'At most 1,100 out at once, of 1,100 allowed.' ]
+
+sed 's/,10,0,/,10000,2000,/' idle.csv > busy.csv
+"$PROGRAM" busy.csv --max-out 1 --timeout 1m > schedule
+[ "$(sed -n 4p schedule)" = 'Default timeout: 1m. Timed out: 1,200 of 1,200. Sessions closed: 1,201,199.' ]

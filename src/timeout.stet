@@ -1,0 +1,17 @@
+// How long a drain may last before the load balancer closes what's left.
+import ./decay { StepLength }
+import ./pool { PositiveCount, year }
+
+// A length in steps.
+pub type Timeout = PositiveCount
+
+// Rounds down to whole steps. Returns none unless `length` is from one step to 365d.
+pub fn in_steps(length: Duration, step: StepLength) -> Timeout? {
+  claim (result is not none) == (step <= length <= year)
+  claim if result is some(steps) {
+    steps * step.micros() <= length.micros() < (steps + 1) * step.micros()
+  }
+
+  if length < step or length > year { return none }
+  length.micros() / step.micros()
+}
