@@ -15,6 +15,14 @@ pub data Timing {
   default_timeout: Timeout? = none,
 }
 
+fn Timing.timeout_for(self, backend: Backend) -> Timeout? {
+  match backend.timeout {
+    :default => @default_timeout
+    :unlimited => none
+    :after(steps) => steps
+  }
+}
+
 // The backend drains from `start`, is in maintenance from `drained`, and serves again from `back`.
 pub data Drain { backend: Backend, curve: Curve, start: Size, drained: Size, back: Size }
   where start < drained <= back
@@ -26,7 +34,7 @@ pub fn Drain.new(backend: Backend, sessions: Count, start: Size, timing: Timing)
 
   curve = Curve { sessions, half_life: backend.half_life, step: timing.step }
   var length = max(1, curve.steps_until(timing.cutoff))
-  if timing.default_timeout is some(steps) { length = min(length, steps) }
+  if timing.timeout_for(backend) is some(steps) { length = min(length, steps) }
 
   drained = start + length
   back = drained + timing.maintenance.micros().ceil_div(timing.step.micros())
@@ -41,15 +49,16 @@ pub spec fn Drain.follows(self, timing: Timing) -> Bool {
   maintenance = (@back - @drained) * timing.step.micros()
   @curve.half_life == @backend.half_life
     and @curve.step == timing.step
-    and (@curve.rounded_up(length) <= timing.cutoff or timing.is_overdue(length))
-    and not timing.is_overdue(length - 1)
+    and (@curve.rounded_up(length) <= timing.cutoff or timing.is_overdue(@backend, length))
+    and not timing.is_overdue(@backend, length - 1)
     and (length == 1 or @curve.rounded_up(length - 1) > timing.cutoff)
     and maintenance - timing.step.micros() < timing.maintenance.micros() <= maintenance
 }
 
-// A drain of this age has reached its timeout.
-pub spec fn Timing.is_overdue(self, age: Int) -> Bool {
-  @default_timeout is some(steps) and age >= steps
+// At this age, the backend's drain has reached its timeout.
+pub spec fn Timing.is_overdue(self, backend: Backend, age: Int) -> Bool {
+  (backend.timeout is :after(own) and age >= own)
+    or (backend.timeout is :default and @default_timeout is some(steps) and age >= steps)
 }
 
 // A backend is out of service from the start of its drain to the end of its maintenance.
@@ -103,7 +112,7 @@ pub proof fn no_session_is_forgotten(drain: Drain, timing: Timing, at: Size) {
   require drain.follows(timing), drain.start <= at
 
   spec projected = drain.curve.rounded_up(at - drain.start)
-  claim if projected > timing.cutoff and not timing.is_overdue(at - drain.start) {
+  claim if projected > timing.cutoff and not timing.is_overdue(drain.backend, at - drain.start) {
     at < drain.drained and drain.sessions_left(at) == projected
   }
 

@@ -13,7 +13,8 @@ import ./timeout
 
 // Plans a rolling drain of load-balancer backends, prints the schedule, and saves heat strips.
 // POOL is a CSV file, or - for standard input. Its columns are name, capacity, sessions and
-// half_life, as in web-01,4000,2300,90s.
+// half_life, as in web-01,4000,2300,90s. It may also have drain_timeout, which is a time, never,
+// or blank for the default.
 data Options {
   pool: cli.FileOrDash,
   out: cli.File?,              // where to save the SVG picture (drain.svg by default)
@@ -42,13 +43,13 @@ table Fault   | exit_code: u8 {
 
 data Failure { fault: Fault, message: Text }
 
-fn read_pool(source: cli.FileOrDash) -> List<Backend> {
+fn read_pool(source: cli.FileOrDash, step: StepLength) -> List<Backend> {
   bytes = io.reader_or_stdin(source.path()).read_all() catch e {
     fail Failure { fault: :bad_input, message: "{e}" }
   }
 
   text = bytes.utf8() else fail Failure { fault: :bad_input, message: "the pool isn't UTF-8 text" }
-  pool.parse(text) catch e { fail Failure { fault: :bad_input, message: "{e}" } }
+  pool.parse(text, step) catch e { fail Failure { fault: :bad_input, message: "{e}" } }
 }
 
 // This goes by what the file holds, since a pool that's piped in has no name to compare.
@@ -58,8 +59,7 @@ fn holds_a_pool(path: Path) -> Bool {
   // Reading from a pipe or a terminal would wait for input.
   if stat.kind is not :file { return false }
 
-  text = io.read(path).into_text() else return false
-  pool.is_pool(text)
+  pool.is_pool(io.read(path))
 }
 
 fn refuse_to_overwrite(out: Path) {
@@ -91,7 +91,7 @@ fn read_timing(options: Options) -> Timing {
 
 fn run(options: Options) {
   timing = read_timing(options)
-  backends = read_pool(options.pool)
+  backends = read_pool(options.pool, options.step)
   out: Path = if options.out is some(file) { file.path() } else { "drain.svg" }
   refuse_to_overwrite(out)
 

@@ -4,6 +4,7 @@ import ./model { Server }
 import ./reader { Drawing }
 
 const header = "name,capacity,sessions,half_life\n"
+const timed_header = "name,capacity,sessions,half_life,drain_timeout\n"
 const three = header + "c,100,20,1m\nb,100,30,1m\na,100,40,1m\n"
 
 const example: Str = embed "../examples/pool.csv"
@@ -259,6 +260,39 @@ test "a timeout is rounded down, and what a drain closes there stops lingering" 
   )
 }
 
+const mixed =
+  timed_header + "pay,1000,64,2m,Never\nchat,1000,256,2m,8m\nweb,1000,128,1m,\napi,1000,256,1m,\n"
+
+test "a backend keeps its own timeout, or never, whatever the default" with scenarios {
+  expect_schedule(
+    mixed,
+    "--max-out 1 --timeout 4m",
+    """
+      Draining 4 backends takes 28m
+      Steps of 1m. A drain ends at 1 session left. No time is allowed for maintenance.
+      At most 1 out at once, of 1 allowed.
+      Default timeout: 4m. Timed out: 3 of 4. Sessions closed: 52.
+
+      #  backend  start  drained  back  sessions  closed  lingering  moved   room
+      1  pay         0s      12m   12m        64       1          0     64  2,360
+      2  chat       12m      20m   20m       277      18          0    256  2,552
+      3  web        20m      24m   24m       216      14          0    128  2,424
+      4  api        24m      28m   28m       296      19          0    256  2,552
+      """,
+  )
+}
+
+test "a backend's timeout of less than a step exits with 2, naming its line" with scenarios {
+  with_tool(() => {
+    input = timed_header + "a,100,8,1m,5m\nb,100,8,1m,30s\n"
+    expect run_command("-", input: input) == complaint(
+      2,
+      "line 3: drain_timeout has to be blank, never, or a time from one step to 365d",
+    )
+    expect run_command("- --step 30s", input: input).exit_code == 0
+  })
+}
+
 test "--timeout is a time from one step to 365d, or the command exits with 2" with scenarios {
   with_tool(() => {
     for (value, shown) in [("1m", "1m"), ("119.9s", "1m"), ("365d", "365d")] {
@@ -311,6 +345,21 @@ test "the picture doesn't replace a pool whose names clash only in case" with sc
   })
 }
 
+test "the picture doesn't replace a pool that has a fault in drain_timeout" with scenarios {
+  faulty = each(
+    timed_header + "a,100,8,1m,{each("soon", "30s", "366d", "1,5m", "5\"", "\"5m")}\n",
+    timed_header + "a,100,8,1m\n",
+    "drain_timeout,{timed_header}1m,a,100,8,1m,2m\n",
+  )
+
+  with_tool(() => {
+    write_file("pool.csv", faulty)
+    expect run_command("- -o pool.csv", input: three)
+      == complaint(2, "the picture would overwrite the pool")
+    expect read_file("pool.csv") == faulty
+  })
+}
+
 test "a picture that can't be saved exits with 3" with scenarios {
   with_tool(() => {
     expect run_command("pool.csv -o nowhere/a.svg")
@@ -328,7 +377,7 @@ test "a file that can't be checked for a pool is kept, and the command exits wit
 }
 
 type Small = Int where 1 <= it <= 8
-data Sample { capacity: Small, sessions: Small, half_life: Small }
+data Sample { capacity: Small, sessions: Small, half_life: Small, timeout: Small }
 type Samples = List<Sample> where 2 <= it.size <= 6
 
 test "the schedule and the saved picture show the simulated job" (
@@ -344,6 +393,7 @@ test "the schedule and the saved picture show the simulated job" (
     capacity: 60 + samples[index].capacity * 20,
     sessions: (samples[index].sessions - 1) * 16,
     half_life: samples[index].half_life * 12.5s,
+    timeout: model.drawn_rule(samples[index].timeout),
   })
 
   expect_simulated_job(backends, Timing {
@@ -430,13 +480,23 @@ test "a long job's picture says that it shows peaks, and over how long" with sce
   })
 }
 
+fn csv_row(backend: Backend, step: Duration) -> Text {
+  cell: Text = match backend.timeout {
+    :default => ""
+    :unlimited => "never"
+    :after(steps) => "{step * steps}"
+  }
+
+  "{backend.name},{backend.capacity},{backend.sessions},{backend.half_life},{cell}\n"
+}
+
 fn expect_simulated_job(backends: [Backend], timing: Timing) {
-  rows = backends.map(b => "{b.name},{b.capacity},{b.sessions},{b.half_life}\n").join("")
+  rows = backends.map(backend => csv_row(backend, timing.step)).join("")
   var options = "--step {timing.step} --maintenance {timing.maintenance} --cutoff {timing.cutoff}"
   if timing.max_out is some(most) { options += " --max-out {most}" }
   if timing.default_timeout is some(steps) { options += " --timeout {timing.step * steps}" }
   with_tool(() => {
-    outcome = run_command("- {options}", input: header + rows)
+    outcome = run_command("- {options}", input: timed_header + rows)
     servers = model.simulate_job(backends, timing) else {
       expect outcome.exit_code == 1
       return

@@ -3,10 +3,20 @@ import ./decay
 import ./drain { Timing }
 import ./pool { Backend }
 import ./schedule
+import ./timeout { TimeoutRule }
 
 type Small = Int where 1 <= it <= 8
-data Sample { capacity: Small, sessions: Small, half_life: Small }
+data Sample { capacity: Small, sessions: Small, half_life: Small, timeout: Small }
 type Samples = List<Sample> where 2 <= it.size <= 9
+
+// Most backends take the default.
+pub table drawn_rule(choice: Int) -> TimeoutRule {
+  5    => :unlimited
+  6    => :after(1)
+  7    => :after(4)
+  8    => :after(12)
+  else => :default
+}
 
 pub data Server {
   backend: Backend,
@@ -40,6 +50,12 @@ fn queue(backends: [Backend]) -> List<Backend> {
 
 fn spare(server: Server) -> Int { max(0, server.backend.capacity - server.backend.sessions) }
 
+fn timeout_of(server: Server, timing: Timing) -> Int? {
+  if server.backend.timeout is :after(steps) { return steps }
+  if server.backend.timeout is :unlimited { return none }
+  timing.default_timeout.map(steps => Int(steps))
+}
+
 // Returns the servers in the order that they drain, or none if the job gets stuck.
 pub fn simulate_job(backends: [Backend], timing: Timing) -> List<Server>? {
   var servers = queue(backends).map(backend => Server { backend, held: backend.sessions })
@@ -52,7 +68,7 @@ pub fn simulate_job(backends: [Backend], timing: Timing) -> List<Server>? {
         if server.drained is none {
           server.held =
             projected(server.at_start, server.backend.half_life, timing.step * (now - start))
-          if server.held <= timing.cutoff or timing.default_timeout == now - start {
+          if server.held <= timing.cutoff or timeout_of(server, timing) == now - start {
             server.closed = server.held
             server.held = 0
             server.drained = now
@@ -121,6 +137,7 @@ test "the plan matches a minute-by-minute simulation" (
     capacity: 60 + samples[index].capacity * 20,
     sessions: (samples[index].sessions - 1) * 16,
     half_life: samples[index].half_life * 1m,
+    timeout: drawn_rule(samples[index].timeout),
   })
 
   expect_same_plan(backends, Timing {
@@ -146,6 +163,7 @@ test "the plan matches the simulation at any step, with times that aren't whole 
     capacity: 60 + samples[index].capacity * 20,
     sessions: (samples[index].sessions - 1) * 16,
     half_life: min(step * samples[index].half_life / 3, pool.year),
+    timeout: drawn_rule(samples[index].timeout),
   })
 
   downtime = min(step * (maintenance - 1) / 3, pool.year)

@@ -2,6 +2,8 @@
 import csv
 import time
 import unicode
+import ./decay { StepLength }
+import ./timeout { TimeoutRule }
 
 // Limits on counts and times, which keep a decay curve's numbers within what a float holds exactly.
 const max_count = 1_000_000_000
@@ -11,9 +13,22 @@ pub type Count = Int where 0 <= it <= max_count, "has to be from 0 to 1,000,000,
 pub type PositiveCount = Int where 1 <= it <= max_count, "has to be from 1 to 1,000,000,000"
 pub type HalfLife = Duration where 0s < it <= year
 
-pub data Backend { name: Text, capacity: PositiveCount, sessions: Count, half_life: HalfLife }
+pub data Backend {
+  name: Text,
+  capacity: PositiveCount,
+  sessions: Count,
+  half_life: HalfLife,
+  timeout: TimeoutRule = :default,
+}
 
-data Row { name: Text, capacity: PositiveCount, sessions: Count, half_life: Text }
+data Row {
+  name: Text,
+  capacity: PositiveCount,
+  sessions: Count,
+  half_life: Text,
+  drain_timeout: Text = "",
+}
+
 Row is csv.Csv
 
 pub type InvalidPool =
@@ -21,6 +36,7 @@ pub type InvalidPool =
   | blank_name(line: Int)
   | repeated_name(line: Int, first_line: Int)
   | bad_half_life(line: Int)
+  | bad_timeout(line: Int)
 
 pub InvalidPool is Shown {
   fn text(self) -> LogLine {
@@ -30,29 +46,51 @@ pub InvalidPool is Shown {
       :repeated_name(line, first_line) => "line {line}: the name is already on line {first_line}"
       :bad_half_life(line) =>
         "line {line}: half_life has to be a time such as 90s or 1.5h, above 0 and at most 365d"
+      :bad_timeout(line) =>
+        "line {line}: drain_timeout has to be blank, never, or a time from one step to 365d"
     }
   }
 }
 
 // Returns one backend for each row, in the file's order. No two of them have the same name, even if
 // the case of A to Z is ignored.
-pub fn parse(text: Str) -> List<Backend> { read_rows(text, name => name.lower_ascii()) }
+pub fn parse(text: Str, step: StepLength) -> List<Backend> {
+  read_rows(text, step, name => name.lower_ascii())
+}
 
-// Names that clash only in case stop a pool from being planned, but it's still worth keeping.
-pub fn is_pool(text: Str) -> Bool {
-  _ = read_rows(text, name => copy name) catch _ { return false }
+// A fault in drain_timeout, or names that clash only in case, stop a pool from being planned, but
+// it's still worth keeping.
+pub fn is_pool(contents: [u8]) -> Bool {
+  // A missing comma or a stray quote or byte in that column spoils the row, so the rows can't be
+  // trusted to tell.
+  if has_every_heading(contents.utf8_lossy()) { return true }
+
+  text = contents.utf8() else return false
+  _ = read_rows(text, step: 1s, key_of: name => copy name) catch _ { return false }
   true
 }
 
+// Whether the first row names every column, including drain_timeout.
+fn has_every_heading(text: Str) -> Bool {
+  var header = csv.reader(text, ',')
+  _ = header.next() catch _ { return false }
+  headings = header.row.map(heading => column_name(heading))
+  csv.column_names<Row>().all(name => headings.has(name))
+}
+
 // A name counts as a repeat if it has the same key as an earlier one.
-fn read_rows(text: Str, key_of: fn(Str) -> Text) -> List<Backend> {
+fn read_rows(text: Str, step: StepLength, key_of: fn(Str) -> Text) -> List<Backend> {
   numbered = number_other_columns(text)
   var reader = csv.named_reader(numbered, ',')
   reader.rename_columns(heading => column_name(heading))
 
   var backends = List<Backend>(), line_of_name = Map<Text, Int>()
   while reader.next() {
-    row = reader.decode<Row>(csv.RecordOptions { trim_cells: true })
+    row = reader.decode<Row>(csv.RecordOptions {
+      allow_missing: ["drain_timeout"],
+      trim_cells: true,
+    })
+
     line = reader.line
     name = unicode.trim(row.name)
     if name.is_empty() { fail InvalidPool.blank_name(line) }
@@ -61,7 +99,14 @@ fn read_rows(text: Str, key_of: fn(Str) -> Text) -> List<Backend> {
     line_of_name[key] = line
 
     half_life = parse_half_life(row.half_life) else fail InvalidPool.bad_half_life(line)
-    backends.push(Backend { name, capacity: row.capacity, sessions: row.sessions, half_life })
+    rule = timeout.parse_rule(row.drain_timeout, step) else fail InvalidPool.bad_timeout(line)
+    backends.push(Backend {
+      name,
+      capacity: row.capacity,
+      sessions: row.sessions,
+      half_life,
+      timeout: rule,
+    })
   }
 
   if backends.is_empty() { fail InvalidPool.no_backends }

@@ -1,25 +1,27 @@
 const header = "name,capacity,sessions,half_life\n"
 
+fn read(text: Str) -> List<Backend> { parse(text, step: 1m) }
+
 // The message for a file with these rows.
 fn complaint(rows: Str) -> Text {
-  _ = parse(header + rows) catch e { return "{e}" }
+  _ = read(header + rows) catch e { return "{e}" }
   "accepted"
 }
 
 test "each row is a backend" {
-  expect parse(header + "web-1,1000,640,90s\nweb-2,500,0,1.5h\n") == [
+  expect read(header + "web-1,1000,640,90s\nweb-2,500,0,1.5h\n") == [
     Backend { name: "web-1", capacity: 1000, sessions: 640, half_life: 90s },
     Backend { name: "web-2", capacity: 500, sessions: 0, half_life: 90m },
   ]
 }
 
 test "a spreadsheet's export is read, whatever its columns' order, case and spacing" {
-  expect parse("\u{feff}Half_Life, Name, Rack, Sessions, Capacity\r\n5m, web-1 ,r7, 12, 10\r\n\r\n")
+  expect read("\u{feff}Half_Life, Name, Rack, Sessions, Capacity\r\n5m, web-1 ,r7, 12, 10\r\n\r\n")
     == [Backend { name: "web-1", capacity: 10, sessions: 12, half_life: 5m }]
 }
 
 test "two other columns may have the same heading" {
-  expect parse("name,notes,capacity,sessions,half_life,notes\nweb-1,old,10,2,5m,noisy\n")
+  expect read("name,notes,capacity,sessions,half_life,notes\nweb-1,old,10,2,5m,noisy\n")
     == [Backend { name: "web-1", capacity: 10, sessions: 2, half_life: 5m }]
 }
 
@@ -47,23 +49,23 @@ test "other columns never change the pool, wherever they are and whatever they h
   var writer = csv.Writer.for_programs(',')
   for row in rows { writer.write_row(row) }
 
-  expect parse(writer.take_text()) == parse(header + "web-1,1000,640,90s\nweb-2,500,0,1.5h\n")
+  expect read(writer.take_text()) == read(header + "web-1,1000,640,90s\nweb-2,500,0,1.5h\n")
 }
 
 test "a column that's needed can't be there twice" {
   heading = each("name", "Capacity", " sessions", "half_life")
-  expect parse("{heading},{header}1,a,10,1,5m\n") fails csv.ParseError {
+  expect read("{heading},{header}1,a,10,1,5m\n") fails csv.ParseError {
     line: 1,
     kind: :duplicate_column,
   }
 }
 
 test "a complaint's line counts blank lines, and line breaks in other columns' headings" {
-  expect parse("\n\"a\nb\",\"a\nb\",{header},,web-1,10,1,soon\n") fails InvalidPool.bad_half_life(5)
+  expect read("\n\"a\nb\",\"a\nb\",{header},,web-1,10,1,soon\n") fails InvalidPool.bad_half_life(5)
 }
 
 test "a pool needs backends, each with a name of its own" {
-  expect parse(header) fails InvalidPool.no_backends
+  expect read(header) fails InvalidPool.no_backends
   expect complaint(" ,10,1,5m") == "line 2: the name is blank"
   expect complaint("a,10,1,5m\nb,10,1,5m\na ,20,2,1m") == "line 4: the name is already on line 2"
 }
@@ -101,20 +103,52 @@ test "a pool is refused just when it has a host twice, and otherwise keeps its n
   text = header + written.map(name => "{name},10,1,5m\n").join("")
   for row, host in hosts {
     if hosts[..row].find(host) is some(first) {
-      expect parse(text) fails InvalidPool.repeated_name(row + 2, first + 2)
+      expect read(text) fails InvalidPool.repeated_name(row + 2, first + 2)
       return
     }
   }
 
-  expect parse(text).map(backend => backend.name) == written
+  expect read(text).map(backend => backend.name) == written
 }
 
 test "a half-life needs a unit, and has to be in range" {
-  expect parse(
+  expect read(
     header + "a,10,1,{each("", "90", "0s", "-5m", "366d", "soon")}"
   ) fails InvalidPool.bad_half_life(2)
   expect complaint("a,10,1,{each("1ms", "365d")}") == "accepted"
 }
+
+const timed_header = "name,capacity,sessions,half_life, Drain_Timeout\n"
+
+test "a backend's timeout is blank, never, or a time that's rounded down to whole steps" {
+  cells = ["", " ", "never", " NeVeR ", "1m", "119.9s", "1h 30m", "365d"]
+  rows = List.filled_by(cells.size, index => "web-{index},10,1,5m,{cells[index]}\n")
+  expect read(timed_header + rows.join("")).map(backend => backend.timeout) == [
+    :default,
+    :default,
+    :unlimited,
+    :unlimited,
+    :after(1),
+    :after(1),
+    :after(90),
+    :after(525_600),
+  ]
+}
+
+test "any other timeout is refused, and so is a second column of them" {
+  cell = each("59.9s", "0s", "-5m", "365d1s", "90", "none", "nevermore")
+  expect read(timed_header + "a,10,1,5m,\nb,10,1,5m,{cell}") fails InvalidPool.bad_timeout(3)
+  expect read("drain_timeout,{timed_header}1m,a,10,1,5m,1m\n") fails csv.ParseError {
+    line: 1,
+    kind: :duplicate_column,
+  }
+}
+
+test "a pool is still a pool, whatever is in its column of timeouts" (cell: List<u8>) {
+  expect is_pool(concat([timed_header, "a,10,1,5m,", cell, "\nb,10,1,5m,\n"]))
+}
+
+test "that heading alone doesn't make a pool" { expect not is_pool("name,drain_timeout\na,5m\n") }
 
 test "counts are whole numbers in range" {
   expect complaint("a,1000000000,1000000000,5m") == "accepted"

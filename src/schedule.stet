@@ -39,6 +39,13 @@ pub fn plan(backends: [Backend], timing: Timing) -> List<Drain> {
     every drain in result { drain.curve.sessions >= drain.backend.sessions }
   }
 
+  // The harm: sessions are closed on a backend that's marked `never`, such as payments.
+  claim if succeeds {
+    every drain in result {
+      if drain.backend.timeout is :unlimited { drain.left_at_end() <= timing.cutoff }
+    }
+  }
+
   // The harm: at no step of the job is there less capacity in service than there are sessions.
   claim if succeeds and backends.size > 0 { always_has_capacity(backends, result) }
 

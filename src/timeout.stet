@@ -1,9 +1,19 @@
 // How long a drain may last before the load balancer closes what's left.
+import time
 import ./decay { StepLength }
 import ./pool { PositiveCount, year }
 
 // A length in steps.
 pub type Timeout = PositiveCount
+
+// A backend's cell in the column drain_timeout: blank, `never` or a time.
+pub type TimeoutRule = default | unlimited | after(Timeout)
+
+pub fn parse_rule(cell: Str, step: StepLength) -> TimeoutRule? {
+  if cell.is_empty() { return :default }
+  if cell.equals_no_case_ascii("never") { return :unlimited }
+  :after(try in_steps(try time.parse_duration(cell), step))
+}
 
 // Rounds down to whole steps. Returns none unless `length` is from one step to 365d.
 pub fn in_steps(length: Duration, step: StepLength) -> Timeout? {
