@@ -468,7 +468,12 @@ test "in a long job with overlapping drains, each column shows its peak" with sc
     Backend { name: "idle", capacity: 700, sessions: 0, half_life: 1m },
     Backend { name: "middling", capacity: 800, sessions: 300, half_life: 45s },
   ]
-  expect_simulated_job(backends, Timing { step: 1s, maintenance: each(0s, 1s, 500s), cutoff: 2 })
+  expect_simulated_job(backends, Timing {
+    step: 1s,
+    maintenance: each(0s, 1s, 500s),
+    cutoff: 2,
+    default_timeout: each(none, 100),
+  })
 }
 
 test "a long job's picture says that it shows peaks, and over how long" with scenarios {
@@ -518,6 +523,7 @@ fn expect_simulated_job(backends: [Backend], timing: Timing) {
       expect lines[6 + turn].words().list().join(" ")
         == (["{turn + 1}", server.backend.name] + times + counts).join(" ")
       expect_strip(drawing, server, finish)
+      expect_mark(drawing, server, finish, timing)
     }
   })
 }
@@ -580,4 +586,20 @@ fn expect_strip(drawing: Drawing, server: Server, finish: Int) {
   left = drawing.label("0s").x
   name = drawing.label(server.backend.name)
   expect drawing.scan(name.y)[left..left + 900] == expected
+}
+
+// Just if the server timed out, its row has the legend's mark, at the end of its draining bar and
+// between its strip and the next.
+fn expect_mark(drawing: Drawing, server: Server, finish: Int, timing: Timing) {
+  entry = drawing.label("timed out")
+  color = drawing.scan(entry.y - 4)[entry.x - 20]
+  strip_top = drawing.label(server.backend.name).y - 18
+  marks = drawing.rectangles.filter(
+    shape => shape.fill == color and strip_top <= shape.y < strip_top + 40
+  )
+  expect marks.size == if server.closed > timing.cutoff { 1 } else { 0 }
+  for mark in marks {
+    expect mark.x + mark.width / 2 == drawing.label("0s").x + server.times()[1] * 900 / finish
+    expect strip_top + 26 < mark.y and mark.y + mark.height < strip_top + 40
+  }
 }

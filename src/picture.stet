@@ -13,6 +13,7 @@ const margin = 32
 const plot_top = 160
 const row_height = 40
 const strip_height = 26
+const bar_top = strip_height + 2
 const bar_height = 3
 const name_column_width = 8  // enough for a character of the monospaced font
 const min_tick_gap = 90
@@ -21,6 +22,7 @@ const ink = "#e8eaf2"
 const faint_ink = "#9aa1b8"
 const draining_color = "#4fd1c5"
 const maintenance_color = "#7c869f"
+const timed_out_color = "#ff7ad9"
 
 pub fn svg(backends: [Backend], drains: [Drain], timing: Timing) -> Text {
   require not drains.is_empty()
@@ -42,7 +44,7 @@ pub fn svg(backends: [Backend], drains: [Drain], timing: Timing) -> Text {
       <g transform="translate(0 {plot_top + row * row_height})">
       <text x="{axis.left - 12}" y="18" text-anchor="end" font-family="monospace" font-size="13" fill="{ink}">{drains[row].backend.name}</text>
       <g class="strip">{strip(patches)}</g>
-      {phase_bars(drains[row], axis)}
+      {phase_bars(drains[row], axis, timing)}
       </g>
 
       """)
@@ -70,7 +72,7 @@ fn strip(patches: [Patch]) -> List<Html> {
 }
 
 // These go below the strip, since anything drawn over it would change its heat.
-fn phase_bars(drain: Drain, axis: Axis) -> List<Html> {
+fn phase_bars(drain: Drain, axis: Axis, timing: Timing) -> List<Html> {
   phases = [
     (drain.start, drain.drained, draining_color),
     (drain.drained, drain.back, maintenance_color),
@@ -79,11 +81,18 @@ fn phase_bars(drain: Drain, axis: Axis) -> List<Html> {
   for (from, to, fill) in phases {
     if from == to { continue }
     left = axis.x(from)
-    bars.push(block(left, max(axis.x(to), left + 1), strip_height + 2, bar_height, fill))
+    bars.push(block(left, max(axis.x(to), left + 1), bar_top, bar_height, fill))
+  }
+
+  if drain.has_timed_out(timing) {
+    bars.push(timeout_mark(axis.x(drain.drained), bar_top + bar_height))
   }
 
   bars
 }
+
+// This hangs from the end of a bar, so that it doesn't hide a short one.
+fn timeout_mark(x: Int, top: Int) -> Html { block(x - 3, x + 3, top, 6, timed_out_color) }
 
 fn time_ticks(axis: Axis, timing: Timing, plot_bottom: Int) -> List<Html> {
   total = axis.steps * timing.step.seconds()
@@ -137,6 +146,7 @@ fn legend() -> Html {
     {block(480, 504, 0, 14, heat_fill(heat.overloaded))}<text x="512" y="12">over capacity</text>
     {block(640, 664, 6, bar_height, draining_color)}<text x="672" y="12">draining</text>
     {block(770, 794, 6, bar_height, maintenance_color)}<text x="802" y="12">in maintenance</text>
+    {timeout_mark(652, 23)}<text x="672" y="30">timed out</text>
     """
 }
 

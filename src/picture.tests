@@ -78,6 +78,10 @@ test "each of the legend's colors is the strips' color for its load, and brighte
 
   expect line[drawing.label("draining").x - 12] == draining_color
   expect line[drawing.label("in maintenance").x - 12] == maintenance_color
+
+  timed_out = drawing.label("timed out")
+  expect drawing.scan(timed_out.y - 4)[timed_out.x - 20] == timed_out_color
+  expect not colors.has(timed_out_color)
 }
 
 test "each time label stands at its time along the strips" (
