@@ -1,5 +1,5 @@
 // drain-curves POOL [--out FILE] [--step TIME] [--maintenance TIME] [--cutoff N] [--max-out N]
-//              [--timeout TIME]
+//              [--timeout TIME] [--within TIME]
 import cli
 import io
 import system
@@ -10,6 +10,7 @@ import ./pool { Backend, PositiveCount }
 import ./report
 import ./schedule
 import ./timeout
+import ./window
 
 // Plans a rolling drain of load-balancer backends, prints the schedule, and saves heat strips.
 // POOL is a CSV file, or - for standard input. Its columns are name, capacity, sessions and
@@ -23,6 +24,7 @@ data Options {
   cutoff: PositiveCount = 1,   // end a drain when N sessions are left, and close them
   max_out: PositiveCount?,     // the most backends that may be out at once (all but one by default)
   timeout: Duration?,          // the default timeout, at which a drain's sessions are closed
+  within: Duration?,           // shorten the default timeout until the whole job takes at most TIME
 }
 
 Options is cli.Cli {
@@ -32,7 +34,8 @@ Options is cli.Cli {
   maintenance as "--maintenance TIME",
   cutoff as "--cutoff N",
   max_out as "--max-out N",
-  timeout as "--timeout TIME"
+  timeout as "--timeout TIME",
+  within as "--within TIME"
 }
 
 table Fault   | exit_code: u8 {
@@ -89,11 +92,33 @@ fn read_timing(options: Options) -> Timing {
   timing
 }
 
+fn read_window(options: Options) -> Size? {
+  length = try options.within
+  steps = window.in_steps(length, options.step) else fail Failure {
+    fault: :bad_input,
+    message: "--within has to be above 0, and at most both 365d and 10,000 steps",
+  }
+
+  steps
+}
+
 fn run(options: Options) {
-  timing = read_timing(options)
+  var timing = read_timing(options)
+  within = read_window(options)
   backends = read_pool(options.pool, options.step)
   out: Path = if options.out is some(file) { file.path() } else { "drain.svg" }
   refuse_to_overwrite(out)
+
+  if within is some(steps) {
+    timing = window.fit(backends, timing, steps) catch e {
+      message = match e {
+        schedule.CannotSpare(problem) => report.refusal(problem)
+        window.TooLate(problem) => report.lateness(problem, timing)
+      }
+
+      fail Failure { fault: :no_plan, message }
+    }
+  }
 
   drains = schedule.plan(backends, timing) catch e {
     fail Failure { fault: :no_plan, message: report.refusal(e) }

@@ -5,6 +5,7 @@ import ./drain { Drain, Timing }
 import ./load { Gate }
 import ./pool { Backend }
 import ./schedule
+import ./window
 
 const key = """
   Times are from the start of the job. A drain starts once lingering + moved <= room:
@@ -87,6 +88,10 @@ pub fn refusal(problem: schedule.CannotSpare) -> Text {
   }
 
   "{printf.replace_control_chars(name)} can't be drained: {reason}"
+}
+
+pub fn lateness(problem: window.TooLate, timing: Timing) -> Text {
+  "no default timeout fits the window: with one step, the job takes {elapsed(problem.steps, timing)}"
 }
 
 fn elapsed(steps: Size, timing: Timing) -> Text { span(steps * timing.step.seconds()) }

@@ -1,0 +1,82 @@
+import ./model
+
+type Small = Int where 1 <= it <= 8
+data Sample { capacity: Small, sessions: Small, half_life: Small, timeout: Small }
+type Samples = List<Sample> where 2 <= it.size <= 7
+
+// Some of these defaults are longer than any drain below, which ends within 32 steps.
+const longest_tried = 40
+
+fn simulated_steps(backends: [Backend], timing: Timing) -> Int? {
+  (try model.simulate_job(backends, timing)).map(server => server.times()[2]).max()
+}
+
+// Compares the choice with a simulation of every default, for each window at which it could change.
+fn expect_longest_in_time(backends: [Backend], timing: Timing) {
+  as_given = simulated_steps(backends, timing) else {
+    expect fit(backends, timing, 1) fails schedule.CannotSpare.too_little_capacity(_, _, _)
+    return
+  }
+
+  lengths = List.filled_by(timing.default_timeout else longest_tried, index => {
+    simulated_steps(backends, Timing { ..timing, default_timeout: index + 1 })
+      else panic("a timeout doesn't make a job stick")
+  })
+
+  for window in Set.of(lengths.flat_map(length => [length - 1, length])) {
+    if as_given <= window {
+      expect fit(backends, timing, window) == timing
+    } else if lengths.find_last_where(length => length <= window) is some(index) {
+      expect fit(backends, timing, window) == Timing { ..timing, default_timeout: index + 1 }
+    } else {
+      expect fit(backends, timing, window) fails TooLate { steps } and steps == lengths[0]
+    }
+  }
+}
+
+test "the default is the longest with which the simulated job is in time" (
+  samples: Samples,
+  maintenance: Small,
+  cutoff: Small,
+  max_out: Small?,
+  given: Small?,
+) {
+  backends = List.filled_by(samples.size, index => Backend {
+    name: "web-{index}",
+    capacity: 60 + samples[index].capacity * 20,
+    sessions: (samples[index].sessions - 1) * 12,
+    half_life: samples[index].half_life * 30s,
+    timeout: model.drawn_rule(samples[index].timeout),
+  })
+
+  expect_longest_in_time(backends, Timing {
+    step: 1m,
+    maintenance: (maintenance - 1) * 1m,
+    cutoff,
+    max_out,
+    default_timeout: given.map(steps => steps * 3),
+  })
+}
+
+test "the longest default is found even though a shorter one is late" {
+  backends = [
+    Backend { name: "a", capacity: 100, sessions: 50, half_life: 4m },
+    Backend { name: "b", capacity: 100, sessions: 20, half_life: 2m },
+    Backend { name: "c", capacity: 100, sessions: 55, half_life: 3m },
+    Backend { name: "d", capacity: 100, sessions: 60, half_life: 3m },
+    Backend { name: "e", capacity: 100, sessions: 35, half_life: 2m },
+  ]
+  timing = Timing { step: 1m, maintenance: 5m, cutoff: 1 }
+  expect job_steps(backends, with_default(timing, 19)) > 60
+  expect fit(backends, timing, 60).default_timeout == 20
+  expect_longest_in_time(backends, timing)
+}
+
+test "a default may be as long as the window" {
+  backends = [
+    Backend { name: "slow", capacity: 100, sessions: 50, half_life: 1h },
+    Backend { name: "b", capacity: 100, sessions: 0, half_life: 1s },
+    Backend { name: "c", capacity: 100, sessions: 0, half_life: 1s },
+  ]
+  expect fit(backends, Timing { step: 1m, maintenance: 0s, cutoff: 1 }, 9).default_timeout == 9
+}
