@@ -15,6 +15,10 @@ pub data Timing {
   default_timeout: Timeout? = none,
 }
 
+pub fn Timing.with_default(self, steps: Timeout) -> Timing {
+  Timing { ..self, default_timeout: steps }
+}
+
 fn Timing.timeout_for(self, backend: Backend) -> Timeout? {
   match backend.timeout {
     :default => @default_timeout

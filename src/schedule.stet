@@ -1,10 +1,13 @@
 // The order of the drains, and when each one starts.
+part best_case
+
 import ./drain { Drain, Timing }
 import ./load {
   Gate, Spread, always_has_room, capacity_out, demand, fits, full_capacity, lingering_total,
   number_out,
 }
 import ./pool { Backend }
+import ./timeout { Timeout }
 
 // Why a backend can't be taken out, even with every other one in service.
 pub type CannotSpare =
@@ -107,6 +110,9 @@ pub fn finish(drains: [Drain]) -> Size {
 
   drains.map(drain => drain.back).max() else 0
 }
+
+// How long the planned job takes.
+pub fn job_steps(backends: [Backend], timing: Timing) -> Size { finish(plan(backends, timing)) }
 
 // The most backends that are out at any step.
 pub fn most_out(drains: [Drain]) -> Size {

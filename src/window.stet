@@ -1,8 +1,9 @@
 // The default timeout that makes the job fit a maintenance window. Times are counted in steps.
+import parallel
 import ./decay { StepLength }
 import ./drain { Timing }
 import ./pool { Backend, year }
-import ./schedule
+import ./schedule { job_steps }
 import ./timeout { Timeout }
 
 const max_steps = 10_000
@@ -26,26 +27,33 @@ pub data TooLate { steps: Size }
 pub fn fit(backends: [Backend], timing: Timing, window: Size) -> Timing {
   if job_steps(backends, timing) <= window { return timing }
 
-  // A default that's longer than the window either changes nothing, or makes the job late.
-  longest = min(longest_allowed(timing), window)
+  // A shorter default can make a longer job, so each that's left has to be tried.
+  longest = longest_worth_trying(backends, timing, window)
+  defaults: List<Timeout> = List.filled_by(longest, index => longest - index)
+  found = parallel.find_where(
+    defaults,
+    steps => job_steps(backends, timing.with_default(steps)) <= window,
+  ) else fail TooLate { steps: job_steps(backends, timing.with_default(1)) }
+  timing.with_default(defaults[found])
+}
 
-  // A shorter default can make a longer job, so each has to be tried.
-  for steps in reverse 1..longest + 1 {
-    shortened = with_default(timing, steps)
-    if job_steps(backends, shortened) <= window { return shortened }
+// Any longer default is late. This can bisect, since a best case that's late rules out its own
+// default and all longer ones.
+fn longest_worth_trying(backends: [Backend], timing: Timing, window: Size) -> Size {
+  var possible: Size = 0, late: Size = longest_allowed(timing) + 1
+  while late - possible > 1 {
+    // Short defaults are much quicker to plan, so this goes up by doubling.
+    middle = min((possible + late) / 2, 2 * possible + 1)
+    if schedule.best_finish(backends, timing, middle) <= window {
+      possible = middle
+    } else {
+      late = middle
+    }
   }
 
-  fail TooLate { steps: job_steps(backends, with_default(timing, 1)) }
+  possible
 }
 
 fn longest_allowed(timing: Timing) -> Timeout {
   timing.default_timeout else year.micros() / timing.step.micros()
-}
-
-fn with_default(timing: Timing, steps: Timeout) -> Timing {
-  Timing { ..timing, default_timeout: steps }
-}
-
-fn job_steps(backends: [Backend], timing: Timing) -> Size {
-  schedule.finish(schedule.plan(backends, timing))
 }

@@ -67,7 +67,7 @@ test "the longest default is found even though a shorter one is late" {
     Backend { name: "e", capacity: 100, sessions: 35, half_life: 2m },
   ]
   timing = Timing { step: 1m, maintenance: 5m, cutoff: 1 }
-  expect job_steps(backends, with_default(timing, 19)) > 60
+  expect job_steps(backends, timing.with_default(19)) > 60
   expect fit(backends, timing, 60).default_timeout == 20
   expect_longest_in_time(backends, timing)
 }

@@ -40,3 +40,15 @@ awk 'BEGIN {
 sed 's/,10,0,/,10000,2000,/' idle.csv > busy.csv
 "$PROGRAM" busy.csv --max-out 1 --timeout 1m > schedule
 [ "$(sed -n 4p schedule)" = 'Default timeout: 1m. Timed out: 1,200 of 1,200. Sessions closed: 1,201,199.' ]
+
+# The longest window, on part of the pool. slow/window.sh has all of it.
+head -n 101 pool.csv > part.csv
+"$PROGRAM" part.csv --maintenance 20m --within 10000m > schedule
+chosen=$(sed -n 's/^Default timeout: \([^.]*\)\..*/\1/p' schedule)
+"$PROGRAM" part.csv --maintenance 20m --timeout "$chosen" -o chosen.svg | cmp - schedule
+cmp chosen.svg drain.svg
+
+code=0
+"$PROGRAM" pool.csv --maintenance 1h --step 1s --within 4000s 2> refusal || code=$?
+[ "$code" = 1 ]
+grep -q 'with one step, the job takes' refusal
