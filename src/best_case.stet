@@ -4,31 +4,110 @@
 // may begin with more moved load. The best case leaves that load out wherever it's in doubt.
 part of schedule
 
-// No plan ends sooner than this, if its default is `shortest` or longer.
-pub fn best_finish(backends: [Backend], timing: Timing, shortest: Timeout) -> Size {
-  finish(best_case(backends, timing.with_default(shortest)))
+// If this is true, the job is late with a default of `shortest`, and with any that's longer.
+pub fn is_late_from(backends: [Backend], timing: Timing, shortest: Timeout, window: Size) -> Bool {
+  claim fails == any backend in backends { not can_spare(backends, backend) }
+  claim if succeeds and result {
+    every steps: Timeout {
+      if steps >= shortest {
+        if job_steps(backends, timing.with_default(steps)) returns length { length > window }
+      }
+    }
+  }
+
+  shortened = timing.with_default(shortest)
+  best = best_case(backends, shortened)
+  prove every longer: Timing {
+    every real: List<Drain> {
+      if is_shorter(shortened, longer)
+          and is_plan(backends, real, longer)
+          and real.map(drain => drain.backend) == best.map(drain => drain.backend) {
+        finish(best) <= finish(real)
+      }
+    }
+  } by {
+    if is_shorter(shortened, longer)
+        and is_plan(backends, real, longer)
+        and real.map(drain => drain.backend) == best.map(drain => drain.backend) {
+      never_beaten(backends, best, real, shortened, longer, best.size)
+      prove every turn in 0..best.size {
+        keeps_pace(best, real, turn, shortened) and best[turn].back <= real[turn].back
+      }
+    }
+  }
+
+  finish(best) > window
 }
 
 // Until a drain times out by the default, a longer default changes nothing, so this is the plan
 // itself. From then on, each drain begins with only the sessions that the file gives.
 fn best_case(backends: [Backend], timing: Timing) -> List<Drain> {
+  claim fails == any backend in backends { not can_spare(backends, backend) }
+  claim if succeeds { result.map(drain => drain.backend) == drain_order(backends) }
+  claim if succeeds { is_best_case(backends, result, timing) }
+
   require_spare_backend(backends)
 
+  order = drain_order(backends)
   var drains = List<Drain>()
-  for next in drain_order(backends) {
+  for turn, next in order {
+    invariant drains.map(drain => drain.backend) == order[..turn]
+    invariant every done in 0..drains.size { starts_on_time(backends, drains, done, timing) }
+    invariant every done in 0..drains.size { begins_at_best(backends, drains, done, timing) }
+    invariant every drain in drains { drain.follows(timing) }
+    invariant if backends.size > 0 { always_has_capacity(backends, drains) }
+
     start = earliest_start(backends, drains, next, timing)
-    sessions = if drains.any(drain => drain.drained <= start and is_cut_short(drain, timing)) {
+    proof load.capacity_gives_room(backends, order, drains, max(start - 1, 0))
+    sessions = if is_any_cut_short(drains, start, timing) {
       next.sessions
     } else {
       Spread(backends, drains, max(start - 1, 0)).sessions_on(next)
     }
 
-    drains.push(Drain(next, sessions, start, timing))
+    planned = Drain(next, sessions, start, timing)
+    proof start_keeps_capacity(backends, drains, planned)
+    drains.push(planned)
   }
 
   drains
 }
 
-fn is_cut_short(drain: Drain, timing: Timing) -> Bool {
-  drain.backend.timeout is :default and drain.has_timed_out(timing)
+fn is_any_cut_short(drains: [Drain], at: Size, timing: Timing) -> Bool {
+  claim result == is_in_doubt(drains, at, timing)
+
+  for drain in drains {
+    if drain.drained <= at and drain.backend.timeout is :default and drain.has_timed_out(timing) {
+      return true
+    }
+  }
+
+  false
+}
+
+// By this step some drain has timed out by the default, so a longer one gives another plan.
+spec fn is_in_doubt(drains: [Drain], at: Size, timing: Timing) -> Bool {
+  any drain in drains { drain.drained <= at and is_cut_short(drain, timing) }
+}
+
+spec fn is_cut_short(drain: Drain, timing: Timing) -> Bool {
+  drain.backend.timeout is :default and drain.left_at_end() > timing.cutoff
+}
+
+spec fn begins_at_best(backends: [Backend], drains: [Drain], turn: Int, timing: Timing) -> Bool {
+  require 0 <= turn < drains.size
+
+  if is_in_doubt(drains[..turn], drains[turn].start, timing) {
+    drains[turn].curve.sessions == drains[turn].backend.sessions
+  } else {
+    begins_with_its_load(backends, drains, turn)
+  }
+}
+
+spec fn is_best_case(backends: [Backend], drains: [Drain], timing: Timing) -> Bool {
+  every turn in 0..drains.size {
+    starts_on_time(backends, drains, turn, timing)
+      and drains[turn].follows(timing)
+      and begins_at_best(backends, drains, turn, timing)
+  }
 }

@@ -126,3 +126,15 @@ pub proof fn count_never_rises(curve: Curve, age: Int, later: Int) {
 
   power_grows_with_exponent(2, max(age * curve.step.micros(), 0), later * curve.step.micros())
 }
+
+pub proof fn fewer_stay_fewer(fewer: Curve, more: Curve, age: Int) {
+  require fewer.sessions <= more.sessions,
+    fewer.half_life == more.half_life,
+    fewer.step == more.step
+
+  claim fewer.rounded_up(age) <= more.rounded_up(age)
+
+  power_grows_with_base(fewer.sessions, more.sessions, more.half_life.micros())
+  rounds_up(more, more.rounded_up(age), age)
+  rounds_up(fewer, more.rounded_up(age), age)
+}

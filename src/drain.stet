@@ -124,3 +124,17 @@ pub proof fn no_session_is_forgotten(drain: Drain, timing: Timing, at: Size) {
     decay.count_never_rises(drain.curve, drain.drained - drain.start, at - drain.start)
   }
 }
+
+// The harm: sessions vanish without being counted. Whatever hasn't left by itself either lingers,
+// or is among those closed.
+pub proof fn closed_sessions_are_counted(drain: Drain, at: Size) {
+  require drain.start <= at
+
+  spec projected = drain.curve.rounded_up(at - drain.start)
+  claim projected <= if at < drain.drained { drain.sessions_left(at) } else { drain.left_at_end() }
+  claim if at >= drain.drained { drain.sessions_left(at) == 0 }
+
+  if at >= drain.drained {
+    decay.count_never_rises(drain.curve, drain.drained - drain.start, at - drain.start)
+  }
+}

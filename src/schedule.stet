@@ -1,6 +1,7 @@
 // The order of the drains, and when each one starts.
-part best_case
+part best_case, best_case_proof
 
+import ./decay
 import ./drain { Drain, Timing }
 import ./load {
   Gate, Spread, always_has_room, capacity_out, demand, fits, full_capacity, lingering_total,
@@ -17,6 +18,7 @@ pub type CannotSpare =
 // Returns the drains in the order that they start.
 pub fn plan(backends: [Backend], timing: Timing) -> List<Drain> {
   claim fails == any backend in backends { not can_spare(backends, backend) }
+  claim if succeeds { result.map(drain => drain.backend) == drain_order(backends) }
   claim if succeeds { is_permutation(result.map(drain => drain.backend), backends) }
   claim if succeeds {
     is_in_drain_order(result.map(drain => drain.backend), backends)
@@ -40,6 +42,21 @@ pub fn plan(backends: [Backend], timing: Timing) -> List<Drain> {
   // lingering.
   claim if succeeds {
     every drain in result { drain.curve.sessions >= drain.backend.sessions }
+  }
+
+  // The harm: a drain outlasts its timeout.
+  claim if succeeds {
+    every drain in result {
+      match drain.backend.timeout {
+        :after(own) => drain.drained <= drain.start + own
+        :default => if timing.default_timeout is some(steps) {
+          drain.drained <= drain.start + steps
+        } else {
+          true
+        }
+        :unlimited => true
+      }
+    }
   }
 
   // The harm: sessions are closed on a backend that's marked `never`, such as payments.
@@ -112,7 +129,11 @@ pub fn finish(drains: [Drain]) -> Size {
 }
 
 // How long the planned job takes.
-pub fn job_steps(backends: [Backend], timing: Timing) -> Size { finish(plan(backends, timing)) }
+pub fn job_steps(backends: [Backend], timing: Timing) -> Size {
+  claim fails == any backend in backends { not can_spare(backends, backend) }
+
+  finish(plan(backends, timing))
+}
 
 // The most backends that are out at any step.
 pub fn most_out(drains: [Drain]) -> Size {

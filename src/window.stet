@@ -2,7 +2,7 @@
 import parallel
 import ./decay { StepLength }
 import ./drain { Timing }
-import ./pool { Backend, year }
+import ./pool { Backend, Count, year }
 import ./schedule { job_steps }
 import ./timeout { Timeout }
 
@@ -25,29 +25,114 @@ pub data TooLate { steps: Size }
 
 // Returns `timing` if the job is in time with it, and otherwise with the longest default that is.
 pub fn fit(backends: [Backend], timing: Timing, window: Size) -> Timing {
+  // The harm: the job runs past the window.
+  claim if succeeds { job_steps(backends, result) <= window }
+
+  // A job that's in time is left alone, and a pool that can't spare a backend is refused for that.
+  claim if job_steps(backends, timing) returns as_given {
+    if as_given <= window {
+      succeeds and result == timing
+    } else {
+      succeeds or fails TooLate { .. }
+    }
+  } else {
+    fails schedule.CannotSpare(_)
+  }
+
+  // A default that's chosen is all that changes, and any longer one is late.
+  claim if succeeds and result != timing {
+    result.default_timeout is some(chosen)
+      and result == timing.with_default(chosen)
+      and is_allowed(chosen, timing)
+      and every steps: Timeout {
+        if steps > chosen and is_allowed(steps, timing) {
+          if job_steps(backends, timing.with_default(steps)) returns length { length > window }
+        }
+      }
+  }
+
+  // The harm: I'm refused for time, though some default would have done.
+  claim if fails TooLate { steps: reported } {
+    reported == job_steps(backends, timing.with_default(1)) and every steps: Timeout {
+      if is_allowed(steps, timing) {
+        if job_steps(backends, timing.with_default(steps)) returns length { length > window }
+      }
+    }
+  }
+
   if job_steps(backends, timing) <= window { return timing }
 
-  // A shorter default can make a longer job, so each that's left has to be tried.
   longest = longest_worth_trying(backends, timing, window)
+  chosen = longest_in_time(backends, timing, window, longest)
+    else fail TooLate { steps: job_steps(backends, timing.with_default(1)) }
+  timing.with_default(chosen)
+}
+
+// A shorter default can make a longer job, so this has to try each one, from `longest` down.
+fn longest_in_time(backends: [Backend], timing: Timing, window: Size, longest: Count) -> Timeout? {
+  claim if job_steps(backends, timing) succeeds { succeeds }
+  claim if succeeds and result is some(chosen) {
+    chosen <= longest and job_steps(backends, timing.with_default(chosen)) <= window
+  }
+
+  claim if succeeds {
+    every steps: Timeout {
+      if (result else 0) < steps <= longest {
+        if job_steps(backends, timing.with_default(steps)) returns length { length > window }
+      }
+    }
+  }
+
   defaults: List<Timeout> = List.filled_by(longest, index => longest - index)
+  prove every steps: Timeout {
+    if steps <= longest { defaults[longest - steps] == steps }
+  }
+
   found = parallel.find_where(
     defaults,
     steps => job_steps(backends, timing.with_default(steps)) <= window,
-  ) else fail TooLate { steps: job_steps(backends, timing.with_default(1)) }
-  timing.with_default(defaults[found])
+  )
+
+  defaults[try found]
+}
+
+// A default is never more than the one that was given, or than 365d if none was.
+spec fn is_allowed(steps: Timeout, timing: Timing) -> Bool {
+  if timing.default_timeout is some(given) {
+    steps <= given
+  } else {
+    steps * timing.step.micros() <= year.micros()
+  }
 }
 
 // Any longer default is late. This can bisect, since a best case that's late rules out its own
 // default and all longer ones.
 fn longest_worth_trying(backends: [Backend], timing: Timing, window: Size) -> Size {
+  claim if job_steps(backends, timing) succeeds { succeeds }
+  claim if succeeds { result <= longest_allowed(timing) }
+  claim if succeeds {
+    every steps: Timeout {
+      if result < steps <= longest_allowed(timing) {
+        if job_steps(backends, timing.with_default(steps)) returns length { length > window }
+      }
+    }
+  }
+
   var possible: Size = 0, late: Size = longest_allowed(timing) + 1
   while late - possible > 1 {
+    invariant possible < late <= longest_allowed(timing) + 1
+    invariant every steps: Timeout {
+      if late <= steps <= longest_allowed(timing) {
+        if job_steps(backends, timing.with_default(steps)) returns length { length > window }
+      }
+    }
+
     // Short defaults are much quicker to plan, so this goes up by doubling.
     middle = min((possible + late) / 2, 2 * possible + 1)
-    if schedule.best_finish(backends, timing, middle) <= window {
-      possible = middle
-    } else {
+    if schedule.is_late_from(backends, timing, middle, window) {
       late = middle
+    } else {
+      possible = middle
     }
   }
 
@@ -55,5 +140,7 @@ fn longest_worth_trying(backends: [Backend], timing: Timing, window: Size) -> Si
 }
 
 fn longest_allowed(timing: Timing) -> Timeout {
+  claim every steps: Timeout { (steps <= result) == is_allowed(steps, timing) }
+
   timing.default_timeout else year.micros() / timing.step.micros()
 }

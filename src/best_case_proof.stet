@@ -1,0 +1,225 @@
+// Why no plan with a longer default beats the best case. The two are compared drain by drain.
+part of schedule
+
+spec fn is_plan(backends: [Backend], drains: [Drain], timing: Timing) -> Bool {
+  every turn in 0..drains.size {
+    starts_on_time(backends, drains, turn, timing)
+      and drains[turn].follows(timing)
+      and begins_with_its_load(backends, drains, turn)
+  }
+}
+
+// The timings differ only in that `longer` has the longer default.
+spec fn is_shorter(timing: Timing, longer: Timing) -> Bool {
+  timing.default_timeout is some(short)
+    and longer.default_timeout is some(long)
+    and short <= long
+    and timing.step == longer.step
+    and timing.maintenance == longer.maintenance
+    and timing.cutoff == longer.cutoff
+    and timing.max_out == longer.max_out
+}
+
+// The same backend, at no later times and with no more sessions.
+spec fn is_ahead(best: Drain, real: Drain) -> Bool {
+  best.backend == real.backend
+    and best.start <= real.start
+    and best.drained <= real.drained
+    and best.back <= real.back
+    and best.curve.sessions <= real.curve.sessions
+    and best.curve.half_life == real.curve.half_life
+    and best.curve.step == real.curve.step
+}
+
+// The two are the same drain, unless the default cuts the best case's short.
+spec fn is_level(best: Drain, real: Drain, timing: Timing) -> Bool {
+  best.start == real.start
+    and best.curve == real.curve
+    and (is_cut_short(best, timing) or (best.drained == real.drained and best.back == real.back))
+}
+
+// Each of the best case's drains is ahead of the plan's, and level with it if it isn't in doubt.
+spec fn keeps_pace(best: [Drain], real: [Drain], turn: Int, timing: Timing) -> Bool {
+  require 0 <= turn < best.size, turn < real.size
+
+  is_ahead(best[turn], real[turn])
+    and (is_in_doubt(best[..turn], best[turn].start, timing)
+      or is_level(best[turn], real[turn], timing))
+}
+
+proof fn never_beaten(
+  backends: [Backend],
+  best: [Drain],
+  real: [Drain],
+  timing: Timing,
+  longer: Timing,
+  count: Int,
+) {
+  require is_shorter(timing, longer),
+    is_best_case(backends, best, timing),
+    is_plan(backends, real, longer)
+  require best.map(drain => drain.backend) == real.map(drain => drain.backend)
+  require 0 <= count <= best.size
+
+  decreases count
+
+  claim every turn in 0..count { keeps_pace(best, real, turn, timing) }
+  claim every turn in 0..count {
+    best[turn].start < next_turn(best[..count]) and real[turn].start < next_turn(real[..count])
+  }
+
+  if count > 0 {
+    turn = count - 1
+    never_beaten(backends, best, real, timing, longer, turn)
+    prove best[turn].backend == real[turn].backend
+    starts_no_later(
+      backends,
+      best[..turn],
+      real[..turn],
+      best[turn].backend,
+      best[turn].start,
+      real[turn].start,
+      timing,
+      longer,
+    )
+    if not is_in_doubt(best[..turn], best[turn].start, timing) {
+      prove every earlier in 0..turn {
+        not is_in_doubt(best[..earlier], best[earlier].start, timing)
+      }
+
+      starts_level(
+        backends,
+        best[..turn],
+        real[..turn],
+        best[turn].backend,
+        best[turn].start,
+        real[turn].start,
+        timing,
+        longer,
+      )
+    }
+
+    prove best[turn].curve.sessions <= real[turn].curve.sessions
+    ends_no_later(best[turn], real[turn], timing, longer)
+    prove keeps_pace(best, real, turn, timing)
+  }
+}
+
+proof fn starts_no_later(
+  backends: [Backend],
+  best: [Drain],
+  real: [Drain],
+  next: Backend,
+  best_start: Size,
+  real_start: Size,
+  timing: Timing,
+  longer: Timing,
+) {
+  require timing.max_out == longer.max_out, best.size == real.size
+  require every turn in 0..best.size {
+    is_ahead(best[turn], real[turn]) and real[turn].start < next_turn(real)
+  }
+
+  require is_first_chance(backends, best, next, best_start, timing)
+  require is_first_chance(backends, real, next, real_start, longer)
+
+  claim best_start <= real_start
+
+  less_is_out(best, real, real_start)
+  prove next_turn(best) <= real_start and may_start(backends, best, next, real_start, timing)
+}
+
+proof fn less_is_out(best: [Drain], real: [Drain], at: Size) {
+  require best.size == real.size
+  require every turn in 0..best.size { is_ahead(best[turn], real[turn]) and real[turn].start <= at }
+
+  decreases best.size
+
+  claim lingering_total(best, at) <= lingering_total(real, at)
+  claim capacity_out(best, at) <= capacity_out(real, at)
+  claim number_out(best, at) <= number_out(real, at)
+
+  if best.size > 0 {
+    last = best.size - 1
+    less_is_out(best[..last], real[..last], at)
+    decay.fewer_stay_fewer(best[last].curve, real[last].curve, at - real[last].start)
+    decay.count_never_rises(best[last].curve, at - real[last].start, at - best[last].start)
+    prove best[last].sessions_left(at) <= real[last].sessions_left(at)
+  }
+}
+
+proof fn starts_level(
+  backends: [Backend],
+  best: [Drain],
+  real: [Drain],
+  next: Backend,
+  best_start: Size,
+  real_start: Size,
+  timing: Timing,
+  longer: Timing,
+) {
+  require timing.max_out == longer.max_out, best.size == real.size, best_start <= real_start
+  require every turn in 0..best.size {
+    is_ahead(best[turn], real[turn]) and is_level(best[turn], real[turn], timing)
+  }
+
+  require not is_in_doubt(best, best_start, timing)
+  require is_first_chance(backends, best, next, best_start, timing)
+  require is_first_chance(backends, real, next, real_start, longer)
+
+  claim best_start == real_start
+  claim load.held(backends, best, next, max(best_start - 1, 0))
+    == load.held(backends, real, next, max(real_start - 1, 0))
+
+  same_is_out(backends, best, real, best_start, timing)
+  same_is_out(backends, best, real, max(best_start - 1, 0), timing)
+  prove next_turn(real) <= best_start and may_start(backends, real, next, best_start, longer)
+}
+
+proof fn same_is_out(backends: [Backend], best: [Drain], real: [Drain], at: Size, timing: Timing) {
+  require best.size == real.size, not is_in_doubt(best, at, timing)
+  require every turn in 0..best.size {
+    is_ahead(best[turn], real[turn]) and is_level(best[turn], real[turn], timing)
+  }
+
+  decreases best.size
+
+  claim lingering_total(best, at) == lingering_total(real, at)
+  claim capacity_out(best, at) == capacity_out(real, at)
+  claim number_out(best, at) == number_out(real, at)
+  claim load.load_out(best, at) == load.load_out(real, at)
+  claim load.spare_in_service(backends, best, at) == load.spare_in_service(backends, real, at)
+
+  if best.size > 0 {
+    last = best.size - 1
+    same_is_out(backends, best[..last], real[..last], at, timing)
+    prove best[last].is_away(at) == real[last].is_away(at)
+    prove best[last].sessions_left(at) == real[last].sessions_left(at)
+  }
+}
+
+proof fn ends_no_later(best: Drain, real: Drain, timing: Timing, longer: Timing) {
+  require is_shorter(timing, longer), best.follows(timing), real.follows(longer)
+  require best.backend == real.backend,
+    best.start <= real.start,
+    best.curve.sessions <= real.curve.sessions
+
+  claim is_ahead(best, real)
+  claim if best.start == real.start and best.curve.sessions == real.curve.sessions {
+    is_level(best, real, timing)
+  }
+
+  best_length = best.drained - best.start
+  real_length = real.drained - real.start
+  decay.fewer_stay_fewer(best.curve, real.curve, real_length)
+  if real_length < best_length {
+    decay.count_never_rises(best.curve, real_length, best_length - 1)
+  }
+
+  if best_length < real_length {
+    decay.count_never_rises(real.curve, best_length, real_length - 1)
+  }
+
+  prove best_length <= real_length
+  prove best.back - best.drained == real.back - real.drained
+}
