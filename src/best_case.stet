@@ -30,9 +30,6 @@ pub fn is_late_from(backends: [Backend], timing: Timing, shortest: Timeout, wind
         and is_plan(backends, real, longer)
         and real.map(drain => drain.backend) == best.map(drain => drain.backend) {
       never_beaten(backends, best, real, shortened, longer, best.size)
-      prove every turn in 0..best.size {
-        keeps_pace(best, real, turn, shortened) and best[turn].back <= real[turn].back
-      }
     }
   }
 
@@ -50,11 +47,7 @@ fn best_case(backends: [Backend], timing: Timing) -> List<Drain> {
 
   order = drain_order(backends)
   var drains = List<Drain>()
-  for turn, next in order {
-    invariant drains.map(drain => drain.backend) == order[..turn]
-    invariant every done in 0..drains.size { starts_on_time(backends, drains, done, timing) }
-    invariant every done in 0..drains.size { begins_at_best(backends, drains, done, timing) }
-    invariant every drain in drains { drain.follows(timing) }
+  for next in order {
     invariant if backends.size > 0 { always_has_capacity(backends, drains) }
 
     start = earliest_start(backends, drains, next, timing)

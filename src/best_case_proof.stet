@@ -71,7 +71,6 @@ proof fn never_beaten(
   if count > 0 {
     turn = count - 1
     never_beaten(backends, best, real, timing, longer, turn)
-    prove best[turn].backend == real[turn].backend
     starts_no_later(
       backends,
       best[..turn],
@@ -83,10 +82,6 @@ proof fn never_beaten(
       longer,
     )
     if not is_in_doubt(best[..turn], best[turn].start, timing) {
-      prove every earlier in 0..turn {
-        not is_in_doubt(best[..earlier], best[earlier].start, timing)
-      }
-
       starts_level(
         backends,
         best[..turn],
@@ -99,9 +94,7 @@ proof fn never_beaten(
       )
     }
 
-    prove best[turn].curve.sessions <= real[turn].curve.sessions
     ends_no_later(best[turn], real[turn], timing, longer)
-    prove keeps_pace(best, real, turn, timing)
   }
 }
 
@@ -126,6 +119,8 @@ proof fn starts_no_later(
   claim best_start <= real_start
 
   less_is_out(best, real, real_start)
+
+  // The best case could start when the plan does, and it takes its first chance.
   prove next_turn(best) <= real_start and may_start(backends, best, next, real_start, timing)
 }
 
@@ -144,7 +139,6 @@ proof fn less_is_out(best: [Drain], real: [Drain], at: Size) {
     less_is_out(best[..last], real[..last], at)
     decay.fewer_stay_fewer(best[last].curve, real[last].curve, at - real[last].start)
     decay.count_never_rises(best[last].curve, at - real[last].start, at - best[last].start)
-    prove best[last].sessions_left(at) <= real[last].sessions_left(at)
   }
 }
 
@@ -173,6 +167,8 @@ proof fn starts_level(
 
   same_is_out(backends, best, real, best_start, timing)
   same_is_out(backends, best, real, max(best_start - 1, 0), timing)
+
+  // So far the two are alike, so the plan could start when the best case does.
   prove next_turn(real) <= best_start and may_start(backends, real, next, best_start, longer)
 }
 
@@ -194,7 +190,6 @@ proof fn same_is_out(backends: [Backend], best: [Drain], real: [Drain], at: Size
     last = best.size - 1
     same_is_out(backends, best[..last], real[..last], at, timing)
     prove best[last].is_away(at) == real[last].is_away(at)
-    prove best[last].sessions_left(at) == real[last].sessions_left(at)
   }
 }
 
@@ -220,6 +215,5 @@ proof fn ends_no_later(best: Drain, real: Drain, timing: Timing, longer: Timing)
     decay.count_never_rises(real.curve, best_length, real_length - 1)
   }
 
-  prove best_length <= real_length
   prove best.back - best.drained == real.back - real.drained
 }

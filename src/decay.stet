@@ -135,6 +135,4 @@ pub proof fn fewer_stay_fewer(fewer: Curve, more: Curve, age: Int) {
   claim fewer.rounded_up(age) <= more.rounded_up(age)
 
   power_grows_with_base(fewer.sessions, more.sessions, more.half_life.micros())
-  rounds_up(more, more.rounded_up(age), age)
-  rounds_up(fewer, more.rounded_up(age), age)
 }

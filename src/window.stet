@@ -121,6 +121,8 @@ fn longest_worth_trying(backends: [Backend], timing: Timing, window: Size) -> Si
   var possible: Size = 0, late: Size = longest_allowed(timing) + 1
   while late - possible > 1 {
     invariant possible < late <= longest_allowed(timing) + 1
+
+    // Nothing is known of `possible`, but from `late` on, every default is late.
     invariant every steps: Timeout {
       if late <= steps <= longest_allowed(timing) {
         if job_steps(backends, timing.with_default(steps)) returns length { length > window }
