@@ -4,6 +4,7 @@ Plans how to take a pool of load-balancer backends out for maintenance in turn. 
 order, the start times and how long the whole job takes, and saves an SVG picture with a heat strip
 for each backend: time runs across, and a brighter color is a heavier load against capacity.
 In a job of more than 900 steps, each column shows the peak of several, and the picture says so.
+A pink mark at the end of a draining bar shows a drain that timed out.
 
 ## Running it
 
@@ -24,6 +25,8 @@ pool is a CSV file, or `-` for standard input. A half-life has a unit, as in `90
 | `--maintenance TIME` | 0s | how long each backend stays out after it has drained |
 | `--cutoff N` | 1 | end a drain when N sessions are left, and close them |
 | `--max-out N` | all but one | the most backends that may be out at once |
+| `--timeout TIME` | none | the default timeout, at which a drain's sessions are closed |
+| `--within TIME` | none | the longest that the whole job may take |
 
 Each backend drains, has its maintenance, and returns to service. The next drain starts as soon as
 the survivors can hold the whole pool's sessions plus those that still linger, and one more backend
@@ -32,8 +35,37 @@ service. The longest half-life goes first, which isn't always the shortest possi
 has the model's details. A pool of 1,000 backends takes 2 to 5 seconds, and one of 5,000 a few
 minutes.
 
-It exits with 1 if the pool has only one backend or can't spare one, 2 for bad input or options, and
-3 if the picture or the schedule couldn't be written.
+It exits with 1 if the pool has only one backend or can't spare one, or no default timeout fits the
+window, 2 for bad input or options, and 3 if the picture or the schedule couldn't be written.
+
+## Timeouts and the window
+
+A drain ends at the cutoff or at its timeout, whichever comes first, and what's left is closed. The
+pool may have a `drain_timeout` column. A blank cell there means the default, a time is the backend's
+own timeout, and `never` means that it has none. A timeout is from one step to 365d, and is rounded
+down to whole steps.
+
+    tmp/main examples/pool.csv --maintenance 10m --max-out 1 --within 4h
+
+That job takes 10h 48m with no timeout. With the window it takes 3h 54m, and the fourth line is
+`Default timeout: 14m. Timed out: 9 of 10. Sessions closed: 2,664.`
+
+If the job is in time as you gave it, that's the plan. Otherwise it gets the longest default that's
+in time, and never more than `--timeout`. A window is at most 365d and 10,000 steps.
+
+A shorter timeout can make a longer job, so `--within` plans the job for each default that it can't
+rule out, on all cores. On four cores that took:
+
+| Pool | Window | Time |
+|-|-|-|
+| 1,000 backends, half-lives up to 12m, `--max-out 10` | 5,760 steps of 1m | under a second |
+| 1,000 backends, half-lives up to 12m | 2,160 steps of 5s | 18 seconds |
+| 100 backends, half-lives up to 12h | 10,000 steps of 1m | 2 seconds |
+| 1,000 backends, half-lives up to 12h | 9,000 or 10,000 steps of 1m | 1.5 to 3 minutes |
+
+At worst it plans the job once for each step of the window, which for that last pool would be an
+hour or two. That can happen if moved load alone keeps the job late, whatever the default. A longer
+step or a lower `--timeout` leaves fewer defaults to try.
 
 ## What's proved
 
@@ -51,9 +83,12 @@ The plan
 - Each drain starts at the first step after the previous start at which the lingering sessions and
   the moved load fit within the survivors' capacity, and one more backend may be out.
 - Each drain begins with what its backend held a step earlier, and decays by that backend's
-  half-life. It ends at the first step after its start at which it's down to the cutoff, and until
-  then its sessions count as lingering. The backend returns after the fewest whole steps that cover
-  its maintenance, and the job ends when the last one is back.
+  half-life. It ends at the first step after its start at which it's down to the cutoff or has
+  reached its timeout, and until then its sessions count as lingering. The backend returns after the
+  fewest whole steps that cover its maintenance, and the job ends when the last one is back.
+- No drain outlasts its timeout, and a backend marked `never` always drains to the cutoff.
+- The number that's worked out for a row's `closed` is its count at the step at which its drain ends,
+  and the total is the sum of those. A drain has timed out just if it closes more than the cutoff.
 - At no step are more backends out than `--max-out` allows. The two numbers that are worked out for
   `At most 6 out at once, of 10 allowed.` are the most that are out at any step, and that limit or
   all but one, whichever is smaller.
@@ -62,6 +97,16 @@ The plan
   capacity without some one backend.
 - At every step, the moved load is within the survivors' spare capacity, and no survivor's share
   takes it over its own. One that the file gives as over its capacity gets no more.
+
+The window
+- A timeout or a window is accepted just if its length is in range, and is rounded down to whole
+  steps.
+- If the job is in time as you gave it, nothing is changed. Otherwise only the default is. The job is
+  in time with the one that's chosen, which is never more than `--timeout`, and is late with every
+  longer one up to `--timeout`, or to 365d without it.
+- You're refused for time only if all of those defaults are late, and the length that's worked out
+  for the refusal is the job's with a default of one step. A pool that can't spare a backend is
+  refused for that instead.
 
 The strips, as far as each rectangle's edges and heat level
 - A strip's rectangles span the plot with no gap or overlap, and every column has at least a pixel.
@@ -75,11 +120,16 @@ The strips, as far as each rectangle's edges and heat level
 ## What's only tested
 
 - Reading the file and the options, including that no name is there twice in any case of A to Z.
-- That the picture is never saved over a valid pool.
+- That the command plans with the default that was chosen, so that the schedule and the picture are
+  those of `--timeout`, and that a refusal prints and saves neither.
+- That the picture is never saved over a valid pool, or one with a fault in `drain_timeout`.
 - Printing the schedule, and writing the rectangles as SVG beside the right names. Every printed
   row, and every pixel along each saved strip, is read back and compared with a step-by-step
   simulation, including for jobs whose columns cover several steps.
-- Wording the line about how many are out, and the picture's note about peaks, which are read back
-  and compared with the same simulation.
+- Wording the lines about how many are out and what's closed, counting the drains that timed out,
+  their marks, and the picture's note about peaks. All are read back and compared with the same
+  simulation.
 - The legend's colors and the places of the time labels, which are read back from the picture, and
   the bars for draining and maintenance, which are checked for one job.
+
+slow/window.sh runs the longest window on 1,000 backends, and isn't part of `stet test --scripts`.
