@@ -1,7 +1,12 @@
 # Notes
 
 ## Open questions about the spec
-None.
+1. Should a timeout that's shorter than `--min-drain` still end the drain? The request for a minimum
+   doesn't mention timeouts, and rule 7 says that no drain outlasts its own. So the timeout wins, and
+   that backend's maintenance starts before the minimum is up.
+2. Should `--within` refuse a job, rather than choose a default that's shorter than `--min-drain`?
+   Rule 8 allows a refusal only if no default is in time, so it chooses that default, which then wins
+   as above. The second line still gives the minimum, and the fourth gives the shorter default.
 
 ## Rules that must always hold
 1. A drain starts only when the lingering sessions and the load that moves fit on the survivors.
@@ -20,12 +25,19 @@ None.
 8. A plan never runs past my window. It uses the longest default timeout that's in time, up to the
    one that I gave, and I'm refused for time only if there's none. No other rule is bent to meet it.
 9. Every session that the plan closes is counted, in its row and in the total.
+10. A drain lasts at least my minimum, unless its timeout comes first. Sessions that are still on the
+    backend during the extra time count as lingering, even if they're below the cutoff.
+11. With no minimum, or one of 0s, no schedule or picture shows any sign of it, and planning is no
+    slower for it.
 
 ## Other rules that a user would notice
 - Each backend returns after its drain and its maintenance, and is a survivor again.
-- A drain ends when its count is down to the cutoff, or at its timeout if that comes first. Its count
-  at that step is closed, and from that step none of it lingers.
-- A drain has timed out only if it closes more than the cutoff.
+- A drain ends when its count is down to the cutoff and it has lasted the minimum, or at its timeout
+  if that comes first. Its count at that step is closed, and from that step none of it lingers.
+- A drain has timed out only if it closes more than the cutoff. One that loses only extra time to its
+  timeout isn't counted or marked.
+- The minimum is from 0s to 365 days as it's written, and is then rounded up to whole steps. During
+  the extra time the backend is out, and its count goes on falling. That time is part of the job.
 - A timeout is from one step to 365 days as it's written, and is then rounded down to whole steps.
   Only the column takes `never`. To have no default, leave out `--timeout`.
 - A window is above 0, and at most both 365 days and 10,000 steps as it's written. It needn't be
