@@ -5,19 +5,23 @@ import ./timeout { Timeout }
 
 pub type Downtime = Duration where 0s <= it <= year, "has to be from 0s to 365d"
 
-// A drain ends when at most `cutoff` sessions are left, or at its timeout, and the backend's
-// maintenance follows.
+// A drain ends when at most `cutoff` sessions are left and it has lasted `min_drain`, or at its
+// timeout if that comes first, and the backend's maintenance follows.
 pub data Timing {
   step: StepLength,
   maintenance: Downtime,
   cutoff: PositiveCount,
   max_out: PositiveCount? = none,  // the most backends that may be out at once
   default_timeout: Timeout? = none,
+  min_drain: Downtime = 0s,
 }
 
 pub fn Timing.with_default(self, steps: Timeout) -> Timing {
   Timing { ..self, default_timeout: steps }
 }
+
+// The fewest whole steps that are at least this long.
+fn Timing.steps_for(self, length: Downtime) -> Size { length.micros().ceil_div(@step.micros()) }
 
 fn Timing.timeout_for(self, backend: Backend) -> Timeout? {
   match backend.timeout {
@@ -37,26 +41,34 @@ pub fn Drain.new(backend: Backend, sessions: Count, start: Size, timing: Timing)
   claim result.curve.sessions == sessions and result.follows(timing)
 
   curve = Curve { sessions, half_life: backend.half_life, step: timing.step }
-  var length = max(1, curve.steps_until(timing.cutoff))
+  shortest = max(1, timing.steps_for(timing.min_drain))
+  var length = max(shortest, curve.steps_until(timing.cutoff))
+
+  // No drain outlasts its timeout, even to reach the minimum.
   if timing.timeout_for(backend) is some(steps) { length = min(length, steps) }
 
   drained = start + length
-  back = drained + timing.maintenance.micros().ceil_div(timing.step.micros())
+  back = drained + timing.steps_for(timing.maintenance)
   Drain { backend, curve, start, drained, back }
 }
 
 // The drain decays by its own backend's half-life. It ends at the first step after its start at
-// which it's down to the cutoff or has reached its timeout, and its maintenance is the fewest whole
-// steps that are long enough.
+// which it's done or has reached its timeout, and its maintenance is the fewest whole steps that
+// are long enough.
 pub spec fn Drain.follows(self, timing: Timing) -> Bool {
   length = @drained - @start
   maintenance = (@back - @drained) * timing.step.micros()
   @curve.half_life == @backend.half_life
     and @curve.step == timing.step
-    and (@curve.rounded_up(length) <= timing.cutoff or timing.is_overdue(@backend, length))
+    and (timing.is_done(@curve, length) or timing.is_overdue(@backend, length))
     and not timing.is_overdue(@backend, length - 1)
-    and (length == 1 or @curve.rounded_up(length - 1) > timing.cutoff)
+    and (length == 1 or not timing.is_done(@curve, length - 1))
     and maintenance - timing.step.micros() < timing.maintenance.micros() <= maintenance
+}
+
+// At this age, a drain is down to the cutoff and has lasted the minimum.
+pub spec fn Timing.is_done(self, curve: Curve, age: Int) -> Bool {
+  curve.rounded_up(age) <= @cutoff and age * @step.micros() >= @min_drain.micros()
 }
 
 // At this age, the backend's drain has reached its timeout.

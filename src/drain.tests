@@ -40,3 +40,32 @@ test "a drain ends at the cutoff or its timeout, and has timed out only if it cl
   expect (drain.closed(), drain.has_timed_out(timing)) == (closed, has_timed_out)
   expect drain.back == 10 + min(steps, 3) + 2
 }
+
+test "a drain carries on to the minimum, rounded up, and its count goes on falling" {
+  (min_drain, counts, drained, closed) = each(
+    (0s, [64, 32, 0, 0, 0, 0], 12, 16),
+    (2m, [64, 32, 0, 0, 0, 0], 12, 16),
+    (2m + 1us, [64, 32, 16, 0, 0, 0], 13, 8),
+    (5m, [64, 32, 16, 8, 4, 0], 15, 2),
+    (year, [64, 32, 16, 8, 4, 2], 525_610, 1),
+  )
+
+  drain = Drain(web, 64, 10, Timing { step: 1m, maintenance: 2m, cutoff: 20, min_drain })
+  expect lingering_from_start(drain, 6) == counts
+  expect (drain.drained, drain.back, drain.closed()) == (drained, drained + 2, closed)
+}
+
+test "a timeout ends a drain even before the minimum" {
+  (rule, drained, closed, has_timed_out) = each<(timeout.TimeoutRule, Int, Int, Bool)>(
+    (:after(1), 1, 32, true),
+    (:default, 3, 8, false),
+    (:after(5), 5, 2, false),
+    (:after(6), 5, 2, false),
+    (:unlimited, 5, 2, false),
+  )
+
+  timing = Timing { step: 1m, maintenance: 0s, cutoff: 20, default_timeout: 3, min_drain: 5m }
+  drain = Drain(Backend { ..web, timeout: rule }, 64, 0, timing)
+  expect (drain.drained, drain.closed(), drain.has_timed_out(timing))
+    == (drained, closed, has_timed_out)
+}

@@ -68,7 +68,9 @@ pub fn simulate_job(backends: [Backend], timing: Timing) -> List<Server>? {
         if server.drained is none {
           server.held =
             projected(server.at_start, server.backend.half_life, timing.step * (now - start))
-          if server.held <= timing.cutoff or timeout_of(server, timing) == now - start {
+          has_lasted = timing.step * (now - start) >= timing.min_drain
+          if (server.held <= timing.cutoff and has_lasted)
+              or timeout_of(server, timing) == now - start {
             server.closed = server.held
             server.held = 0
             server.drained = now
@@ -131,6 +133,7 @@ test "the plan matches a minute-by-minute simulation" (
   cutoff: Small,
   max_out: Small?,
   default_timeout: Small?,
+  min_drain: Small?,
 ) {
   backends = List.filled_by(samples.size, index => Backend {
     name: "web-{index}",
@@ -146,6 +149,7 @@ test "the plan matches a minute-by-minute simulation" (
     cutoff,
     max_out,
     default_timeout: default_timeout.map(steps => steps * 5),
+    min_drain: (min_drain else 0) * 4m,
   })
 }
 
@@ -157,6 +161,7 @@ test "the plan matches the simulation at any step, with times that aren't whole 
   cutoff: Small,
   max_out: Small?,
   default_timeout: Small?,
+  min_drain: Small?,
 ) {
   backends = List.filled_by(samples.size, index => Backend {
     name: "web-{index}",
@@ -173,6 +178,7 @@ test "the plan matches the simulation at any step, with times that aren't whole 
     cutoff,
     max_out,
     default_timeout,
+    min_drain: min(step * (min_drain else 0) * 4 / 3, pool.year),
   })
 }
 
