@@ -36,7 +36,7 @@ pub fn is_late_from(backends: [Backend], timing: Timing, shortest: Timeout, wind
   finish(best) > window
 }
 
-// Until a drain times out by the default, a longer default changes nothing, so this is the plan
+// Until the default cuts a drain short, a longer default changes nothing, so this is the plan
 // itself. From then on, each drain begins with only the sessions that the file gives.
 fn best_case(backends: [Backend], timing: Timing) -> List<Drain> {
   claim fails == any backend in backends { not can_spare(backends, backend) }
@@ -70,7 +70,7 @@ fn is_any_cut_short(drains: [Drain], at: Size, timing: Timing) -> Bool {
   claim result == is_in_doubt(drains, at, timing)
 
   for drain in drains {
-    if drain.drained <= at and drain.backend.timeout is :default and drain.has_timed_out(timing) {
+    if drain.drained <= at and drain.backend.timeout is :default and not drain.is_complete(timing) {
       return true
     }
   }
@@ -78,13 +78,14 @@ fn is_any_cut_short(drains: [Drain], at: Size, timing: Timing) -> Bool {
   false
 }
 
-// By this step some drain has timed out by the default, so a longer one gives another plan.
+// By this step the default has cut some drain short, so a longer one gives another plan.
 spec fn is_in_doubt(drains: [Drain], at: Size, timing: Timing) -> Bool {
   any drain in drains { drain.drained <= at and is_cut_short(drain, timing) }
 }
 
+// The default ended this drain above the cutoff, or before the minimum.
 spec fn is_cut_short(drain: Drain, timing: Timing) -> Bool {
-  drain.backend.timeout is :default and drain.left_at_end() > timing.cutoff
+  drain.backend.timeout is :default and not timing.is_done(drain.curve, drain.drained - drain.start)
 }
 
 spec fn begins_at_best(backends: [Backend], drains: [Drain], turn: Int, timing: Timing) -> Bool {

@@ -17,6 +17,7 @@ spec fn is_shorter(timing: Timing, longer: Timing) -> Bool {
     and timing.step == longer.step
     and timing.maintenance == longer.maintenance
     and timing.cutoff == longer.cutoff
+    and timing.min_drain == longer.min_drain
     and timing.max_out == longer.max_out
 }
 

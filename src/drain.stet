@@ -114,6 +114,13 @@ pub fn Drain.has_timed_out(self, timing: Timing) -> Bool {
   @closed() > timing.cutoff
 }
 
+// Whether the drain would have ended here even with no timeout.
+pub fn Drain.is_complete(self, timing: Timing) -> Bool {
+  claim result == timing.is_done(@curve, @drained - @start)
+
+  @closed() <= timing.cutoff and @drained - @start >= timing.steps_for(timing.min_drain)
+}
+
 pub proof fn lingering_never_rises(drain: Drain, at: Size, later: Size) {
   require drain.start <= at <= later
 

@@ -40,6 +40,7 @@ test "the default is the longest with which the simulated job is in time" (
   cutoff: Small,
   max_out: Small?,
   given: Small?,
+  min_drain: Small?,
 ) {
   backends = List.filled_by(samples.size, index => Backend {
     name: "web-{index}",
@@ -55,6 +56,7 @@ test "the default is the longest with which the simulated job is in time" (
     cutoff,
     max_out,
     default_timeout: given.map(steps => steps * 3),
+    min_drain: (min_drain else 0) * 150s,
   })
 }
 
@@ -69,6 +71,20 @@ test "the longest default is found even though a shorter one is late" {
   timing = Timing { step: 1m, maintenance: 5m, cutoff: 1 }
   expect job_steps(backends, timing.with_default(19)) > 60
   expect fit(backends, timing, 60).default_timeout == 20
+  expect_longest_in_time(backends, timing)
+}
+
+// A default of 3 steps cuts b's drain short of the minimum, though it's down to the cutoff by then.
+test "a late default that cuts only extra time doesn't rule out the longer ones" {
+  backends = [
+    Backend { name: "a", capacity: 100, sessions: 20, half_life: 4m, timeout: :unlimited },
+    Backend { name: "b", capacity: 100, sessions: 10, half_life: 3m },
+    Backend { name: "c", capacity: 100, sessions: 40, half_life: 3m },
+    Backend { name: "d", capacity: 100, sessions: 0, half_life: 2m, timeout: :unlimited },
+  ]
+  timing = Timing { step: 1m, maintenance: 0s, cutoff: 10, min_drain: 4m }
+  expect job_steps(backends, timing.with_default(3)) > 9
+  expect fit(backends, timing, 9).default_timeout == 7
   expect_longest_in_time(backends, timing)
 }
 
