@@ -1,5 +1,5 @@
 // drain-curves POOL [--out FILE] [--step TIME] [--maintenance TIME] [--cutoff N] [--max-out N]
-//              [--timeout TIME] [--within TIME]
+//              [--min-drain TIME] [--timeout TIME] [--within TIME]
 import cli
 import io
 import system
@@ -23,6 +23,7 @@ data Options {
   maintenance: Downtime = 0s,  // how long each backend stays out after it has drained
   cutoff: PositiveCount = 1,   // end a drain when N sessions are left, and close them
   max_out: PositiveCount?,     // the most backends that may be out at once (all but one by default)
+  min_drain: Downtime = 0s,    // the shortest that a drain lasts, unless its timeout comes first
   timeout: Duration?,          // the default timeout, at which a drain's sessions are closed
   within: Duration?,           // shorten the default timeout until the whole job takes at most TIME
 }
@@ -34,6 +35,7 @@ Options is cli.Cli {
   maintenance as "--maintenance TIME",
   cutoff as "--cutoff N",
   max_out as "--max-out N",
+  min_drain as "--min-drain TIME",
   timeout as "--timeout TIME",
   within as "--within TIME"
 }
@@ -82,6 +84,7 @@ fn read_timing(options: Options) -> Timing {
     maintenance: options.maintenance,
     cutoff: options.cutoff,
     max_out: options.max_out,
+    min_drain: options.min_drain,
   }
 
   if options.timeout is some(length) {

@@ -421,6 +421,188 @@ test "--within is above 0 and at most 365d and 10,000 steps, or the command exit
   })
 }
 
+test "a minimum lengthens only the drains that would end sooner" with scenarios {
+  expect_schedule(
+    example,
+    "--maintenance 10m --max-out 1 --min-drain 20m",
+    """
+      Draining 10 backends takes 11h 2m
+      Steps of 1m. A drain ends at 1 session left. Maintenance takes 10m each. Minimum drain: 20m.
+      At most 1 out at once, of 1 allowed.
+      Default timeout: none. Timed out: 0 of 10. Sessions closed: 10.
+
+       #  backend     start  drained     back  sessions  closed  lingering  moved    room
+       1  chat-01        0s   2h 11m   2h 21m     1,900       1          0  1,900  14,120
+       2  chat-02    2h 21m   3h 58m    4h 8m     1,702       1          0  1,500  13,720
+       3  video-01    4h 8m   5h 22m   5h 32m     1,511       1          0  1,450  14,670
+       4  video-02   5h 32m   6h 31m   6h 41m       829       1          0    700  13,920
+       5  web-02     6h 41m   7h 37m   7h 47m     2,196       1          0  2,100  13,320
+       6  web-01     7h 47m   8h 33m   8h 43m     2,569       1          0  2,300  13,520
+       7  web-03     8h 43m   9h 18m   9h 28m     2,880       1          0  2,650  13,870
+       8  api-02     9h 28m   9h 52m   10h 2m     3,493       1          0  2,900  12,120
+       9  api-01     10h 2m  10h 22m  10h 32m     4,023       1          0  3,400  12,620
+      10  legacy    10h 32m  10h 52m   11h 2m       913       1          0    880  15,100
+      """,
+  )
+}
+
+test "an idle backend drains for the minimum" with scenarios {
+  expect_schedule(
+    header + "a,100,0,1m\nb,100,0,1m\nc,100,0,1m\n",
+    "--maintenance 10m --max-out 1 --min-drain 5m",
+    """
+      Draining 3 backends takes 45m
+      Steps of 1m. A drain ends at 1 session left. Maintenance takes 10m each. Minimum drain: 5m.
+      At most 1 out at once, of 1 allowed.
+      Default timeout: none. Timed out: 0 of 3. Sessions closed: 0.
+
+      #  backend  start  drained  back  sessions  closed  lingering  moved  room
+      1  a           0s       5m   15m         0       0          0      0   200
+      2  b          15m      20m   30m         0       0          0      0   200
+      3  c          30m      35m   45m         0       0          0      0   200
+      """,
+  )
+}
+
+test "a minimum is rounded up, and a drain closes what's left at its new end" with scenarios {
+  expect_schedule(
+    header + "a,100,64,2m\nb,100,64,1m\nc,100,40,30s\n",
+    "--cutoff 20 --min-drain 150s --max-out 1",
+    """
+      Draining 3 backends takes 10m
+      Steps of 1m. A drain ends at 20 sessions left. No time is allowed for maintenance. Minimum drain: 3m.
+      At most 1 out at once, of 1 allowed.
+      Default timeout: none. Timed out: 0 of 3. Sessions closed: 29.
+
+      #  backend  start  drained  back  sessions  closed  lingering  moved  room
+      1  a           0s       4m    4m        64      16          0     64    96
+      2  b           4m       7m    7m        88      11          0     64    96
+      3  c           7m      10m   10m        80       2          0     40    72
+      """,
+  )
+}
+
+test "sessions below the cutoff linger during the extra time" with scenarios {
+  expect_schedule(
+    header + "a,100,64,1m\nb,100,64,1m\nc,100,64,1m\nd,200,100,1m\n",
+    "--cutoff 50 --maintenance 10m --min-drain 4m",
+    """
+      Draining 4 backends takes 42m
+      Steps of 1m. A drain ends at 50 sessions left. Maintenance takes 10m each. Minimum drain: 4m.
+      At most 2 out at once, of 3 allowed.
+      Default timeout: none. Timed out: 0 of 4. Sessions closed: 25.
+
+      #  backend  start  drained  back  sessions  closed  lingering  moved  room
+      1  a           0s       4m   14m        64       4          0     64   172
+      2  b           3m       7m   17m        78       5          8    128   136
+      3  c          14m      18m   28m        98       7          0    128   136
+      4  d          28m      32m   42m       138       9          0    100   108
+      """,
+  )
+}
+
+test "a minimum of 0s isn't mentioned" with scenarios {
+  expect_schedule(
+    header + "a,100,8,1m\nb,100,8,1m\n",
+    "--min-drain 0s",
+    """
+      Draining 2 backends takes 7m
+      Steps of 1m. A drain ends at 1 session left. No time is allowed for maintenance.
+      At most 1 out at once, of 1 allowed.
+      Default timeout: none. Timed out: 0 of 2. Sessions closed: 2.
+
+      #  backend  start  drained  back  sessions  closed  lingering  moved  room
+      1  a           0s       3m    3m         8       1          0      8    92
+      2  b           3m       7m    7m        16       1          0      8    92
+      """,
+  )
+}
+
+test "a minimum of less than a step is shown as one step" with scenarios {
+  expect_schedule(
+    header + "a,100,8,1m\nb,100,8,1m\n",
+    "--step 5m --min-drain 1s",
+    """
+      Draining 2 backends takes 10m
+      Steps of 5m. A drain ends at 1 session left. No time is allowed for maintenance. Minimum drain: 5m.
+      At most 1 out at once, of 1 allowed.
+      Default timeout: none. Timed out: 0 of 2. Sessions closed: 2.
+
+      #  backend  start  drained  back  sessions  closed  lingering  moved  room
+      1  a           0s       5m    5m         8       1          0      8    92
+      2  b           5m      10m   10m        16       1          0      8    92
+      """,
+  )
+}
+
+test "the extra time counts against the window" with scenarios {
+  expect_schedule(
+    header + "a,1000,256,4m\nb,1000,8,30s\nc,1000,8,30s\n",
+    "--max-out 1 --min-drain 6m --within 24m",
+    """
+      Draining 3 backends takes 24m
+      Steps of 1m. A drain ends at 1 session left. No time is allowed for maintenance. Minimum drain: 6m.
+      At most 1 out at once, of 1 allowed.
+      Default timeout: 12m. Timed out: 1 of 3. Sessions closed: 34.
+
+      #  backend  start  drained  back  sessions  closed  lingering  moved   room
+      1  a           0s      12m   12m       256      32          0    256  1,984
+      2  b          12m      18m   18m       136       1          0      8  1,736
+      3  c          18m      24m   24m        13       1          0      8  1,736
+      """,
+  )
+}
+
+test "a minimum of 0s gives the schedule and the picture of none" with scenarios {
+  with_tool(() => {
+    expect run_command("pool.csv --min-drain 0s") == run_command("pool.csv -o expected.svg")
+    expect read_file("drain.svg") == read_file("expected.svg")
+  })
+}
+
+test "a timeout that's shorter than the minimum still ends the drain" with scenarios {
+  expect_schedule(
+    timed_header + "a,100,0,1m,never\nb,100,0,1m,2m\nc,100,0,1m,\n",
+    "--max-out 1 --min-drain 5m {each("--timeout 3m", "--within 10m")}",
+    """
+      Draining 3 backends takes 10m
+      Steps of 1m. A drain ends at 1 session left. No time is allowed for maintenance. Minimum drain: 5m.
+      At most 1 out at once, of 1 allowed.
+      Default timeout: 3m. Timed out: 0 of 3. Sessions closed: 0.
+
+      #  backend  start  drained  back  sessions  closed  lingering  moved  room
+      1  a           0s       5m    5m         0       0          0      0   200
+      2  b           5m       7m    7m         0       0          0      0   200
+      3  c           7m      10m   10m         0       0          0      0   200
+      """,
+  )
+}
+
+test "a job is refused for time if extra time that no default cuts makes it late" with scenarios {
+  with_tool(() => {
+    input = timed_header + "a,100,0,1m,never\nb,100,0,1m,\n"
+    expect run_command("- --min-drain 5m --within 5m", input: input)
+      == complaint(1, "no default timeout fits the window: with one step, the job takes 6m")
+  })
+}
+
+test "--min-drain is a time from 0s to 365d, or the command exits with 2" with scenarios {
+  with_tool(() => {
+    for (value, shown) in [("1us", "1m"), ("1.5h", "1h 30m"), ("365d --step 2d", "366d")] {
+      expect run_command("pool.csv --min-drain {value}").stdout
+        .contains(" Minimum drain: {shown}.\n")
+    }
+
+    for value in ["366d", "365d1us", "-1s", "5", "never", "9".repeat(30) + "d", ""] {
+      outcome = run_command("pool.csv --min-drain {value}")
+      expect (outcome.exit_code, outcome.stdout) == (2, "")
+      expect outcome.stderr.contains("--min-drain")
+    }
+
+    expect run_command("--help").stdout.contains("--min-drain TIME")
+  })
+}
+
 test "the picture is saved as drain.svg, or where --out says" with scenarios {
   with_tool(() => {
     expect run_command("pool.csv --out team.svg").exit_code == 0

@@ -60,7 +60,13 @@ pub fn assumptions(timing: Timing) -> Text {
     "Maintenance takes {span(timing.maintenance.round_up(timing.step).seconds())} each."
   }
 
-  "Steps of {span(timing.step.seconds())}. A drain ends at {cutoff} left. {maintenance}"
+  minimum = if timing.min_drain == 0s {
+    ""
+  } else {
+    " Minimum drain: {span(timing.min_drain.round_up(timing.step).seconds())}."
+  }
+
+  "Steps of {span(timing.step.seconds())}. A drain ends at {cutoff} left. {maintenance}{minimum}"
 }
 
 pub fn overlap(backends: [Backend], drains: [Drain], timing: Timing) -> Text {
