@@ -683,6 +683,7 @@ test "the schedule and the saved picture show the simulated job" (
   cutoff: Small,
   max_out: Small?,
   default_timeout: Small?,
+  min_drain: Small?,
 ) with scenarios {
   backends = List.filled_by(samples.size, index => Backend {
     name: "web-{index}",
@@ -698,6 +699,7 @@ test "the schedule and the saved picture show the simulated job" (
     cutoff,
     max_out,
     default_timeout,
+    min_drain: (min_drain else 0) * 25s,
   })
 }
 
@@ -772,6 +774,16 @@ test "in a long job with overlapping drains, each column shows its peak" with sc
   })
 }
 
+test "in a long job, the strips and the bars cover the extra time" with scenarios {
+  backends = [
+    Backend { name: "slow", capacity: 900, sessions: 700, half_life: 3m },
+    Backend { name: "quick", capacity: 400, sessions: 300, half_life: 40s },
+    Backend { name: "cut", capacity: 500, sessions: 90, half_life: 1m, timeout: :after(200) },
+    Backend { name: "idle", capacity: 700, sessions: 0, half_life: 1m },
+  ]
+  expect_simulated_job(backends, Timing { step: 1s, maintenance: 2m, cutoff: 100, min_drain: 5m })
+}
+
 test "a long job's picture says that it shows peaks, and over how long" with scenarios {
   (options, length) = each(("--step 1s", "10s"), ("--step 45s --maintenance 6h", "1m 30s"))
   with_tool(() => {
@@ -794,6 +806,7 @@ fn csv_row(backend: Backend, step: Duration) -> Text {
 fn expect_simulated_job(backends: [Backend], timing: Timing) {
   rows = backends.map(backend => csv_row(backend, timing.step)).join("")
   var options = "--step {timing.step} --maintenance {timing.maintenance} --cutoff {timing.cutoff}"
+  if timing.min_drain > 0s { options += " --min-drain {timing.min_drain}" }
   if timing.max_out is some(most) { options += " --max-out {most}" }
   if timing.default_timeout is some(steps) { options += " --timeout {timing.step * steps}" }
   with_tool(() => {
@@ -819,6 +832,7 @@ fn expect_simulated_job(backends: [Backend], timing: Timing) {
       expect lines[6 + turn].words().list().join(" ")
         == (["{turn + 1}", server.backend.name] + times + counts).join(" ")
       expect_strip(drawing, server, finish)
+      expect_bars(drawing, server, finish)
       expect_mark(drawing, server, finish, timing)
     }
   })
@@ -882,6 +896,22 @@ fn expect_strip(drawing: Drawing, server: Server, finish: Int) {
   left = drawing.label("0s").x
   name = drawing.label(server.backend.name)
   expect drawing.scan(name.y)[left..left + 900] == expected
+}
+
+// Below the server's strip, a bar covers its whole drain and another any maintenance, in the
+// legend's colors. Each has at least a pixel.
+fn expect_bars(drawing: Drawing, server: Server, finish: Int) {
+  edges = server.times().map(step => drawing.label("0s").x + step * 900 / finish)
+  bar_top = drawing.label(server.backend.name).y + 10
+  for phase, name in ["draining", "in maintenance"] {
+    entry = drawing.label(name)
+    color = drawing.scan(entry.y - 4)[entry.x - 12]
+    bars = drawing.rectangles.filter(shape => shape.fill == color and shape.y == bar_top)
+    expect bars.size == if server.times()[phase] < server.times()[phase + 1] { 1 } else { 0 }
+    for bar in bars {
+      expect (bar.x, bar.width) == (edges[phase], max(edges[phase + 1] - edges[phase], 1))
+    }
+  }
 }
 
 // Just if the server timed out, its row has the legend's mark, at the end of its draining bar and

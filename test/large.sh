@@ -27,6 +27,10 @@ for step in 1s 365d; do
   "$PROGRAM" extreme.csv --step "$step" --maintenance 365d -o extreme.svg > schedule
   grep -q '^Draining 3 backends takes' schedule
   grep -q '</svg>' extreme.svg
+
+  "$PROGRAM" extreme.csv --step "$step" --maintenance 365d --min-drain 365d -o extreme.svg > schedule
+  grep -q 'Minimum drain: 365d\.$' schedule
+  grep -q '</svg>' extreme.svg
 done
 
 # An idle pool goes out as fast as it may, and the counts have commas.
@@ -40,6 +44,10 @@ awk 'BEGIN {
 sed 's/,10,0,/,10000,2000,/' idle.csv > busy.csv
 "$PROGRAM" busy.csv --max-out 1 --timeout 1m > schedule
 [ "$(sed -n 4p schedule)" = 'Default timeout: 1m. Timed out: 1,200 of 1,200. Sessions closed: 1,201,199.' ]
+
+# The longest minimum, at the shortest step.
+"$PROGRAM" pool.csv --step 1s --min-drain 365d --max-out 1 > schedule
+[ "$(sed -n 1p schedule)" = 'Draining 1,000 backends takes 365000d' ]
 
 # The longest window, on part of the pool. slow/window.sh has all of it.
 head -n 101 pool.csv > part.csv
