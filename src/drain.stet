@@ -144,6 +144,20 @@ pub proof fn no_session_is_forgotten(drain: Drain, timing: Timing, at: Size) {
   }
 }
 
+// The harm: before its timeout, a backend is worked on, or its last few sessions stop counting,
+// while the load balancer may still be taking it out of rotation.
+pub proof fn no_drain_is_hurried(drain: Drain, timing: Timing, at: Size) {
+  require drain.follows(timing), drain.start <= at
+
+  spec age = at - drain.start
+  claim if age * timing.step.micros() < timing.min_drain.micros()
+      and not timing.is_overdue(drain.backend, age) {
+    at < drain.drained
+      and drain.is_away(at)
+      and drain.sessions_left(at) == drain.curve.rounded_up(age)
+  }
+}
+
 // The harm: sessions vanish without being counted. Whatever hasn't left by itself either lingers,
 // or is among those closed.
 pub proof fn closed_sessions_are_counted(drain: Drain, at: Size) {

@@ -59,6 +59,14 @@ pub fn plan(backends: [Backend], timing: Timing) -> List<Drain> {
     }
   }
 
+  // The harm: work starts on a backend too soon, though no timeout forces it.
+  claim if succeeds {
+    every drain in result {
+      (drain.drained - drain.start) * timing.step.micros() >= timing.min_drain.micros()
+        or timing.is_overdue(drain.backend, drain.drained - drain.start)
+    }
+  }
+
   // The harm: sessions are closed on a backend that's marked `never`, such as payments.
   claim if succeeds {
     every drain in result {
