@@ -25,6 +25,7 @@ pool is a CSV file, or `-` for standard input. A half-life has a unit, as in `90
 | `--maintenance TIME` | 0s | how long each backend stays out after it has drained |
 | `--cutoff N` | 1 | end a drain when N sessions are left, and close them |
 | `--max-out N` | all but one | the most backends that may be out at once |
+| `--min-drain TIME` | 0s | the shortest that a drain lasts, unless its timeout comes first |
 | `--timeout TIME` | none | the default timeout, at which a drain's sessions are closed |
 | `--within TIME` | none | the longest that the whole job may take |
 
@@ -38,12 +39,23 @@ minutes.
 It exits with 1 if the pool has only one backend or can't spare one, or no default timeout fits the
 window, 2 for bad input or options, and 3 if the picture or the schedule couldn't be written.
 
+## A minimum drain time
+
+With `--min-drain 5m`, a drain that reaches the cutoff sooner carries on until it has lasted five
+minutes. Meanwhile its count goes on falling and still counts as lingering, and what's left at the end
+is closed. The minimum is from 0s to 365d, and is rounded up to whole steps. If it's above 0, the
+second line ends with it, as in `Minimum drain: 5m.` The extra time counts against `--within`.
+
+**A timeout that's shorter than the minimum still ends the drain.** That includes a default that
+`--within` chooses, so compare the fourth line's default with your minimum. A backend marked `never`
+always gets the whole minimum.
+
 ## Timeouts and the window
 
-A drain ends at the cutoff or at its timeout, whichever comes first, and what's left is closed. The
-pool may have a `drain_timeout` column. A blank cell there means the default, a time is the backend's
-own timeout, and `never` means that it has none. A timeout is from one step to 365d, and is rounded
-down to whole steps.
+A drain ends once it's down to the cutoff and has lasted any minimum, or at its timeout if that comes
+first, and what's left is closed. The pool may have a `drain_timeout` column. A blank cell there means
+the default, a time is the backend's own timeout, and `never` means that it has none. A timeout is
+from one step to 365d, and is rounded down to whole steps.
 
     tmp/main examples/pool.csv --maintenance 10m --max-out 1 --within 4h
 
@@ -83,9 +95,11 @@ The plan
 - Each drain starts at the first step after the previous start at which the lingering sessions and
   the moved load fit within the survivors' capacity, and one more backend may be out.
 - Each drain begins with what its backend held a step earlier, and decays by that backend's
-  half-life. It ends at the first step after its start at which it's down to the cutoff or has
-  reached its timeout, and until then its sessions count as lingering. The backend returns after the
-  fewest whole steps that cover its maintenance, and the job ends when the last one is back.
+  half-life. It ends at the first step after its start at which it has reached its timeout, or is
+  down to the cutoff and has lasted the minimum. Until then its sessions count as lingering, even
+  below the cutoff. The backend returns after the fewest whole steps that cover its maintenance, and
+  the job ends when the last one is back.
+- No drain is shorter than the minimum, unless it ends at its timeout.
 - No drain outlasts its timeout, and a backend marked `never` always drains to the cutoff.
 - The number that's worked out for a row's `closed` is its count at the step at which its drain ends,
   and the total is the sum of those. A drain has timed out just if it closes more than the cutoff.
@@ -129,7 +143,9 @@ The strips, as far as each rectangle's edges and heat level
 - Wording the lines about how many are out and what's closed, counting the drains that timed out,
   their marks, and the picture's note about peaks. All are read back and compared with the same
   simulation.
+- The second line's wording, including the minimum, and that `--min-drain 0s` prints and saves the
+  same as leaving it out.
 - The legend's colors and the places of the time labels, which are read back from the picture, and
-  the bars for draining and maintenance, which are checked for one job.
+  the bars for draining and maintenance, which are compared with the simulation.
 
 slow/window.sh runs the longest window on 1,000 backends, and isn't part of `stet test --scripts`.
