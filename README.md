@@ -81,55 +81,59 @@ step or a lower `--timeout` leaves fewer defaults to try.
 
 ## What's proved
 
-The proofs start from the pool as it was read, and cover every run that reaches an answer. They
-don't rule out a crash or a run that never ends, which is only tested. Sums and indexes are checked
-at run time.
+The proofs cover the numbers that are worked out from the pool and the options. Reading those in,
+printing the answers and saving the picture are only tested. So is that a run ends, and doesn't
+crash. Sums and indexes are checked at run time.
 
 Counts
-- A draining backend's count is exactly the half-life's projection rounded up, however close that
-  is to a whole number. It never rises from one step to the next, and never goes below zero.
+- A draining backend's count is exactly the half-life's projection, rounded up. It never rises from
+  one step to the next, and never goes below zero.
+- A row's `closed` is its count at the step at which its drain ends, and the total is their sum.
+  A drain counts as timed out if it closes more than the cutoff, and not otherwise.
 
-The plan
-- It has every backend exactly once: the longest half-life first, then the fewest sessions in the
-  file, and then the file's order.
-- Each drain starts at the first step after the previous start at which the lingering sessions and
-  the moved load fit within the survivors' capacity, and one more backend may be out.
-- Each drain begins with what its backend held a step earlier, and decays by that backend's
-  half-life. It ends at the first step after its start at which it has reached its timeout, or is
-  down to the cutoff and has lasted the minimum. Until then its sessions count as lingering, even
-  below the cutoff. The backend returns after the fewest whole steps that cover its maintenance, and
-  the job ends when the last one is back.
-- No drain is shorter than the minimum, unless it ends at its timeout.
-- No drain outlasts its timeout, and a backend marked `never` always drains to the cutoff.
-- The number that's worked out for a row's `closed` is its count at the step at which its drain ends,
-  and the total is the sum of those. A drain has timed out just if it closes more than the cutoff.
-- At no step are more backends out than `--max-out` allows. The two numbers that are worked out for
-  `At most 6 out at once, of 10 allowed.` are the most that are out at any step, and that limit or
-  all but one, whichever is smaller.
-- At every step, at least one backend is in service, and those in service have the capacity for the
-  pool's sessions. The planner refuses a pool only if it has just one backend, or lacks that
-  capacity without some one backend.
-- At every step, the moved load is within the survivors' spare capacity, and no survivor's share
-  takes it over its own. One that the file gives as over its capacity gets no more.
+Order and starts
+- Every backend is drained exactly once: the longest half-life first, then the fewest sessions in
+  the file, and then the file's order.
+- Each drain starts as soon as it may: at the first step after the previous start at which one more
+  backend may be out, and the survivors have room for the moved load and for the sessions that
+  linger from earlier drains.
+
+Each drain
+- It begins with what its backend held a step earlier, and decays by that backend's half-life. Its
+  sessions count as lingering until it ends, even below the cutoff.
+- It takes at least one step. It ends as soon as it's down to the cutoff and has lasted the minimum,
+  or at its timeout if that comes first.
+- **The minimum is promised only as far as the timeout.** That may be a default that `--within`
+  chose, or a timeout that's below the minimum only once it's rounded down to whole steps.
+- It never outlasts its timeout. A backend marked `never` always drains to the cutoff, and for at
+  least the minimum. That mark is read only from a column headed `drain_timeout`: a misspelled
+  heading is ignored.
+- The backend returns after its maintenance, rounded up to whole steps. The job ends when the last
+  one is back.
+
+At every step
+- No more backends are out than `--max-out` allows, and at least one is in service. Both numbers in
+  `At most 6 out at once, of 10 allowed.` are exact.
+- The backends in service have the capacity for the pool's sessions. Apart from the window, the
+  planner refuses a pool only if it has just one backend, or taking one out would leave too little.
+- Moved load never takes a survivor over its capacity. One that's already over it gets no more.
 
 The window
-- A timeout or a window is accepted just if its length is in range, and is rounded down to whole
-  steps.
-- If the job is in time as you gave it, nothing is changed. Otherwise only the default is. The job is
-  in time with the one that's chosen, which is never more than `--timeout`, and is late with every
-  longer one up to `--timeout`, or to 365d without it.
-- You're refused for time only if all of those defaults are late, and the length that's worked out
-  for the refusal is the job's with a default of one step. A pool that can't spare a backend is
-  refused for that instead.
+- Every timeout or window that's in range is accepted, and rounded down to whole steps. No other is.
+- If the job is in time as you gave it, nothing is changed. Otherwise the default timeout chosen is
+  the longest that's in time, up to `--timeout`, or to 365d without it. No other setting changes.
+  That the command then plans with that default is only tested.
+- You're refused for time only if all of those defaults are late. The refusal gives the job's length
+  with a default of one step. A pool that can't spare a backend is refused for that instead.
 
-The strips, as far as each rectangle's edges and heat level
-- A strip's rectangles span the plot with no gap or overlap, and every column has at least a pixel.
-- A rectangle's level is its backend's peak load in each column that it covers. A column is one
-  step, unless the job has more than 900.
-- In a job of up to 900 steps, a heavier relative load never gets a darker color than a lighter one,
-  on any strip. In a longer job that holds for the columns' peaks, so a brief dip in load can be
-  drawn hotter than a heavier load elsewhere. That each level's color is no darker than the last is
-  checked when the program is built.
+The strips
+- A strip spans the plot with no gap or overlap, and every column has at least a pixel.
+- A column is one step, unless the job has more than 900. Its heat is the backend's peak load in
+  that column, in whole percents rounded up. All loads above capacity have the same heat.
+- In a job of up to 900 steps, a heavier relative load is never darker than a lighter one, on any
+  strip. In a longer job that holds for the columns' peaks, so a brief dip in load can be drawn
+  hotter than a heavier load elsewhere. That the colors never darken as the heat rises is checked
+  when the program is built.
 
 ## What's only tested
 
