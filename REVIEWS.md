@@ -51,3 +51,64 @@ Cases 1 and 2 use this pool:
 5. **`--within` can be slow and silent on a large pool**, as README.md says. The 1,000 backends of
    slow/window.sh, plus an idle one marked `never` with a half-life of 3h, took 73 seconds with
    `--within 6d`, where one plan takes about a second. I didn't reach README.md's hour or two.
+
+## 2027-01-07, a second look
+
+I found one small bug, which takes unlucky timing, and no wrong plan or crash. The five cases above
+are still open, and the first of them matters more than anything here.
+
+### What I tried
+- 2,500 random pools with steps from 1s to 365d, half-lives and options down to the microsecond,
+  counts up to a billion and shuffled columns. None crashed. In the 747 that got a plan, every `closed`
+  and `lingering` agreed with 80-digit arithmetic, every start fitted and every window was met. Each
+  chosen default gave the same schedule and picture as `--timeout`. The 24 given cases pass too.
+- Counts as spreadsheets write them, stray quotes, cells and headings of several lines, other
+  separators and encodings, invisible characters in names, and repeated or empty options.
+- Saving to a folder, a dangling or looping link, `/dev/stdin`, `/dev/fd/3` and other spellings of the
+  pool's path. Closed streams, twenty runs saving one picture at once, and a file replaced during a run.
+- Three pictures in a browser: the longest second line, an overloaded backend, and a step of 7m.
+- Slow inputs. With half-lives up to 12h and most backends out at once, 1,000 backends took 7 to 10
+  seconds, where README.md says 2 to 5. Saving over 1 GB of zeros took 9 seconds and 7 GB of memory.
+
+### Bug
+The bug and case 4 use this pool, big.csv:
+
+    awk 'BEGIN {
+      print "name,capacity,sessions,half_life,drain_timeout"
+      for (i = 0; i < 1000; i++) printf "web-%d,50000,15000,12h,\n", i
+      print "standby,50000,0,10h,never"
+    }' > big.csv
+
+**A valid pool is lost if it's saved under the picture's name during a run.**
+
+    tmp/main big.csv --step 1s -o next.csv > schedule &
+    sleep 1; cp examples/pool.csv next.csv; wait $!
+
+The pool should be kept, with exit 2, as it is when it's copied there first: README.md says that the
+picture is never saved over a valid pool. The program exits with 0, and next.csv holds the picture.
+It takes a mistaken `--out` as well, so it's unlikely, but a run can last minutes.
+
+### For the owner to decide, worst first
+1. **Two stray quotes in an ignored column drop backends, with no warning.** With ditto marks as
+   below, it exits with 0 and prints `Draining 3 backends`, and c is never drained. That's right by
+   CSV's rules, since the quotes make c's row part of b's note. Any rows between the quotes go the same
+   way. Should a cell with a line break be refused, or warned about?
+
+       name,capacity,sessions,half_life,notes
+       a,100,10,1m,rack 4
+       b,100,10,1m,"
+       c,100,10,1m,"
+       d,100,10,1m,rack 5
+
+2. **An invisible character lets one host count twice.** Take `web-01,100,60,1m` and
+   `web-02,100,60,1m`, which are rightly refused for capacity. Repeat the first row with a zero-width
+   space (U+200B) after its name, as can happen in pasted text. That gets a plan, with two rows that
+   both read `web-01`, on capacity that isn't there. U+FEFF gets past the check too, and a name that's
+   only U+200B isn't counted as blank. NOTES.md allows the repeat. Should such names be refused?
+3. **A file that's cut short in its last cell can lose `never`.** If `payments,100,50,10m,never` is cut
+   after its last comma, `--timeout 1m` closes 47 of its 50 sessions, and exits with 0. The only sign
+   is that the file doesn't end in a line break, which good files may not either. Is that worth a warning?
+4. **`--within` can take minutes just to refuse.** This adds to case 5 above. big.csv with
+   `--maintenance 20m --within 4d` was silent for 3m 33s on four cores, and then exited with 1. One plan
+   takes under 2 seconds. That's longer than any row of README.md's table, with only 5,760 steps, though
+   well within its worst case. All it took was one idle standby marked `never`.
