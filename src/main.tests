@@ -586,6 +586,48 @@ test "a job is refused for time if extra time that no default cuts makes it late
   })
 }
 
+const quiet = header + "a,1000,1,1m\nb,1000,1,1m\nc,1000,1,1m\n"
+
+test "a window that only a default below the minimum would meet exits with 1" with scenarios {
+  (options, figures) = each(
+    ("--min-drain 5m --within 14m", "5m, the job takes 15m"),
+    ("--min-drain 241s --timeout 9m --within 14m", "5m, the job takes 15m"),
+    ("--min-drain 1s --within 2m", "1m, the job takes 3m"),
+    ("--min-drain 365d --step 2d --within 365d", "366d, the job takes 1098d"),
+  )
+
+  with_tool(() => {
+    expect run_command("- --max-out 1 {options}", input: quiet)
+      == complaint(1, "no default timeout fits the window: with the minimum of {figures}")
+    expect read_file("drain.svg") is none
+  })
+}
+
+test "a window may choose a default that's equal to the minimum" with scenarios {
+  expect_schedule(
+    example,
+    "--maintenance 10m --max-out 1 --min-drain 270s --within 150m",
+    """
+      Draining 10 backends takes 2h 30m
+      Steps of 1m. A drain ends at 1 session left. Maintenance takes 10m each. Minimum drain: 5m.
+      At most 1 out at once, of 1 allowed.
+      Default timeout: 5m. Timed out: 10 of 10. Sessions closed: 8,084.
+
+       #  backend    start  drained    back  sessions  closed  lingering  moved    room
+       1  chat-01       0s       5m     15m     1,900   1,424          0  1,900  14,120
+       2  chat-02      15m      20m     30m     1,702   1,159          0  1,500  13,720
+       3  video-01     30m      35m     45m     1,511     921          0  1,450  14,670
+       4  video-02     45m      50m      1h       829     466          0    700  13,920
+       5  web-02        1h    1h 5m  1h 15m     2,196   1,098          0  2,100  13,320
+       6  web-01    1h 15m   1h 20m  1h 30m     2,569   1,081          0  2,300  13,520
+       7  web-03    1h 30m   1h 35m  1h 45m     2,880     908          0  2,650  13,870
+       8  api-02    1h 45m   1h 50m      2h     3,493     618          0  2,900  12,120
+       9  api-01        2h    2h 5m  2h 15m     4,023     400          0  3,400  12,620
+      10  legacy    2h 15m   2h 20m  2h 30m       913       9          0    880  15,100
+      """,
+  )
+}
+
 test "--min-drain is a time from 0s to 365d, or the command exits with 2" with scenarios {
   with_tool(() => {
     for (value, shown) in [("1us", "1m"), ("1.5h", "1h 30m"), ("365d --step 2d", "366d")] {
