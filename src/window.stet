@@ -28,6 +28,12 @@ pub fn fit(backends: [Backend], timing: Timing, window: Size) -> Timing {
   // The harm: the job runs past the window.
   claim if succeeds { job_steps(backends, result) <= window }
 
+  // The harm: to save time, a backend is worked on while it's still in rotation.
+  claim if succeeds and result != timing {
+    result.default_timeout is some(chosen)
+      and chosen * timing.step.micros() >= timing.min_drain.micros()
+  }
+
   // A job that's in time is left alone, and a pool that can't spare a backend is refused for that.
   claim if job_steps(backends, timing) returns as_given {
     if as_given <= window {
