@@ -4,9 +4,6 @@
 1. Should a timeout that's shorter than `--min-drain` still end the drain? The request for a minimum
    doesn't mention timeouts, and rule 7 says that no drain outlasts its own. So the timeout wins, and
    that backend's maintenance starts before the minimum is up.
-2. Should `--within` refuse a job, rather than choose a default that's shorter than `--min-drain`?
-   Rule 8 allows a refusal only if no default is in time, so it chooses that default, which then wins
-   as above. The second line still gives the minimum, and the fourth gives the shorter default.
 
 ## Rules that must always hold
 1. A drain starts only when the lingering sessions and the load that moves fit on the survivors.
@@ -22,8 +19,9 @@
    steps, its load is their peak.
 7. No drain outlasts its timeout, and none ends above the cutoff before it. A backend marked `never`
    always drains to the cutoff.
-8. A plan never runs past my window. It uses the longest default timeout that's in time, up to the
-   one that I gave, and I'm refused for time only if there's none. No other rule is bent to meet it.
+8. A plan never runs past my window. It uses the longest default timeout that's in time, from my
+   minimum up to the default that I gave, and I'm refused for time only if there's none. No other
+   rule is bent to meet it.
 9. Every session that the plan closes is counted, in its row and in the total.
 10. A drain lasts at least my minimum, unless its timeout comes first. Sessions that are still on the
     backend during the extra time count as lingering, even if they're below the cutoff.

@@ -23,6 +23,17 @@ pub fn Timing.with_default(self, steps: Timeout) -> Timing {
 // The fewest whole steps that are at least this long.
 fn Timing.steps_for(self, length: Downtime) -> Size { length.micros().ceil_div(@step.micros()) }
 
+// The fewest steps that a drain lasts: the minimum, rounded up, and at least one.
+pub fn Timing.shortest_drain(self) -> Timeout {
+  claim every steps: Timeout { (steps >= result) == @lasts_minimum(steps) }
+
+  max(1, @steps_for(@min_drain))
+}
+
+pub spec fn Timing.lasts_minimum(self, steps: Int) -> Bool {
+  steps * @step.micros() >= @min_drain.micros()
+}
+
 fn Timing.timeout_for(self, backend: Backend) -> Timeout? {
   match backend.timeout {
     :default => @default_timeout
@@ -41,8 +52,7 @@ pub fn Drain.new(backend: Backend, sessions: Count, start: Size, timing: Timing)
   claim result.curve.sessions == sessions and result.follows(timing)
 
   curve = Curve { sessions, half_life: backend.half_life, step: timing.step }
-  shortest = max(1, timing.steps_for(timing.min_drain))
-  var length = max(shortest, curve.steps_until(timing.cutoff))
+  var length = max(timing.shortest_drain(), curve.steps_until(timing.cutoff))
 
   // No drain outlasts its timeout, even to reach the minimum.
   if timing.timeout_for(backend) is some(steps) { length = min(length, steps) }
@@ -68,7 +78,7 @@ pub spec fn Drain.follows(self, timing: Timing) -> Bool {
 
 // At this age, a drain is down to the cutoff and has lasted the minimum.
 pub spec fn Timing.is_done(self, curve: Curve, age: Int) -> Bool {
-  curve.rounded_up(age) <= @cutoff and age * @step.micros() >= @min_drain.micros()
+  curve.rounded_up(age) <= @cutoff and @lasts_minimum(age)
 }
 
 // At this age, the backend's drain has reached its timeout.

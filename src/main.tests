@@ -563,7 +563,7 @@ test "a minimum of 0s gives the schedule and the picture of none" with scenarios
 test "a timeout that's shorter than the minimum still ends the drain" with scenarios {
   expect_schedule(
     timed_header + "a,100,0,1m,never\nb,100,0,1m,2m\nc,100,0,1m,\n",
-    "--max-out 1 --min-drain 5m {each("--timeout 3m", "--within 10m")}",
+    "--max-out 1 --min-drain 5m --timeout 3m",
     """
       Draining 3 backends takes 10m
       Steps of 1m. A drain ends at 1 session left. No time is allowed for maintenance. Minimum drain: 5m.
@@ -581,8 +581,10 @@ test "a timeout that's shorter than the minimum still ends the drain" with scena
 test "a job is refused for time if extra time that no default cuts makes it late" with scenarios {
   with_tool(() => {
     input = timed_header + "a,100,0,1m,never\nb,100,0,1m,\n"
-    expect run_command("- --min-drain 5m --within 5m", input: input)
-      == complaint(1, "no default timeout fits the window: with one step, the job takes 6m")
+    expect run_command("- --min-drain 5m --within 5m", input: input) == complaint(
+      1,
+      "no default timeout fits the window: with the minimum of 5m, the job takes 10m",
+    )
   })
 }
 

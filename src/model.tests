@@ -3,7 +3,7 @@ import ./decay
 import ./drain { Timing }
 import ./pool { Backend }
 import ./schedule
-import ./timeout { TimeoutRule }
+import ./timeout { Timeout, TimeoutRule }
 
 type Small = Int where 1 <= it <= 8
 data Sample { capacity: Small, sessions: Small, half_life: Small, timeout: Small }
@@ -54,6 +54,13 @@ fn timeout_of(server: Server, timing: Timing) -> Int? {
   if server.backend.timeout is :after(steps) { return steps }
   if server.backend.timeout is :unlimited { return none }
   timing.default_timeout.map(steps => Int(steps))
+}
+
+// The shortest timeout, in steps, that isn't shorter than the minimum.
+pub fn shortest_timeout(timing: Timing) -> Timeout {
+  var steps = 1
+  while timing.step * steps < timing.min_drain { steps += 1 }
+  steps
 }
 
 // Returns the servers in the order that they drain, or none if the job gets stuck.

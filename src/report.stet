@@ -97,7 +97,14 @@ pub fn refusal(problem: schedule.CannotSpare) -> Text {
 }
 
 pub fn lateness(problem: window.TooLate, timing: Timing) -> Text {
-  "no default timeout fits the window: with one step, the job takes {elapsed(problem.steps, timing)}"
+  shortest = if timing.min_drain == 0s {
+    "one step"
+  } else {
+    "the minimum of {elapsed(timing.shortest_drain(), timing)}"
+  }
+
+  "no default timeout fits the window: "
+    + "with {shortest}, the job takes {elapsed(problem.steps, timing)}"
 }
 
 fn elapsed(steps: Size, timing: Timing) -> Text { span(steps * timing.step.seconds()) }

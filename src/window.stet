@@ -20,10 +20,11 @@ pub fn in_steps(length: Duration, step: StepLength) -> Size? {
   length.micros() / step.micros()
 }
 
-// No default is in time. With a default of one step, the job takes `steps`.
+// No default is in time. With the shortest that lasts the minimum, the job takes `steps`.
 pub data TooLate { steps: Size }
 
 // Returns `timing` if the job is in time with it, and otherwise with the longest default that is.
+// It never chooses one that's shorter than the minimum.
 pub fn fit(backends: [Backend], timing: Timing, window: Size) -> Timing {
   // The harm: the job runs past the window.
   claim if succeeds { job_steps(backends, result) <= window }
@@ -59,18 +60,19 @@ pub fn fit(backends: [Backend], timing: Timing, window: Size) -> Timing {
 
   // The harm: I'm refused for time, though some default would have done.
   claim if fails TooLate { steps: reported } {
-    reported == job_steps(backends, timing.with_default(1)) and every steps: Timeout {
-      if is_allowed(steps, timing) {
-        if job_steps(backends, timing.with_default(steps)) returns length { length > window }
+    reported == job_steps(backends, timing.with_default(timing.shortest_drain()))
+      and every steps: Timeout {
+        if is_allowed(steps, timing) {
+          if job_steps(backends, timing.with_default(steps)) returns length { length > window }
+        }
       }
-    }
   }
 
   if job_steps(backends, timing) <= window { return timing }
 
   longest = longest_worth_trying(backends, timing, window)
   chosen = longest_in_time(backends, timing, window, longest)
-    else fail TooLate { steps: job_steps(backends, timing.with_default(1)) }
+    else fail TooLate { steps: job_steps(backends, timing.with_default(timing.shortest_drain())) }
   timing.with_default(chosen)
 }
 
@@ -78,20 +80,25 @@ pub fn fit(backends: [Backend], timing: Timing, window: Size) -> Timing {
 fn longest_in_time(backends: [Backend], timing: Timing, window: Size, longest: Count) -> Timeout? {
   claim if job_steps(backends, timing) succeeds { succeeds }
   claim if succeeds and result is some(chosen) {
-    chosen <= longest and job_steps(backends, timing.with_default(chosen)) <= window
+    timing.lasts_minimum(chosen)
+      and chosen <= longest
+      and job_steps(backends, timing.with_default(chosen)) <= window
   }
 
   claim if succeeds {
     every steps: Timeout {
-      if (result else 0) < steps <= longest {
+      if timing.lasts_minimum(steps) and (result else 0) < steps <= longest {
         if job_steps(backends, timing.with_default(steps)) returns length { length > window }
       }
     }
   }
 
-  defaults: List<Timeout> = List.filled_by(longest, index => longest - index)
+  shortest = timing.shortest_drain()
+  if longest < shortest { return none }
+
+  defaults: List<Timeout> = List.filled_by(longest - shortest + 1, index => longest - index)
   prove every steps: Timeout {
-    if steps <= longest { defaults[longest - steps] == steps }
+    if shortest <= steps <= longest { defaults[longest - steps] == steps }
   }
 
   found = parallel.find_where(
@@ -102,8 +109,12 @@ fn longest_in_time(backends: [Backend], timing: Timing, window: Size, longest: C
   defaults[try found]
 }
 
-// A default is never more than the one that was given, or than 365d if none was.
 spec fn is_allowed(steps: Timeout, timing: Timing) -> Bool {
+  timing.lasts_minimum(steps) and is_short_enough(steps, timing)
+}
+
+// A default is never more than the one that was given, or than 365d if none was.
+spec fn is_short_enough(steps: Timeout, timing: Timing) -> Bool {
   if timing.default_timeout is some(given) {
     steps <= given
   } else {
@@ -148,7 +159,7 @@ fn longest_worth_trying(backends: [Backend], timing: Timing, window: Size) -> Si
 }
 
 fn longest_allowed(timing: Timing) -> Timeout {
-  claim every steps: Timeout { (steps <= result) == is_allowed(steps, timing) }
+  claim every steps: Timeout { (steps <= result) == is_short_enough(steps, timing) }
 
   timing.default_timeout else year.micros() / timing.step.micros()
 }

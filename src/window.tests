@@ -18,7 +18,9 @@ fn expect_longest_in_time(backends: [Backend], timing: Timing) {
     return
   }
 
-  lengths = List.filled_by(timing.default_timeout else longest_tried, index => {
+  shortest = model.shortest_timeout(timing)
+  longest = timing.default_timeout else longest_tried
+  lengths = List.filled_by(max(shortest, longest), index => {
     simulated_steps(backends, Timing { ..timing, default_timeout: index + 1 })
       else panic("a timeout doesn't make a job stick")
   })
@@ -26,10 +28,12 @@ fn expect_longest_in_time(backends: [Backend], timing: Timing) {
   for window in Set.of(lengths.flat_map(length => [length - 1, length])) {
     if as_given <= window {
       expect fit(backends, timing, window) == timing
-    } else if lengths.find_last_where(length => length <= window) is some(index) {
+    } else if lengths[..longest].find_last_where(length => length <= window) is some(index)
+        and index + 1 >= shortest {
       expect fit(backends, timing, window) == Timing { ..timing, default_timeout: index + 1 }
     } else {
-      expect fit(backends, timing, window) fails TooLate { steps } and steps == lengths[0]
+      expect fit(backends, timing, window) fails TooLate { steps }
+        and steps == lengths[shortest - 1]
     }
   }
 }
