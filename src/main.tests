@@ -630,6 +630,69 @@ test "a window may choose a default that's equal to the minimum" with scenarios 
   )
 }
 
+fn too_short(culprit: Str, length: Str, minimum: Str) -> CommandResult {
+  complaint(
+    2,
+    "{culprit} is shorter than --min-drain: "
+      + "in whole steps, the timeout is {length} and the minimum is {minimum}",
+  )
+}
+
+test "a --timeout below the minimum exits with 2, even if no backend would use it" with scenarios {
+  input = each(quiet, timed_header + "a,100,8,1m,never\nb,100,8,1m,never\n")
+  (options, length, minimum) = each(
+    ("--min-drain 5m --timeout 2m", "2m", "5m"),
+    ("--min-drain 5m --timeout 2m --within 1m", "2m", "5m"),
+    ("--min-drain 90s --timeout 90s", "1m", "2m"),
+    ("--min-drain 365d --timeout 365d --step 2d", "364d", "366d"),
+  )
+
+  with_tool(() => {
+    expect run_command("- {options}", input: input) == too_short("--timeout", length, minimum)
+    expect read_file("drain.svg") is none
+  })
+}
+
+test "a backend's timeout below the minimum exits with 2, naming the first such line"
+    with scenarios {
+  (rows, minimum, expected) = each(
+    ("a,100,8,1m,5m\nb,100,8,1m,2m\n", "5m", too_short("line 3: drain_timeout", "2m", "5m")),
+    (
+      "a,100,8,1m,never\n\nb,100,8,1m,150s\nc,100,8,1h,1m\n",
+      "130s",
+      too_short("line 4: drain_timeout", "2m", "3m"),
+    ),
+  )
+
+  with_tool(() => {
+    expect run_command("- --min-drain {minimum}", input: timed_header + rows) == expected
+    expect read_file("drain.svg") is none
+  })
+}
+
+test "a timeout may equal the minimum once both are rounded, or be never" with scenarios {
+  expect_schedule(
+    """
+      name,capacity,sessions,half_life,idle_timeout,drain_timeout,notes
+      a,1000,64,2m,30s,never,"rack 4, top"
+      b,1000,64,1m,30s,130s,{"\"".repeat(4)}
+      c,1000,1,1m,30s,,
+      """,
+    "--max-out 1 --min-drain 90s --timeout 2m -o v1.2.SVG",
+    """
+      Draining 3 backends takes 16m
+      Steps of 1m. A drain ends at 1 session left. No time is allowed for maintenance. Minimum drain: 2m.
+      At most 1 out at once, of 1 allowed.
+      Default timeout: 2m. Timed out: 2 of 3. Sessions closed: 27.
+
+      #  backend  start  drained  back  sessions  closed  lingering  moved   room
+      1  a           0s      12m   12m        64       1          0     64  1,935
+      2  c          12m      14m   14m        35       9          0      1  1,872
+      3  b          14m      16m   16m        65      17          0     64  1,935
+      """,
+  )
+}
+
 test "--min-drain is a time from 0s to 365d, or the command exits with 2" with scenarios {
   with_tool(() => {
     for (value, shown) in [("1us", "1m"), ("1.5h", "1h 30m"), ("365d --step 2d", "366d")] {
