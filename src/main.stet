@@ -4,7 +4,7 @@ import cli
 import io
 import system
 import ./decay { StepLength }
-import ./drain { Downtime, Timing }
+import ./drain { Downtime, Drain, Timing }
 import ./picture
 import ./pool { Backend, PositiveCount }
 import ./report
@@ -105,7 +105,17 @@ fn read_window(options: Options) -> Size? {
   steps
 }
 
+spec fn all_last_the_minimum(drains: [Drain], options: Options) -> Bool {
+  every drain in drains {
+    (drain.drained - drain.start) * options.step.micros() >= options.min_drain.micros()
+  }
+}
+
 fn run(options: Options) {
+  // The harm: I'm shown a plan in which a backend is worked on while it's still in rotation.
+  claim before report.schedule_text(_, shown, _) { all_last_the_minimum(shown, options) }
+  claim before picture.svg(_, shown, _) { all_last_the_minimum(shown, options) }
+
   var timing = read_timing(options)
   within = read_window(options)
   backends = read_pool(options.pool, options.step)
