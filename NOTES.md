@@ -1,9 +1,7 @@
 # Notes
 
 ## Open questions about the spec
-1. Should a timeout that's shorter than `--min-drain` still end the drain? The request for a minimum
-   doesn't mention timeouts, and rule 7 says that no drain outlasts its own. So the timeout wins, and
-   that backend's maintenance starts before the minimum is up.
+None.
 
 ## Rules that must always hold
 1. A drain starts only when the lingering sessions and the load that moves fit on the survivors.
@@ -13,8 +11,8 @@
    half-lives, the one with the fewest sessions in the file does, and then the file's order.
 4. A draining backend's count is rounded up to a whole session, never rises from one step to the
    next, and never goes below zero.
-5. A drain never waits longer than the fit and that limit require, and I'm refused only if my pool
-   can't spare a backend, or for time as in rule 8.
+5. A drain never waits longer than the fit and that limit require, and valid input is refused
+   only if my pool can't spare a backend, or for time as in rule 8.
 6. A heavier relative load is never drawn cooler than a lighter one. Where a column covers several
    steps, its load is their peak.
 7. No drain outlasts its timeout, and none ends above the cutoff before it. A backend marked `never`
@@ -23,8 +21,9 @@
    minimum up to the default that I gave, and I'm refused for time only if there's none. No other
    rule is bent to meet it.
 9. Every session that the plan closes is counted, in its row and in the total.
-10. A drain lasts at least my minimum, unless its timeout comes first. Sessions that are still on the
-    backend during the extra time count as lingering, even if they're below the cutoff.
+10. No drain in any plan is shorter than my minimum, so a timeout that I wrote below it is refused.
+    Sessions that are still on the backend during the extra time count as lingering, even if they're
+    below the cutoff.
 11. With no minimum, or one of 0s, no schedule or picture shows any sign of it, and planning is no
     slower for it.
 
@@ -32,8 +31,8 @@
 - Each backend returns after its drain and its maintenance, and is a survivor again.
 - A drain ends when its count is down to the cutoff and it has lasted the minimum, or at its timeout
   if that comes first. Its count at that step is closed, and from that step none of it lingers.
-- A drain has timed out only if it closes more than the cutoff. One that loses only extra time to its
-  timeout isn't counted or marked.
+- A drain has timed out only if it closes more than the cutoff.
+- If both `--timeout` and a backend's own are below the minimum, the refusal names `--timeout`.
 - The minimum is from 0s to 365 days as it's written, and is then rounded up to whole steps. During
   the extra time the backend is out, and its count goes on falling. That time is part of the job.
 - A timeout is from one step to 365 days as it's written, and is then rounded down to whole steps.

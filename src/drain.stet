@@ -34,6 +34,13 @@ pub spec fn Timing.lasts_minimum(self, steps: Int) -> Bool {
   steps * @step.micros() >= @min_drain.micros()
 }
 
+pub spec fn Timing.has_no_short_timeout(self, backends: [Backend]) -> Bool {
+  (if @default_timeout is some(steps) { @lasts_minimum(steps) } else { true })
+    and every backend in backends {
+      if backend.timeout is :after(own) { @lasts_minimum(own) }
+    }
+}
+
 fn Timing.timeout_for(self, backend: Backend) -> Timeout? {
   match backend.timeout {
     :default => @default_timeout
@@ -54,7 +61,7 @@ pub fn Drain.new(backend: Backend, sessions: Count, start: Size, timing: Timing)
   curve = Curve { sessions, half_life: backend.half_life, step: timing.step }
   var length = max(timing.shortest_drain(), curve.steps_until(timing.cutoff))
 
-  // No drain outlasts its timeout, even to reach the minimum.
+  // This can't cut the minimum short, since the command refuses any timeout that would.
   if timing.timeout_for(backend) is some(steps) { length = min(length, steps) }
 
   drained = start + length

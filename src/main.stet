@@ -18,14 +18,14 @@ import ./window
 // or blank for the default.
 data Options {
   pool: cli.FileOrDash,
-  out: cli.File?,              // where to save the SVG picture (drain.svg by default)
-  step: StepLength = 1m,       // the time from one step of the plan to the next
+  out: cli.File?,  // where to save the SVG picture (drain.svg by default)
+  step: StepLength = 1m,  // the time from one step of the plan to the next
   maintenance: Downtime = 0s,  // how long each backend stays out after it has drained
-  cutoff: PositiveCount = 1,   // end a drain when N sessions are left, and close them
-  max_out: PositiveCount?,     // the most backends that may be out at once (all but one by default)
-  min_drain: Downtime = 0s,    // the shortest that a drain lasts, unless its timeout comes first
-  timeout: Duration?,          // the default timeout, at which a drain's sessions are closed
-  within: Duration?,           // shorten the default timeout until the whole job takes at most TIME
+  cutoff: PositiveCount = 1,  // end a drain when N sessions are left, and close them
+  max_out: PositiveCount?,  // the most backends that may be out at once (all but one by default)
+  min_drain: Downtime = 0s,  // the shortest that a drain lasts. No timeout may be shorter
+  timeout: Duration?,  // the default timeout, at which a drain's sessions are closed
+  within: Duration?,  // shorten the default timeout, as far as --min-drain, to finish in TIME
 }
 
 Options is cli.Cli {
@@ -48,13 +48,21 @@ table Fault   | exit_code: u8 {
 
 data Failure { fault: Fault, message: Text }
 
-fn read_pool(source: cli.FileOrDash, step: StepLength) -> List<Backend> {
+fn read_pool(source: cli.FileOrDash, timing: Timing) -> List<Backend> {
   bytes = io.reader_or_stdin(source.path()).read_all() catch e {
     fail Failure { fault: :bad_input, message: "{e}" }
   }
 
   text = bytes.utf8() else fail Failure { fault: :bad_input, message: "the pool isn't UTF-8 text" }
-  pool.parse(text, step) catch e { fail Failure { fault: :bad_input, message: "{e}" } }
+  pool.parse(text, timing.step, timing.shortest_drain()) catch e {
+    message = match e {
+      pool.ShortTimeout(short) =>
+        report.short_timeout("line {short.line}: drain_timeout", short.steps, timing)
+      else => "{e}"
+    }
+
+    fail Failure { fault: :bad_input, message }
+  }
 }
 
 // This goes by what the file holds, since a pool that's piped in has no name to compare.
@@ -88,8 +96,13 @@ fn read_timing(options: Options) -> Timing {
   }
 
   if options.timeout is some(length) {
-    timing.default_timeout = timeout.in_steps(length, options.step)
+    steps = timeout.in_steps(length, options.step)
       else fail Failure { fault: :bad_input, message: "--timeout has to be from one step to 365d" }
+    if steps < timing.shortest_drain() {
+      fail Failure { fault: :bad_input, message: report.short_timeout("--timeout", steps, timing) }
+    }
+
+    timing.default_timeout = steps
   }
 
   timing
@@ -118,7 +131,7 @@ fn run(options: Options) {
 
   var timing = read_timing(options)
   within = read_window(options)
-  backends = read_pool(options.pool, options.step)
+  backends = read_pool(options.pool, timing)
   out: Path = if options.out is some(file) { file.path() } else { "drain.svg" }
   refuse_to_overwrite(out)
 
@@ -133,6 +146,7 @@ fn run(options: Options) {
     }
   }
 
+  prove timing.has_no_short_timeout(backends)
   drains = schedule.plan(backends, timing) catch e {
     fail Failure { fault: :no_plan, message: report.refusal(e) }
   }

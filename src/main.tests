@@ -560,24 +560,6 @@ test "a minimum of 0s gives the schedule and the picture of none" with scenarios
   })
 }
 
-test "a timeout that's shorter than the minimum still ends the drain" with scenarios {
-  expect_schedule(
-    timed_header + "a,100,0,1m,never\nb,100,0,1m,2m\nc,100,0,1m,\n",
-    "--max-out 1 --min-drain 5m --timeout 3m",
-    """
-      Draining 3 backends takes 10m
-      Steps of 1m. A drain ends at 1 session left. No time is allowed for maintenance. Minimum drain: 5m.
-      At most 1 out at once, of 1 allowed.
-      Default timeout: 3m. Timed out: 0 of 3. Sessions closed: 0.
-
-      #  backend  start  drained  back  sessions  closed  lingering  moved  room
-      1  a           0s       5m    5m         0       0          0      0   200
-      2  b           5m       7m    7m         0       0          0      0   200
-      3  c           7m      10m   10m         0       0          0      0   200
-      """,
-  )
-}
-
 test "a job is refused for time if extra time that no default cuts makes it late" with scenarios {
   with_tool(() => {
     input = timed_header + "a,100,0,1m,never\nb,100,0,1m,\n"
@@ -800,13 +782,28 @@ test "the schedule and the saved picture show the simulated job" (
     timeout: model.drawn_rule(samples[index].timeout),
   })
 
-  expect_simulated_job(backends, Timing {
+  timing = Timing {
     step: step * 7s,
     maintenance: (maintenance - 1) * 10s,
     cutoff,
     max_out,
     default_timeout,
     min_drain: (min_drain else 0) * 25s,
+  }
+
+  expect_simulated_job(backends, timing)
+
+  // Many of those are refused for a timeout below the minimum, so try them with it raised.
+  if short_timeout(backends, timing) is none { return }
+  shortest = model.shortest_timeout(timing)
+  raised = backends.map(backend => {
+    :after(steps) = backend.timeout else return backend
+    Backend { ..backend, timeout: :after(max(steps, shortest)) }
+  })
+
+  expect_simulated_job(raised, Timing {
+    ..timing,
+    default_timeout: timing.default_timeout.map(steps => max(steps, shortest)),
   })
 }
 
@@ -885,7 +882,7 @@ test "in a long job, the strips and the bars cover the extra time" with scenario
   backends = [
     Backend { name: "slow", capacity: 900, sessions: 700, half_life: 3m },
     Backend { name: "quick", capacity: 400, sessions: 300, half_life: 40s },
-    Backend { name: "cut", capacity: 500, sessions: 90, half_life: 1m, timeout: :after(200) },
+    Backend { name: "cut", capacity: 500, sessions: 90, half_life: 1m, timeout: :after(300) },
     Backend { name: "idle", capacity: 700, sessions: 0, half_life: 1m },
   ]
   expect_simulated_job(backends, Timing { step: 1s, maintenance: 2m, cutoff: 100, min_drain: 5m })
@@ -910,6 +907,23 @@ fn csv_row(backend: Backend, step: Duration) -> Text {
   "{backend.name},{backend.capacity},{backend.sessions},{backend.half_life},{cell}\n"
 }
 
+// The refusal, if a timeout is below the minimum.
+fn short_timeout(backends: [Backend], timing: Timing) -> CommandResult? {
+  shortest = model.shortest_timeout(timing)
+  minimum = elapsed(shortest, timing)
+  if timing.default_timeout is some(steps) and steps < shortest {
+    return too_short("--timeout", elapsed(steps, timing), minimum)
+  }
+
+  for row, backend in backends {
+    if backend.timeout is :after(steps) and steps < shortest {
+      return too_short("line {row + 2}: drain_timeout", elapsed(steps, timing), minimum)
+    }
+  }
+
+  none
+}
+
 fn expect_simulated_job(backends: [Backend], timing: Timing) {
   rows = backends.map(backend => csv_row(backend, timing.step)).join("")
   var options = "--step {timing.step} --maintenance {timing.maintenance} --cutoff {timing.cutoff}"
@@ -918,6 +932,11 @@ fn expect_simulated_job(backends: [Backend], timing: Timing) {
   if timing.default_timeout is some(steps) { options += " --timeout {timing.step * steps}" }
   with_tool(() => {
     outcome = run_command("- {options}", input: timed_header + rows)
+    if short_timeout(backends, timing) is some(refusal) {
+      expect outcome == refusal
+      return
+    }
+
     servers = model.simulate_job(backends, timing) else {
       expect outcome.exit_code == 1
       return

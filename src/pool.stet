@@ -3,7 +3,7 @@ import csv
 import time
 import unicode
 import ./decay { StepLength }
-import ./timeout { TimeoutRule }
+import ./timeout { Timeout, TimeoutRule }
 
 // Limits on counts and times, which keep a decay curve's numbers within what a float holds exactly.
 const max_count = 1_000_000_000
@@ -52,10 +52,13 @@ pub InvalidPool is Shown {
   }
 }
 
+// The backend on this line has a timeout that would end its drain before the minimum.
+pub data ShortTimeout { line: Int, steps: Timeout }
+
 // Returns one backend for each row, in the file's order. No two of them have the same name, even if
-// the case of A to Z is ignored.
-pub fn parse(text: Str, step: StepLength) -> List<Backend> {
-  read_rows(text, step, name => name.lower_ascii())
+// the case of A to Z is ignored, and none has a timeout of fewer steps than `shortest`.
+pub fn parse(text: Str, step: StepLength, shortest: Timeout) -> List<Backend> {
+  read_rows(text, step, shortest, name => name.lower_ascii())
 }
 
 // A fault in drain_timeout, or names that clash only in case, stop a pool from being planned, but
@@ -66,7 +69,7 @@ pub fn is_pool(contents: [u8]) -> Bool {
   if has_every_heading(contents.utf8_lossy()) { return true }
 
   text = contents.utf8() else return false
-  _ = read_rows(text, step: 1s, key_of: name => copy name) catch _ { return false }
+  _ = read_rows(text, step: 1s, shortest: 1, key_of: name => copy name) catch _ { return false }
   true
 }
 
@@ -79,7 +82,18 @@ fn has_every_heading(text: Str) -> Bool {
 }
 
 // A name counts as a repeat if it has the same key as an earlier one.
-fn read_rows(text: Str, step: StepLength, key_of: fn(Str) -> Text) -> List<Backend> {
+fn read_rows(
+  text: Str,
+  step: StepLength,
+  shortest: Timeout,
+  key_of: fn(Str) -> Text,
+) -> List<Backend> {
+  claim if succeeds {
+    every backend in result {
+      if backend.timeout is :after(steps) { steps >= shortest }
+    }
+  }
+
   numbered = number_other_columns(text)
   var reader = csv.named_reader(numbered, ',')
   reader.rename_columns(heading => column_name(heading))
@@ -100,6 +114,8 @@ fn read_rows(text: Str, step: StepLength, key_of: fn(Str) -> Text) -> List<Backe
 
     half_life = parse_half_life(row.half_life) else fail InvalidPool.bad_half_life(line)
     rule = timeout.parse_rule(row.drain_timeout, step) else fail InvalidPool.bad_timeout(line)
+    if rule is :after(steps) and steps < shortest { fail ShortTimeout { line, steps } }
+
     backends.push(Backend {
       name,
       capacity: row.capacity,

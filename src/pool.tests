@@ -1,6 +1,6 @@
 const header = "name,capacity,sessions,half_life\n"
 
-fn read(text: Str) -> List<Backend> { parse(text, step: 1m) }
+fn read(text: Str) -> List<Backend> { parse(text, step: 1m, shortest: 1) }
 
 // The message for a file with these rows.
 fn complaint(rows: Str) -> Text {

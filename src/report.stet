@@ -5,6 +5,7 @@ import ./drain { Drain, Timing }
 import ./load { Gate }
 import ./pool { Backend }
 import ./schedule
+import ./timeout { Timeout }
 import ./window
 
 const key = """
@@ -105,6 +106,12 @@ pub fn lateness(problem: window.TooLate, timing: Timing) -> Text {
 
   "no default timeout fits the window: "
     + "with {shortest}, the job takes {elapsed(problem.steps, timing)}"
+}
+
+// `source` says where the timeout was written.
+pub fn short_timeout(source: Str, steps: Timeout, timing: Timing) -> Text {
+  "{source} is shorter than --min-drain: in whole steps, the timeout is {elapsed(steps, timing)} "
+    + "and the minimum is {elapsed(timing.shortest_drain(), timing)}"
 }
 
 fn elapsed(steps: Size, timing: Timing) -> Text { span(steps * timing.step.seconds()) }

@@ -67,6 +67,10 @@ pub fn plan(backends: [Backend], timing: Timing) -> List<Drain> {
     }
   }
 
+  claim if succeeds and timing.has_no_short_timeout(backends) {
+    every drain in result { timing.lasts_minimum(drain.drained - drain.start) }
+  }
+
   // The harm: sessions are closed on a backend that's marked `never`, such as payments.
   claim if succeeds {
     every drain in result {
