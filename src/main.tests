@@ -295,6 +295,19 @@ test "a backend's timeout of less than a step exits with 2, naming its line" wit
   })
 }
 
+test "a misspelled drain_timeout exits with 2, and doesn't drop never" with scenarios {
+  heading = each("drain timeout", "drain-timeout", "timeout", "Drain_TimeOut\u{a0}")
+  with_tool(() => {
+    input =
+      "name,capacity,sessions,half_life,{heading}\npayments,100,50,10m,never\nweb,100,10,1m,\n"
+    expect run_command("- --timeout 1m", input: input) == complaint(
+      2,
+      "the heading \"{heading}\" looks like a timeout, but the column has to be named drain_timeout",
+    )
+    expect read_file("drain.svg") is none
+  })
+}
+
 test "--timeout is a time from one step to 365d, or the command exits with 2" with scenarios {
   with_tool(() => {
     for (value, shown) in [("1m", "1m"), ("119.9s", "1m"), ("365d", "365d")] {
