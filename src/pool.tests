@@ -2,10 +2,26 @@ const header = "name,capacity,sessions,half_life\n"
 
 fn read(text: Str) -> List<Backend> { parse(text, step: 1m, shortest: 1) }
 
-// The message for a file with these rows.
-fn complaint(rows: Str) -> Text {
-  _ = read(header + rows) catch e { return "{e}" }
+fn complaint_about(text: Str) -> Text {
+  _ = read(text) catch e { return "{e}" }
   "accepted"
+}
+
+// The message for a file with these rows.
+fn complaint(rows: Str) -> Text { complaint_about(header + rows) }
+
+fn two_backends() -> List<List<Text>> {
+  [
+    ["name", "capacity", "sessions", "half_life"],
+    ["web-1", "1000", "640", "90s"],
+    ["web-2", "500", "0", "1.5h"],
+  ]
+}
+
+fn as_csv(rows: [List<Text>]) -> Text {
+  var writer = csv.Writer.for_programs(',')
+  for row in rows { writer.write_row(row) }
+  writer.take_text()
 }
 
 test "each row is a backend" {
@@ -35,21 +51,14 @@ data OtherColumn { position: u8, heading: u8, cell: Text }
 test "other columns never change the pool, wherever they are and whatever they hold" (
   others: List<OtherColumn>,
 ) {
-  var rows: List<List<Text>> = [
-    ["name", "capacity", "sessions", "half_life"],
-    ["web-1", "1000", "640", "90s"],
-    ["web-2", "500", "0", "1.5h"],
-  ]
+  var rows = two_backends()
   for other in others {
     position = Int(other.position) % (rows[0].size + 1)
     rows[0].insert(position, other_headings[Int(other.heading) % other_headings.size])
     for edit row in rows[1..] { row.insert(position, other.cell) }
   }
 
-  var writer = csv.Writer.for_programs(',')
-  for row in rows { writer.write_row(row) }
-
-  expect read(writer.take_text()) == read(header + "web-1,1000,640,90s\nweb-2,500,0,1.5h\n")
+  expect read(as_csv(rows)) == read(header + "web-1,1000,640,90s\nweb-2,500,0,1.5h\n")
 }
 
 test "a column that's needed can't be there twice" {
@@ -142,6 +151,36 @@ test "any other timeout is refused, and so is a second column of them" {
     line: 1,
     kind: :duplicate_column,
   }
+}
+
+type Prefix = Int where 0 <= it < 8
+type Suffix = Int where 0 <= it < 5
+type Position = Int where 0 <= it <= 4
+
+const prefixes: List<Text> = ["drain_", " Drain_", "", "drain ", "DRAIN-", "drain", "idle_", "é,\""]
+const suffixes: List<Text> = ["", " ", "s", "\u{a0}", " (m)"]
+
+test "a never under any heading with timeout in it is obeyed or refused, unless the column is there" (
+  prefix: Prefix,
+  capitals: [Bool; 7],
+  suffix: Suffix,
+  position: Position,
+) {
+  word = List.filled_by(7, at => if capitals[at] { "TIMEOUT"[at] } else { "timeout"[at] })
+  heading = prefixes[prefix] + word.utf8_lossy() + suffixes[suffix]
+  var rows = two_backends()
+  for row, cell in [heading, "never", ""] { rows[row].insert(position, cell) }
+
+  if prefix <= 1 and suffix <= 1 {
+    expect read(as_csv(rows)).map(backend => backend.timeout) == [:unlimited, :default]
+    return
+  }
+
+  message = complaint_about(as_csv(rows))
+  expect message.contains("\"{heading}\"") and message.ends_with(" drain_timeout")
+
+  for row, cell in ["Drain_Timeout ", "", ""] { rows[row].push(cell) }
+  expect read(as_csv(rows)) == read(as_csv(two_backends()))
 }
 
 test "a pool is still a pool, whatever is in its column of timeouts" (cell: List<u8>) {
