@@ -56,7 +56,8 @@ None.
 - Load is drawn in whole percents, rounded up, and any load above capacity is white.
 - Names can't be blank, and have to differ by more than the case of the letters A to Z. They're
   shown as written.
-- Columns may be in any order or case, and others are ignored.
+- Columns may be in any order or case, and others are ignored. But without `drain_timeout`, a heading
+  that contains `timeout` is refused, and the first such is quoted.
 - Counts go up to a billion and times up to 365 days, so that the arithmetic holds. A step is a whole
   number of seconds.
 - The picture replaces any earlier file, unless that holds a valid pool, or can't be read to find out.

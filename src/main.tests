@@ -308,6 +308,13 @@ test "a misspelled drain_timeout exits with 2, and doesn't drop never" with scen
   })
 }
 
+test "the first such heading is quoted, with any control character escaped" with scenarios {
+  with_tool(() => {
+    outcome = run_command("-", input: "\u{1b}Timeout,timeout,{header}")
+    expect outcome.stderr.starts_with(`drain-curves: the heading "\x1bTimeout" `)
+  })
+}
+
 test "--timeout is a time from one step to 365d, or the command exits with 2" with scenarios {
   with_tool(() => {
     for (value, shown) in [("1m", "1m"), ("119.9s", "1m"), ("365d", "365d")] {

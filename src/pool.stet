@@ -33,15 +33,18 @@ Row is csv.Csv
 
 pub type InvalidPool =
   | no_backends
+  | misspelled_timeout(heading: Text)
   | blank_name(line: Int)
   | repeated_name(line: Int, first_line: Int)
   | bad_half_life(line: Int)
   | bad_timeout(line: Int)
 
 pub InvalidPool is Shown {
-  fn text(self) -> LogLine {
+  fn text(self) -> Text {
     match self {
       :no_backends => "there are no backends"
+      :misspelled_timeout(heading) => "the heading \"{heading}\" looks like a timeout, "
+        + "but the column has to be named drain_timeout"
       :blank_name(line) => "line {line}: the name is blank"
       :repeated_name(line, first_line) => "line {line}: the name is already on line {first_line}"
       :bad_half_life(line) =>
@@ -58,11 +61,23 @@ pub data ShortTimeout { line: Int, steps: Timeout }
 // Returns one backend for each row, in the file's order. No two of them have the same name, even if
 // the case of A to Z is ignored, and none has a timeout of fewer steps than `shortest`.
 pub fn parse(text: Str, step: StepLength, shortest: Timeout) -> List<Backend> {
+  refuse_misspelled_timeout(text)
   read_rows(text, step, shortest, name => name.lower_ascii())
 }
 
-// A fault in drain_timeout, or names that clash only in case, stop a pool from being planned, but
-// it's still worth keeping.
+// Other columns are ignored, so a misspelled drain_timeout would lose every `never` in it.
+fn refuse_misspelled_timeout(text: Str) {
+  var header = csv.reader(text, ',')
+  if not header.next() { return }
+  if header.row.any(heading => column_name(heading) == "drain_timeout") { return }
+
+  for heading in header.row {
+    if column_name(heading).contains("timeout") { fail InvalidPool.misspelled_timeout(heading) }
+  }
+}
+
+// A fault in drain_timeout or its heading, or names that clash only in case, stop a pool from being
+// planned, but it's still worth keeping.
 pub fn is_pool(contents: [u8]) -> Bool {
   // A missing comma or a stray quote or byte in that column spoils the row, so the rows can't be
   // trusted to tell.

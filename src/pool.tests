@@ -187,6 +187,10 @@ test "a pool is still a pool, whatever is in its column of timeouts" (cell: List
   expect is_pool(concat([timed_header, "a,10,1,5m,", cell, "\nb,10,1,5m,\n"]))
 }
 
+test "a pool is still a pool with that heading misspelled" {
+  expect is_pool("name,capacity,sessions,half_life,drain timeout\na,10,1,5m,never\n")
+}
+
 test "that heading alone doesn't make a pool" { expect not is_pool("name,drain_timeout\na,5m\n") }
 
 test "counts are whole numbers in range" {
