@@ -218,6 +218,36 @@ test "a host that's listed again in capitals is refused as a repeat" with scenar
   })
 }
 
+const noted_header = "name,capacity,sessions,half_life,notes\n"
+
+fn line_break_on(line: Int) -> CommandResult {
+  complaint(2, "line {line}: a cell holds a line break, and a stray quote may be the cause")
+}
+
+test "two ditto marks exit with 2, and don't drop the backend between them" with scenarios {
+  with_tool(() => {
+    rows = "a,100,10,1m,rack 4\nb,100,10,1m,\"\nc,100,10,1m,\"\nd,100,10,1m,rack 5\n"
+    expect run_command("-", input: noted_header + rows) == line_break_on(3)
+    expect read_file("drain.svg") is none
+  })
+}
+
+test "a line break in any cell or heading exits with 2, giving its row's first line"
+    with scenarios {
+  cut = each("\n", "\r", "\r\n")
+  (input, line) = each(
+    ("\n\"old{cut}notes\",{header},a,100,8,1m\n,b,100,8,1m\n", 2),
+    ("\"name{cut}\",capacity,sessions,half_life\na,100,8,1m\nb,100,8,1m\n", 1),
+    ("{header}a,100,8,1m\n\n\"b{cut}\",100,8,1m\n", 4),
+    ("{header}a,100,\"8{cut}\",1m\nb,100,8,1m\n", 2),
+    ("{timed_header}a,100,8,1m,\nb,100,8,1m,\"{cut}never\"\n", 3),
+    // These quotes are in different columns, so the row has too few cells as well.
+    ("{noted_header}a,100,8,1m,\nb,100,\"{cut}c,100,8,1m,\"\n", 3),
+  )
+
+  with_tool(() => { expect run_command("-", input: input) == line_break_on(line) })
+}
+
 test "bad input exits with 2" with scenarios {
   with_tool(() => {
     expect run_command("x") == complaint(2, "\"x\": no such file or folder")
