@@ -248,6 +248,51 @@ test "a line break in any cell or heading exits with 2, giving its row's first l
   with_tool(() => { expect run_command("-", input: input) == line_break_on(line) })
 }
 
+// A note as it's typed between the commas, and whether it's a whole cell on one line.
+table Note     | typed: Str      | is_sound: Bool {
+  blank        | ""              | true
+  plain        | "rack 4"        | true
+  quoted_comma | `"rack 4, top"` | true
+  quoted_ditto | `""""`          | true
+  ditto        | `"`             | false
+  opening      | `"rack 4`       | false
+  closing      | `rack 4"`       | false
+  quoted_cr    | "\"rack\r4\""   | false
+}
+
+data NotedLine { note: Note, is_after_blank_line: Bool }
+type NotedLines = List<NotedLine> where 3 <= it.size <= 6
+type Column = Int where 0 <= it <= 4
+
+test "every backend's line gets its own row, or the pool is refused for a broken cell" (
+  lines: NotedLines,
+  column: Column,
+  is_crlf: Bool,
+) with scenarios {
+  ending = if is_crlf { "\r\n" } else { "\n" }
+  names = List.filled_by(lines.size - 1, index => "web-{index}")
+  var input = ""
+  for index, line in lines {
+    row: Text = if index == 0 { header.trim() } else { "{names[index - 1]},100,10,1m" }
+    var cells = row.split(',').list()
+    cells.insert(column, line.note.typed)
+    if line.is_after_blank_line { input += ending }
+    input += cells.join(",") + ending
+  }
+
+  with_tool(() => {
+    outcome = run_command("-", input: input)
+    if outcome.exit_code == 0 {
+      expect outcome.stdout.words().filter(word => word.starts_with("web-")).join(" ")
+        == names.join(" ")
+    } else {
+      expect (outcome.exit_code, outcome.stdout, read_file("drain.svg")) == (2, "", none)
+    }
+
+    expect (outcome.exit_code == 0) == lines.all(line => line.note.is_sound)
+  })
+}
+
 test "bad input exits with 2" with scenarios {
   with_tool(() => {
     expect run_command("x") == complaint(2, "\"x\": no such file or folder")
