@@ -26,6 +26,8 @@ None.
     below the cutoff.
 11. With no minimum, or one of 0s, no schedule or picture shows any sign of it, and planning is no
     slower for it.
+12. Every backend's line in my file gets its own row in the schedule, or I'm refused. So no cell or
+    heading may hold a line break.
 
 ## Other rules that a user would notice
 - Each backend returns after its drain and its maintenance, and is a survivor again.
@@ -58,6 +60,7 @@ None.
   shown as written.
 - Columns may be in any order or case, and others are ignored. But without `drain_timeout`, a heading
   that contains `timeout` is refused, and the first such is quoted.
+- A CR outside quotes that doesn't end a CRLF is refused as a bad line ending, since no quote caused it.
 - Counts go up to a billion and times up to 365 days, so that the arithmetic holds. A step is a whole
   number of seconds.
 - The picture replaces any earlier file, unless that holds a valid pool, or can't be read to find out.

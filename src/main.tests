@@ -243,6 +243,8 @@ test "a line break in any cell or heading exits with 2, giving its row's first l
     ("{timed_header}a,100,8,1m,\nb,100,8,1m,\"{cut}never\"\n", 3),
     // These quotes are in different columns, so the row has too few cells as well.
     ("{noted_header}a,100,8,1m,\nb,100,\"{cut}c,100,8,1m,\"\n", 3),
+    // The ditto mark runs on into a later note's quotes, which isn't valid CSV.
+    ("{noted_header}a,100,8,1m,\"\nb,100,8,1m,\nc,100,8,1m,\"rack 4, top\"\n", 2),
   )
 
   with_tool(() => { expect run_command("-", input: input) == line_break_on(line) })

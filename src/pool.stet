@@ -33,6 +33,7 @@ Row is csv.Csv
 
 pub type InvalidPool =
   | no_backends
+  | line_break(line: Int)
   | misspelled_timeout(heading: Text)
   | blank_name(line: Int)
   | repeated_name(line: Int, first_line: Int)
@@ -43,6 +44,8 @@ pub InvalidPool is Shown {
   fn text(self) -> Text {
     match self {
       :no_backends => "there are no backends"
+      :line_break(line) =>
+        "line {line}: a cell holds a line break, and a stray quote may be the cause"
       :misspelled_timeout(heading) => "the heading \"{heading}\" looks like a timeout, "
         + "but the column has to be named drain_timeout"
       :blank_name(line) => "line {line}: the name is blank"
@@ -58,11 +61,29 @@ pub InvalidPool is Shown {
 // The backend on this line has a timeout that would end its drain before the minimum.
 pub data ShortTimeout { line: Int, steps: Timeout }
 
-// Returns one backend for each row, in the file's order. No two of them have the same name, even if
-// the case of A to Z is ignored, and none has a timeout of fewer steps than `shortest`.
+// Returns one backend for each line, in the file's order. No two of them have the same name, even
+// if the case of A to Z is ignored, and none has a timeout of fewer steps than `shortest`.
 pub fn parse(text: Str, step: StepLength, shortest: Timeout) -> List<Backend> {
+  refuse_line_breaks(text)
   refuse_misspelled_timeout(text)
   read_rows(text, step, shortest, name => name.lower_ascii())
+}
+
+// Two stray quotes make one cell of all that's between them, which would swallow whole backends.
+fn refuse_line_breaks(text: Str) {
+  var reader = csv.reader(text, ',')
+  loop {
+    has_row = reader.next() catch e {
+      // The row ran on past its line, so the cause is there, and not where the reader gave up.
+      if e.line > reader.line { fail InvalidPool.line_break(reader.line) }
+      fail e
+    }
+
+    if not has_row { return }
+    if reader.row.any(cell => cell.has('\n') or cell.has('\r')) {
+      fail InvalidPool.line_break(reader.line)
+    }
+  }
 }
 
 // Other columns are ignored, so a misspelled drain_timeout would lose every `never` in it.
@@ -76,8 +97,8 @@ fn refuse_misspelled_timeout(text: Str) {
   }
 }
 
-// A fault in drain_timeout or its heading, or names that clash only in case, stop a pool from being
-// planned, but it's still worth keeping.
+// A fault in drain_timeout or its heading, a line break in a cell, or names that clash only in case
+// stop a pool from being planned, but it's still worth keeping.
 pub fn is_pool(contents: [u8]) -> Bool {
   // A missing comma or a stray quote or byte in that column spoils the row, so the rows can't be
   // trusted to tell.
@@ -147,7 +168,7 @@ fn read_rows(
 fn column_name(heading: Str) -> Text { heading.trim().lower_ascii() }
 
 // The reader refuses any heading that's repeated, so this makes the ignored ones distinct. They
-// keep their text, which keeps the line numbers, and lets a complaint quote a misspelled one.
+// keep their text, which lets a complaint quote a misspelled one.
 fn number_other_columns(text: Str) -> Text {
   var header = csv.reader(text, ',')
   if not header.next() { return text }

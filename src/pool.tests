@@ -48,7 +48,7 @@ const other_headings: List<Text> = [
 
 data OtherColumn { position: u8, heading: u8, cell: Text }
 
-test "other columns never change the pool, wherever they are and whatever they hold" (
+test "other columns never change the pool, wherever they are and whatever they hold on one line" (
   others: List<OtherColumn>,
 ) {
   var rows = two_backends()
@@ -58,7 +58,16 @@ test "other columns never change the pool, wherever they are and whatever they h
     for edit row in rows[1..] { row.insert(position, other.cell) }
   }
 
-  expect read(as_csv(rows)) == read(header + "web-1,1000,640,90s\nweb-2,500,0,1.5h\n")
+  plain = read(header + "web-1,1000,640,90s\nweb-2,500,0,1.5h\n")
+  expect is_pool(as_csv(rows))
+  if rows.find_where(row => row.any(cell => cell.has('\n') or cell.has('\r'))) is some(index) {
+    expect read(as_csv(rows)) fails InvalidPool.line_break(index + 1)
+  } else {
+    expect read(as_csv(rows)) == plain
+  }
+
+  on_one_line = rows.map(row => row.map(cell => cell.replace("\n", " ").replace("\r", " ")))
+  expect read(as_csv(on_one_line)) == plain
 }
 
 test "a column that's needed can't be there twice" {
@@ -69,8 +78,14 @@ test "a column that's needed can't be there twice" {
   }
 }
 
-test "a complaint's line counts blank lines, and line breaks in other columns' headings" {
-  expect read("\n\"a\nb\",\"a\nb\",{header},,web-1,10,1,soon\n") fails InvalidPool.bad_half_life(5)
+test "a complaint's line counts blank lines" {
+  expect read("\n\"a b\",\"a b\",{header}\n,,web-1,10,1,soon\n") fails InvalidPool.bad_half_life(4)
+  expect read("\n\"a\nb\",\"a\nb\",{header},,web-1,10,1,soon\n") fails InvalidPool.line_break(2)
+}
+
+test "a quote that's never closed, or a CR outside quotes, is refused as invalid CSV" {
+  expect complaint("a,10,1,\"5m\nb,10,1,5m\n") == "a quote isn't closed, on line 2"
+  expect read(header + "a,10,1,5m\rb,10,1,5m\n") fails csv.ParseError { line: 2, kind: :bare_cr }
 }
 
 test "a pool needs backends, each with a name of its own" {
