@@ -842,6 +842,27 @@ test "the picture doesn't replace a pool that has a fault in drain_timeout" with
   })
 }
 
+const misnamed = "--out has to end in .svg, or be a name with no dot"
+
+test "an --out that's named for another kind of file exits with 2, before planning" with scenarios {
+  name = each("team.png", "team.ppm")
+  with_tool(() => {
+    // The second pool would be refused with 1 if it were planned.
+    for input in [three, header + "solo,10,5,1m\n"] {
+      expect run_command("- -o {name}", input: input) == complaint(2, misnamed)
+      expect read_file(name) is none
+    }
+  })
+}
+
+test "the picture doesn't replace a .csv in which a half-life lacks its unit" with scenarios {
+  with_tool(() => {
+    write_file("next.csv", three + "d,100,8,5\n")
+    expect run_command("pool.csv -o next.csv") == complaint(2, misnamed)
+    expect read_file("next.csv") == three + "d,100,8,5\n"
+  })
+}
+
 test "a picture that can't be saved exits with 3" with scenarios {
   with_tool(() => {
     expect run_command("pool.csv -o nowhere/a.svg")
