@@ -863,6 +863,42 @@ test "the picture doesn't replace a .csv in which a half-life lacks its unit" wi
   })
 }
 
+type Ending = Int where 0 <= it < 9
+type Endings = List<Ending> where it.size <= 3
+
+// Only the first three are a picture's.
+const endings: List<Text> = [
+  ".svg",
+  ".SVG",
+  ".sVg",
+  ".png",
+  ".csv",
+  ".svgz",
+  ".",
+  ".2",
+  ".\u{17f}vg",
+]
+
+test "a file is written only if its own name has no dot, or ends in .svg" (
+  chosen: Endings,
+  is_there: Bool,
+) with scenarios {
+  folder = each("", "./", "v1.2/", "old.svg/")
+  path = folder + each("team", "svg") + chosen.map(ending => endings[ending]).join("")
+  with_tool(() => {
+    write_file("{folder}other", "")
+    if is_there { write_file(path, "my notes") }
+    earlier = read_file(path)
+    outcome = run_command("pool.csv --out {path}")
+    if chosen.last() is some(ending) and ending >= 3 {
+      expect (outcome, read_file(path)) == (complaint(2, misnamed), earlier)
+    } else {
+      expect outcome == CommandResult { stdout: schedule_of_three }
+      expect read_file(path) is some(saved) and saved.starts_with("<svg")
+    }
+  })
+}
+
 test "a picture that can't be saved exits with 3" with scenarios {
   with_tool(() => {
     expect run_command("pool.csv -o nowhere/a.svg")
