@@ -63,6 +63,8 @@ None.
 - A CR outside quotes that doesn't end a CRLF is refused as a bad line ending, since no quote caused it.
 - Counts go up to a billion and times up to 365 days, so that the arithmetic holds. A step is a whole
   number of seconds.
+- The name after `--out` has to end in `.svg`, in any case, or have no dot. A link goes by its own
+  name, and a leading dot counts. Any other name is refused with 2, even if its file can't be read.
 - The picture replaces any earlier file, unless that holds a valid pool, or can't be read to find out.
   A pool whose only fault is names that differ just in case is kept too. So is any file that has a
   pool's headings and `drain_timeout`, since a slip in that column can spoil its whole row.

@@ -18,7 +18,8 @@ import ./window
 // or blank for the default.
 data Options {
   pool: cli.FileOrDash,
-  out: cli.File?,  // where to save the SVG picture (drain.svg by default)
+  // where to save the picture: NAME.svg, or a name with no dot (drain.svg by default)
+  out: cli.File?,
   step: StepLength = 1m,  // the time from one step of the plan to the next
   maintenance: Downtime = 0s,  // how long each backend stays out after it has drained
   cutoff: PositiveCount = 1,  // end a drain when N sessions are left, and close them
@@ -77,9 +78,26 @@ fn holds_a_pool(path: Path) -> Bool {
 
 fn refuse_to_overwrite(out: Path) {
   is_pool = holds_a_pool(out) catch e { fail unsaved(e) }
-  if is_pool {
-    fail Failure { fault: :bad_input, message: "the picture would overwrite the pool" }
-  }
+  if is_pool { fail overwrites_pool() }
+}
+
+// A name with no dot, such as /dev/stdout, isn't meant for any other kind of file.
+fn suits_a_picture(out: Path) -> Bool {
+  name = out.display().split('/').last() else panic("a split has a part")
+  name is "." | ".." or not name.has('.') or name.lower_ascii().ends_with(".svg")
+}
+
+fn refuse_unsuitable(out: Path) {
+  if suits_a_picture(out) { return refuse_to_overwrite(out) }
+
+  // This file is kept either way, even if it can't be read. What it holds only picks the message.
+  is_pool = holds_a_pool(out) catch _ { false }
+  if is_pool { fail overwrites_pool() }
+  fail Failure { fault: :bad_input, message: "--out has to end in .svg, or be a name with no dot" }
+}
+
+fn overwrites_pool() -> Failure {
+  Failure { fault: :bad_input, message: "the picture would overwrite the pool" }
 }
 
 fn unsaved(reason: io.Error) -> Failure {
@@ -133,7 +151,7 @@ fn run(options: Options) {
   within = read_window(options)
   backends = read_pool(options.pool, timing)
   out: Path = if options.out is some(file) { file.path() } else { "drain.svg" }
-  refuse_to_overwrite(out)
+  refuse_unsuitable(out)
 
   if within is some(steps) {
     timing = window.fit(backends, timing, steps) catch e {

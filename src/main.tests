@@ -863,6 +863,22 @@ test "the picture doesn't replace a .csv in which a half-life lacks its unit" wi
   })
 }
 
+test "a pool that can no longer be planned is still kept as a pool, under any name" with scenarios {
+  path = each("next.csv", "next.svg", "next")
+  saved = each(
+    noted_header + "a,100,8,1m,\"two\nlines\"\nb,100,8,1m,\n",
+    "name,capacity,sessions,half_life,timeout\na,100,8,1m,never\nb,100,8,1m,\n",
+    timed_header + "a,100,8,1m,2m\nb,100,8,1m,\n",
+  )
+
+  with_tool(() => {
+    write_file(path, saved)
+    expect run_command("pool.csv --min-drain 5m -o {path}")
+      == complaint(2, "the picture would overwrite the pool")
+    expect read_file(path) == saved
+  })
+}
+
 type Ending = Int where 0 <= it < 9
 type Endings = List<Ending> where it.size <= 3
 
@@ -909,9 +925,13 @@ test "a picture that can't be saved exits with 3" with scenarios {
 test "a file that can't be checked for a pool is kept, and the command exits with 3"
     with scenarios {
   with_tool(() => {
-    main_host().edit_disk(disk => { disk.denied = ["pool.csv"] })
-    expect run_command("- -o pool.csv", input: three)
-      == complaint(3, "the picture wasn't saved: \"pool.csv\": access is denied")
+    write_file("pool.svg", three)
+    main_host().edit_disk(disk => { disk.denied = ["pool.csv", "pool.svg"] })
+    expect run_command("- -o pool.svg", input: three)
+      == complaint(3, "the picture wasn't saved: \"pool.svg\": access is denied")
+
+    // This one's name is enough to refuse it.
+    expect run_command("- -o pool.csv", input: three) == complaint(2, misnamed)
   })
 }
 

@@ -41,6 +41,12 @@ expect_exit 0 "$PROGRAM" pool.csv -o pipe.svg
 wait
 cmp drain.svg piped.svg
 
+# A leading dot counts, but not a folder's. The picture can't be saved as a folder.
+expect_exit 2 "$PROGRAM" pool.csv -o .picture
+expect_text err '.svg'
+mkdir v1.2
+for folder in . v1.2/ v1.2/..; do expect_exit 3 "$PROGRAM" pool.csv -o "$folder"; done
+
 expect_exit 2 "$PROGRAM" missing
 expect_text err 'no such file or folder'
 
