@@ -1,4 +1,5 @@
 // These tests run the real main on a simulated machine.
+import sim
 import server/scenarios { CommandResult, main_host, read_file, run_command, write_file }
 import ./model { Server }
 import ./reader { Drawing }
@@ -912,6 +913,21 @@ test "a file is written only if its own name has no dot, or ends in .svg" (
       expect outcome == CommandResult { stdout: schedule_of_three }
       expect read_file(path) is some(saved) and saved.starts_with("<svg")
     }
+  })
+}
+
+test "the picture doesn't replace a pool that's copied there during the run" with scenarios {
+  with_tool(() => {
+    // The first file operation looks for a pool, and the planning comes before the second.
+    (outcome, _) = sim.pause_at_file_operation(
+      2,
+      1m,
+      () => run_command("- -o next", input: three),
+      _ => write_file("next", four),
+    )
+
+    expect read_file("next") == four
+    expect outcome == complaint(2, "the picture would overwrite the pool")
   })
 }
 
