@@ -931,6 +931,40 @@ test "the picture doesn't replace a pool that's copied there during the run" wit
   })
 }
 
+fn file_names() -> List<Text> {
+  var names = List<Text>()
+  main_host().edit_disk(disk => { names = disk.files.keys() })
+  names.sorted()
+}
+
+test "a pool is kept whenever it's copied there, until the picture has begun to be written"
+    with scenarios {
+  (path, option) = each(("next.svg", "-o next.svg"), ("drain.svg", "--within 9m"))
+  has_earlier_picture = each(false, true)
+  operation = each(1..=25)
+  with_tool(() => {
+    if has_earlier_picture { write_file(path, "<svg/>") }
+    at_start = file_names()
+    (outcome, was_in_time) = sim.pause_at_file_operation(
+      operation,
+      1m,
+      () => run_command("pool.csv {option}"),
+      _ => {
+        is_untouched = file_names() == at_start and (read_file(path) else "<svg/>") == "<svg/>"
+        write_file(path, four)
+        is_untouched
+      },
+    )
+
+    if operation == 25 { expect was_in_time is none }  // So no operation was left out.
+    if was_in_time == true {
+      expect read_file(path) == four
+      expect outcome == complaint(2, "the picture would overwrite the pool")
+      expect file_names().filter(name => name != path) == ["pool.csv"]
+    }
+  })
+}
+
 test "a picture that can't be saved exits with 3" with scenarios {
   with_tool(() => {
     expect run_command("pool.csv -o nowhere/a.svg")
