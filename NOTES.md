@@ -68,4 +68,6 @@ None.
 - The picture replaces any earlier file, unless that holds a valid pool, or can't be read to find out.
   A pool whose only fault is names that differ just in case is kept too. So is any file that has a
   pool's headings and `drain_timeout`, since a slip in that column can spoil its whole row.
+- That file is looked at before planning, and again just before the picture is written. A pool that's
+  put there while the picture is being written and synced is still replaced.
 - If the picture and the schedule are sent to one place, they may mix, or one may replace the other.

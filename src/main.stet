@@ -104,6 +104,16 @@ fn unsaved(reason: io.Error) -> Failure {
   Failure { fault: :lost_output, message: "the picture wasn't saved: {reason}" }
 }
 
+fn save_picture(out: Path, svg: Str) {
+  io.save_or_print(out, add => {
+    // Planning can take minutes, so a pool may have been put there since the first look.
+    refuse_to_overwrite(out)
+    add(svg)
+  }) catch io.Error(e) {
+    fail unsaved(e)
+  }
+}
+
 fn read_timing(options: Options) -> Timing {
   var timing = Timing {
     step: options.step,
@@ -170,9 +180,7 @@ fn run(options: Options) {
   }
 
   // This comes first, so that a reader who stops early, as `head` does, still gets the picture.
-  io.save_or_print(out, add => add(picture.svg(backends, drains, timing))) catch e {
-    fail unsaved(e)
-  }
+  save_picture(out, picture.svg(backends, drains, timing))
 
   io.with_stdout(add => add(report.schedule_text(backends, drains, timing))) catch e {
     fail Failure { fault: :lost_output, message: "the schedule is incomplete: {e}" }
