@@ -20,12 +20,12 @@ pool is a CSV file, or `-` for standard input. A half-life has a unit, as in `90
 
 | Option | Default | Meaning |
 |-|-|-|
-| `-o`, `--out FILE` | drain.svg | where to save the picture |
+| `-o`, `--out FILE` | drain.svg | where to save the picture: a name that ends in `.svg`, or has no dot |
 | `--step TIME` | 1m | the time from one step of the plan to the next |
 | `--maintenance TIME` | 0s | how long each backend stays out after it has drained |
 | `--cutoff N` | 1 | end a drain when N sessions are left, and close them |
 | `--max-out N` | all but one | the most backends that may be out at once |
-| `--min-drain TIME` | 0s | the shortest that a drain lasts, unless its timeout comes first |
+| `--min-drain TIME` | 0s | the shortest that a drain lasts |
 | `--timeout TIME` | none | the default timeout, at which a drain's sessions are closed |
 | `--within TIME` | none | the longest that the whole job may take |
 
@@ -39,6 +39,23 @@ minutes.
 It exits with 1 if the pool has only one backend or can't spare one, or no default timeout fits the
 window, 2 for bad input or options, and 3 if the picture or the schedule couldn't be written.
 
+## Slips in the files
+
+These exit with 2, print no schedule and save no picture:
+- A cell or a heading holds a line break, in any column. Two stray quotes, such as ditto marks, would
+  otherwise swallow the backends between them. So a note of several lines is refused too.
+- There's no `drain_timeout` column, and another heading contains `timeout`, in any case of A to Z.
+  To keep a column such as `idle_timeout`, add a `drain_timeout` column, which may be blank.
+- `--out` names a file that holds a pool, or that has come to hold one by the time that the picture
+  is about to be saved.
+- The name after `--out` has a dot, and doesn't end in `.svg` in any case. Dots in folders don't count.
+
+Three slips aren't caught:
+- Other misspelled headings are ignored. Under `drain_time_out`, a `never` has no effect.
+- An invisible character, such as a zero-width space, makes two names differ, so one host can count twice.
+- A last cell that's cut short can go unnoticed. A file that's cut just before a final `never` gives
+  that backend the default timeout.
+
 ## A minimum drain time
 
 With `--min-drain 5m`, a drain that reaches the cutoff sooner carries on until it has lasted five
@@ -46,9 +63,10 @@ minutes. Meanwhile its count goes on falling and still counts as lingering, and 
 is closed. The minimum is from 0s to 365d, and is rounded up to whole steps. If it's above 0, the
 second line ends with it, as in `Minimum drain: 5m.` The extra time counts against `--within`.
 
-**A timeout that's shorter than the minimum still ends the drain.** That includes a default that
-`--within` chooses, so compare the fourth line's default with your minimum. A backend marked `never`
-always gets the whole minimum.
+No timeout may be shorter than the minimum, once both are rounded. Such a `--timeout` exits with 2,
+even if no backend would use it, and so does such a cell in `drain_timeout`. Equal times are fine, and
+so is `never`. The two are rounded in opposite directions, so with steps of 1m,
+`--min-drain 90s --timeout 90s` is refused: the minimum is 2m, and the timeout is 1m.
 
 ## Timeouts and the window
 
@@ -63,7 +81,9 @@ That job takes 10h 48m with no timeout. With the window it takes 3h 54m, and the
 `Default timeout: 14m. Timed out: 9 of 10. Sessions closed: 2,664.`
 
 If the job is in time as you gave it, that's the plan. Otherwise it gets the longest default that's
-in time, and never more than `--timeout`. A window is at most 365d and 10,000 steps.
+in time, never more than `--timeout` and never less than the minimum. If there's none, it exits with 1,
+and gives the job's length with a default of the minimum, or of one step if there's no minimum.
+A window is at most 365d and 10,000 steps.
 
 A shorter timeout can make a longer job, so `--within` plans the job for each default that it can't
 rule out, on all cores. On four cores that took:
@@ -103,11 +123,10 @@ Each drain
   sessions count as lingering until it ends, even below the cutoff.
 - It takes at least one step. It ends as soon as it's down to the cutoff and has lasted the minimum,
   or at its timeout if that comes first.
-- **The minimum is promised only as far as the timeout.** That may be a default that `--within`
-  chose, or a timeout that's below the minimum only once it's rounded down to whole steps.
-- It never outlasts its timeout. A backend marked `never` always drains to the cutoff, and for at
-  least the minimum. That mark is read only from a column headed `drain_timeout`: a misspelled
-  heading is ignored.
+- In any plan that the command prints or draws, it lasts at least `--min-drain`, whatever the
+  timeouts and the window are.
+- It never outlasts its timeout. A backend marked `never` always drains to the cutoff. Reading
+  that mark from the file is only tested.
 - The backend returns after its maintenance, rounded up to whole steps. The job ends when the last
   one is back.
 
@@ -119,12 +138,14 @@ At every step
 - Moved load never takes a survivor over its capacity. One that's already over it gets no more.
 
 The window
-- Every timeout or window that's in range is accepted, and rounded down to whole steps. No other is.
+- A timeout or a window passes the check of its range if it's in range, and not otherwise. It's
+  rounded down to whole steps.
 - If the job is in time as you gave it, nothing is changed. Otherwise the default timeout chosen is
-  the longest that's in time, up to `--timeout`, or to 365d without it. No other setting changes.
-  That the command then plans with that default is only tested.
+  the longest that's in time, from the minimum up to `--timeout`, or to 365d without it. No other
+  setting changes. That the command then plans with that default is only tested.
 - You're refused for time only if all of those defaults are late. The refusal gives the job's length
-  with a default of one step. A pool that can't spare a backend is refused for that instead.
+  with a default of the minimum, or of one step if there's no minimum. A pool that can't spare a
+  backend is refused for that instead.
 
 The strips
 - A strip spans the plot with no gap or overlap, and every column has at least a pixel.
@@ -138,9 +159,13 @@ The strips
 ## What's only tested
 
 - Reading the file and the options, including that no name is there twice in any case of A to Z.
+- That every backend's line gets its own row or the pool is refused, and that a heading with `timeout`
+  in it isn't ignored unless there's a `drain_timeout`.
+- That a timeout which equals the minimum is accepted, and the wording of the refusal of a shorter one.
 - That the command plans with the default that was chosen, so that the schedule and the picture are
   those of `--timeout`, and that a refusal prints and saves neither.
-- That the picture is never saved over a valid pool, or one with a fault in `drain_timeout`.
+- That the picture isn't saved over a valid pool, or one with a fault in `drain_timeout`, even if it's
+  put there while the job is planned, and that it isn't saved under a name with another ending.
 - Printing the schedule, and writing the rectangles as SVG beside the right names. Every printed
   row, and every pixel along each saved strip, is read back and compared with a step-by-step
   simulation, including for jobs whose columns cover several steps.

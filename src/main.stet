@@ -15,7 +15,8 @@ import ./window
 // Plans a rolling drain of load-balancer backends, prints the schedule, and saves heat strips.
 // POOL is a CSV file, or - for standard input. Its columns are name, capacity, sessions and
 // half_life, as in web-01,4000,2300,90s. It may also have drain_timeout, which is a time, never,
-// or blank for the default.
+// or blank for the default. Without that column, no heading may contain the word timeout. No cell
+// or heading may hold a line break.
 data Options {
   pool: cli.FileOrDash,
   // where to save the picture: NAME.svg, or a name with no dot (drain.svg by default)
