@@ -11,3 +11,9 @@ awk 'BEGIN {
 "$PROGRAM" pool.csv --maintenance 20m --within 10000m > schedule
 [ "$(sed -n 1p schedule)" = 'Draining 1,000 backends takes 6d 22h 40m' ]
 "$PROGRAM" pool.csv --maintenance 20m --timeout 3d7h58m | cmp - schedule
+
+# The longest minimum leaves no default.
+code=0
+"$PROGRAM" pool.csv --maintenance 20m --within 10000m --min-drain 365d 2> refusal || code=$?
+[ "$code" = 1 ]
+grep -q 'with the minimum of 365d, the job takes' refusal

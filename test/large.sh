@@ -61,12 +61,7 @@ code=0
 [ "$code" = 1 ]
 grep -q 'with one step, the job takes' refusal
 
-# The longest window again, with a minimum that leaves a default, and then with one that leaves none.
+# The longest window again, with a minimum.
 "$PROGRAM" part.csv --maintenance 20m --min-drain 12h --within 10000m > schedule
 chosen=$(sed -n 's/^Default timeout: \([^.]*\)\..*/\1/p' schedule)
 "$PROGRAM" part.csv --maintenance 20m --min-drain 12h --timeout "$chosen" | cmp - schedule
-
-code=0
-"$PROGRAM" pool.csv --maintenance 20m --within 10000m --min-drain 365d 2> refusal || code=$?
-[ "$code" = 1 ]
-grep -q 'with the minimum of 365d, the job takes' refusal
