@@ -175,7 +175,9 @@ fn run(options: Options) {
     }
   }
 
+  // A shorter timeout would cut the minimum, but none was accepted, and the window chose none.
   prove timing.has_no_short_timeout(backends)
+
   drains = schedule.plan(backends, timing) catch e {
     fail Failure { fault: :no_plan, message: report.refusal(e) }
   }
