@@ -19,15 +19,14 @@ import ./window
 // or heading may hold a line break.
 data Options {
   pool: cli.FileOrDash,
-  // where to save the picture: NAME.svg, or a name with no dot (drain.svg by default)
-  out: cli.File?,
+  out: cli.File?,  // save the picture as NAME.svg, or with no dot (drain.svg by default)
   step: StepLength = 1m,  // the time from one step of the plan to the next
   maintenance: Downtime = 0s,  // how long each backend stays out after it has drained
   cutoff: PositiveCount = 1,  // end a drain when N sessions are left, and close them
   max_out: PositiveCount?,  // the most backends that may be out at once (all but one by default)
   min_drain: Downtime = 0s,  // the shortest that a drain lasts. No timeout may be shorter
   timeout: Duration?,  // the default timeout, at which a drain's sessions are closed
-  within: Duration?,  // shorten the default timeout, as far as --min-drain, to finish in TIME
+  within: Duration?,  // shorten the default timeout, down to --min-drain, to finish in TIME
 }
 
 Options is cli.Cli {
