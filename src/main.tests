@@ -3,6 +3,7 @@ import sim
 import server/scenarios { CommandResult, main_host, read_file, run_command, write_file }
 import ./model { Server }
 import ./reader { Drawing }
+import ./samples { Samples, Small, backends_from }
 
 const header = "name,capacity,sessions,half_life\n"
 const timed_header = "name,capacity,sessions,half_life,drain_timeout\n"
@@ -985,12 +986,8 @@ test "a file that can't be checked for a pool is kept, and the command exits wit
   })
 }
 
-type Small = Int where 1 <= it <= 8
-data Sample { capacity: Small, sessions: Small, half_life: Small, timeout: Small }
-type Samples = List<Sample> where 2 <= it.size <= 6
-
 test "the schedule and the saved picture show the simulated job" (
-  samples: Samples,
+  samples: Samples<2, 6, 8>,
   step: Small,
   maintenance: Small,
   cutoff: Small,
@@ -998,14 +995,7 @@ test "the schedule and the saved picture show the simulated job" (
   default_timeout: Small?,
   min_drain: Small?,
 ) with scenarios {
-  backends = List.filled_by(samples.size, index => Backend {
-    name: "web-{index}",
-    capacity: 60 + samples[index].capacity * 20,
-    sessions: (samples[index].sessions - 1) * 16,
-    half_life: samples[index].half_life * 12.5s,
-    timeout: model.drawn_rule(samples[index].timeout),
-  })
-
+  backends = backends_from(samples, half_life: number => number * 12.5s)
   timing = Timing {
     step: step * 7s,
     maintenance: (maintenance - 1) * 10s,
@@ -1032,7 +1022,7 @@ test "the schedule and the saved picture show the simulated job" (
 }
 
 test "a saved pool is never replaced, whatever is planned and however it's read" (
-  samples: Samples,
+  samples: Samples<2, 6, 8>,
   is_from_spreadsheet: Bool,
 ) with scenarios {
   rows = List.filled_by(samples.size, index => {

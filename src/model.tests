@@ -2,21 +2,9 @@
 import ./decay
 import ./drain { Timing }
 import ./pool { Backend }
+import ./samples { Samples, Small, backends_from }
 import ./schedule
-import ./timeout { Timeout, TimeoutRule }
-
-type Small = Int where 1 <= it <= 8
-data Sample { capacity: Small, sessions: Small, half_life: Small, timeout: Small }
-type Samples = List<Sample> where 2 <= it.size <= 9
-
-// Most backends take the default.
-pub table drawn_rule(choice: Int) -> TimeoutRule {
-  5    => :unlimited
-  6    => :after(1)
-  7    => :after(4)
-  8    => :after(12)
-  else => :default
-}
+import ./timeout { Timeout }
 
 pub data Server {
   backend: Backend,
@@ -135,21 +123,14 @@ pub fn Server.times(self) -> List<Int> {
 }
 
 test "the plan matches a minute-by-minute simulation" (
-  samples: Samples,
+  samples: Samples<2, 9, 8>,
   maintenance: Small,
   cutoff: Small,
   max_out: Small?,
   default_timeout: Small?,
   min_drain: Small?,
 ) {
-  backends = List.filled_by(samples.size, index => Backend {
-    name: "web-{index}",
-    capacity: 60 + samples[index].capacity * 20,
-    sessions: (samples[index].sessions - 1) * 16,
-    half_life: samples[index].half_life * 1m,
-    timeout: drawn_rule(samples[index].timeout),
-  })
-
+  backends = backends_from(samples, half_life: number => number * 1m)
   expect_same_plan(backends, Timing {
     step: 1m,
     maintenance: (maintenance - 1) * 1m,
@@ -162,7 +143,7 @@ test "the plan matches a minute-by-minute simulation" (
 
 // Half-lives run from a fraction of a step to several steps, and aren't whole seconds.
 test "the plan matches the simulation at any step, with times that aren't whole steps" (
-  samples: Samples,
+  samples: Samples<2, 9, 8>,
   step: decay.StepLength,
   maintenance: Small,
   cutoff: Small,
@@ -170,14 +151,7 @@ test "the plan matches the simulation at any step, with times that aren't whole 
   default_timeout: Small?,
   min_drain: Small?,
 ) {
-  backends = List.filled_by(samples.size, index => Backend {
-    name: "web-{index}",
-    capacity: 60 + samples[index].capacity * 20,
-    sessions: (samples[index].sessions - 1) * 16,
-    half_life: min(step * samples[index].half_life / 3, pool.year),
-    timeout: drawn_rule(samples[index].timeout),
-  })
-
+  backends = backends_from(samples, half_life: number => min(step * number / 3, pool.year))
   downtime = min(step * (maintenance - 1) / 3, pool.year)
   expect_same_plan(backends, Timing {
     step,

@@ -1,4 +1,5 @@
 import ./drain { Timing }
+import ./samples { Sample, Samples, Scale, UpTo, backends_from }
 
 test "a strip cools as it drains, is idle in maintenance, and heats up while another is out" {
   backends = ["a", "b"].map(name => Backend { name, capacity: 16, sessions: 8, half_life: 1m })
@@ -8,27 +9,27 @@ test "a strip cools as it drains, is idle in maintenance, and heats up while ano
   expect levels(backends, drains, 2) == [[50, 13, 100, 100, 100], [100, 100, 100, 25, 0]]
 }
 
-type Small = Int where 1 <= it <= 9
-data Sample { capacity: Small, sessions: Small, half_life: Small }
-type Samples = List<Sample> where it.size <= 8
-
 // Adds one idle backend and one overloaded one, and enough capacity to spare any of them.
-fn pool_of(samples: Samples) -> List<Backend> {
-  drawn = List.filled_by(samples.size, index => Backend {
-    name: "web-{index}",
-    capacity: 90 + samples[index].capacity * 10,
-    sessions: samples[index].sessions * 11,
-    half_life: samples[index].half_life * 1m,
-  })
+fn pool_of(samples: [Sample<9>]) -> List<Backend> {
+  drawn = backends_from(
+    samples,
+    half_life: number => number * 1m,
+    capacity: Scale { least: 100, gap: 10 },
+    sessions: Scale { least: 11, gap: 11 },
+  )
 
-  drawn + [
+  drawn.map(backend => Backend { ..backend, timeout: :default }) + [
     Backend { name: "idle", capacity: 200, sessions: 0, half_life: 1m },
     Backend { name: "over", capacity: 50, sessions: 60, half_life: 2m },
     Backend { name: "spare", capacity: 220, sessions: 5, half_life: 3m },
   ]
 }
 
-test "a wide column is the peak of its steps" (samples: Samples, width: Small, maintenance: Small) {
+test "a wide column is the peak of its steps" (
+  samples: Samples<0, 8, 9>,
+  width: UpTo<9>,
+  maintenance: UpTo<9>,
+) {
   backends = pool_of(samples)
   drains = schedule.plan(backends, Timing { step: 1m, maintenance: maintenance * 1m, cutoff: 1 })
   peaks = levels(backends, drains, 1)
@@ -36,7 +37,9 @@ test "a wide column is the peak of its steps" (samples: Samples, width: Small, m
   expect levels(backends, drains, width) == peaks
 }
 
-test "no strip overheats unless it began that way, or warms while it's out" (samples: Samples) {
+test "no strip overheats unless it began that way, or warms while it's out" (
+  samples: Samples<0, 8, 9>,
+) {
   backends = pool_of(samples)
   drains = schedule.plan(backends, Timing { step: 1m, maintenance: 2m, cutoff: 1 })
   for index, row in levels(backends, drains, 1) {

@@ -1,8 +1,5 @@
 import ./model
-
-type Small = Int where 1 <= it <= 8
-data Sample { capacity: Small, sessions: Small, half_life: Small, timeout: Small }
-type Samples = List<Sample> where 2 <= it.size <= 7
+import ./samples { Samples, Scale, Small, backends_from }
 
 // Some of these defaults are longer than any drain below, which ends within 32 steps.
 const longest_tried = 40
@@ -39,21 +36,15 @@ fn expect_longest_in_time(backends: [Backend], timing: Timing) {
 }
 
 test "the default is the longest with which the simulated job is in time" (
-  samples: Samples,
+  samples: Samples<2, 7, 8>,
   maintenance: Small,
   cutoff: Small,
   max_out: Small?,
   given: Small?,
   min_drain: Small?,
 ) {
-  backends = List.filled_by(samples.size, index => Backend {
-    name: "web-{index}",
-    capacity: 60 + samples[index].capacity * 20,
-    sessions: (samples[index].sessions - 1) * 12,
-    half_life: samples[index].half_life * 30s,
-    timeout: model.drawn_rule(samples[index].timeout),
-  })
-
+  backends =
+    backends_from(samples, half_life: number => number * 30s, sessions: Scale { least: 0, gap: 12 })
   expect_longest_in_time(backends, Timing {
     step: 1m,
     maintenance: (maintenance - 1) * 1m,
