@@ -5,10 +5,16 @@ pub data Rectangle { x: Int, y: Int, width: Int, height: Int, fill: Text }
 pub data Label { x: Int, y: Int, text: Text, anchor: Text }
 
 // Positions are on the page, with each group's translation applied.
-pub data Drawing { width: Int, height: Int, rectangles: List<Rectangle>, labels: List<Label> }
+pub data Drawing {
+  width: Int = 0,
+  height: Int = 0,
+  rectangles: List<Rectangle> = [],
+  labels: List<Label> = [],
+  strips: List<List<Rectangle>> = [],  // those of the rectangles that make up each heat strip
+}
 
 pub fn read(svg: Str) -> Drawing {
-  var drawing = Drawing { width: 0, height: 0, rectangles: [], labels: [] }
+  var drawing = Drawing {}, is_in_strip = false
   var origins: List<(Int, Int)> = [(0, 0)]
   for element in svg.split('<').list()[1..] {
     (tag, content) = element.cut('>')
@@ -21,15 +27,25 @@ pub fn read(svg: Str) -> Drawing {
       "g" => {
         (across, down) = translation(tag)
         origins.push((left + across, top + down))
+        is_in_strip = attribute(tag, "class") == "strip"
+        if is_in_strip { drawing.strips.push([]) }
       }
-      "/g" => _ = origins.pop()
-      "rect" => drawing.rectangles.push(Rectangle {
-        x: left + number(tag, "x"),
-        y: top + number(tag, "y"),
-        width: number(tag, "width"),
-        height: number(tag, "height"),
-        fill: attribute(tag, "fill") else panic("{tag} has no fill"),
-      })
+      "/g" => {
+        _ = origins.pop()
+        is_in_strip = false
+      }
+      "rect" => {
+        shape = Rectangle {
+          x: left + number(tag, "x"),
+          y: top + number(tag, "y"),
+          width: number(tag, "width"),
+          height: number(tag, "height"),
+          fill: attribute(tag, "fill") else panic("{tag} has no fill"),
+        }
+
+        drawing.rectangles.push(shape)
+        if is_in_strip { drawing.strips[drawing.strips.size - 1].push(shape) }
+      }
       "text" => drawing.labels.push(Label {
         x: left + number(tag, "x"),
         y: top + number(tag, "y"),
@@ -74,6 +90,19 @@ pub fn Drawing.scan(self, y: Int) -> List<Text> {
   }
 
   line
+}
+
+// The color of each pixel along each strip, whose rectangles have to meet with no gap or overlap.
+pub fn Drawing.strip_pixels(self) -> List<List<Text>> {
+  @strips.map(strip => {
+    var pixels = List<Text>()
+    for shape in strip {
+      expect shape.x == strip[0].x + pixels.size and shape.width > 0
+      pixels.grow_by(shape.width, shape.fill)
+    }
+
+    pixels
+  })
 }
 
 pub fn Drawing.label(self, text: Str) -> Label {

@@ -1,5 +1,4 @@
-// Pools for the tests that draw their inputs. The numbers are few and small, so that ties are
-// common.
+// Pools for the tests that draw their inputs, made of small numbers so that ties are common.
 import ./pool { Backend, HalfLife }
 import ./timeout { TimeoutRule }
 
