@@ -1,4 +1,4 @@
-const header = "name,capacity,sessions,half_life\n"
+import ./samples { header }
 
 fn read(text: Str) -> List<Backend> { parse(text, step: 1m, shortest: 1) }
 

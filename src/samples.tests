@@ -1,7 +1,20 @@
-// Pools for the tests that draw their inputs, made of small numbers so that ties are common.
+// The pools that tests share: files that are written out, and backends made from drawn numbers.
 import ./pool { Backend, HalfLife }
 import ./timeout { TimeoutRule }
 
+pub const header = "name,capacity,sessions,half_life\n"
+pub const timed_header = "name,capacity,sessions,half_life,drain_timeout\n"
+pub const noted_header = "name,capacity,sessions,half_life,notes\n"
+
+pub const three = header + "c,100,20,1m\nb,100,30,1m\na,100,40,1m\n"
+pub const four = header + "a,100,64,4m\nb,100,30,1m\nc,100,30,1m\nd,100,60,30s\n"
+
+pub const mixed =
+  timed_header + "pay,1000,64,2m,Never\nchat,1000,256,2m,8m\nweb,1000,128,1m,\napi,1000,256,1m,\n"
+
+pub const example: Str = embed "../examples/pool.csv"
+
+// The numbers are small, so that ties are common.
 pub type UpTo<largest> = Int where 1 <= it <= largest
 pub type Small = UpTo<8>
 
