@@ -5,6 +5,7 @@ import ../main { complaint, schedule_of_three, with_tool }
 import ../samples { Samples, four, header, noted_header, three, timed_header }
 
 const misnamed = "--out has to end in .svg, or be a name with no dot"
+const overwrites = "the picture would overwrite the pool"
 
 // ## Saving
 
@@ -30,6 +31,13 @@ test "the picture replaces an earlier one, or any other file that isn't a pool" 
       expect run_command("- -o {path}", input: three) == CommandResult { stdout: schedule_of_three }
       expect read_file(path) == read_file("expected.svg")
     }
+  })
+}
+
+test "a refused pool saves nothing" with scenarios {
+  with_tool(() => {
+    expect run_command("-", input: header + "a,100,60,1m\n").exit_code == 1
+    expect read_file("drain.svg") is none
   })
 }
 
@@ -99,61 +107,41 @@ test "a file is written only if its own name has no dot, or ends in .svg" (
 
 // ## Keeping a pool
 
-test "the picture never replaces the pool, and a refused pool saves nothing" with scenarios {
-  with_tool(() => {
-    expect run_command("pool.csv -o ./pool.csv")
-      == complaint(2, "the picture would overwrite the pool")
-    expect read_file("pool.csv") == three
-    expect run_command("-", input: header + "a,100,60,1m\n").exit_code == 1
-    expect read_file("drain.svg") is none
-  })
-}
-
-test "the picture doesn't replace a pool that came by standard input" with scenarios {
-  with_tool(() => {
-    exit_code = run_command("- -o pool.csv", input: three).exit_code
-    expect (exit_code, read_file("pool.csv")) == (2, three)
-  })
-}
-
-test "the picture doesn't replace a pool whose names clash only in case" with scenarios {
-  with_tool(() => {
-    clashing = three + "A,100,40,1m\n"
-    write_file("pool.csv", clashing)
-    exit_code = run_command("- -o pool.csv", input: three).exit_code
-    expect (exit_code, read_file("pool.csv")) == (2, clashing)
-  })
-}
-
-test "the picture doesn't replace a pool that has a fault in drain_timeout" with scenarios {
-  faulty = each(
-    timed_header + "a,100,8,1m,{each("soon", "30s", "366d", "1,5m", "5\"", "\"5m")}\n",
-    timed_header + "a,100,8,1m\n",
-    "drain_timeout,{timed_header}1m,a,100,8,1m,2m\n",
-  )
-
-  with_tool(() => {
-    write_file("pool.csv", faulty)
-    expect run_command("- -o pool.csv", input: three)
-      == complaint(2, "the picture would overwrite the pool")
-    expect read_file("pool.csv") == faulty
-  })
-}
-
-test "a pool that can no longer be planned is still kept as a pool, under any name" with scenarios {
-  path = each("next.csv", "next.svg", "next")
-  saved = each(
-    noted_header + "a,100,8,1m,\"two\nlines\"\nb,100,8,1m,\n",
-    "name,capacity,sessions,half_life,timeout\na,100,8,1m,never\nb,100,8,1m,\n",
-    timed_header + "a,100,8,1m,2m\nb,100,8,1m,\n",
-  )
-
+// With `saved` at `path`, the command is refused for overwriting a pool, and leaves it as it was.
+fn expect_kept(path: Str, saved: Str, arguments: Str, input: Str = "") {
   with_tool(() => {
     write_file(path, saved)
-    expect run_command("pool.csv --min-drain 5m -o {path}")
-      == complaint(2, "the picture would overwrite the pool")
+    expect run_command(arguments, input: input) == complaint(2, overwrites)
     expect read_file(path) == saved
   })
+}
+
+test "the picture never replaces the pool that's being planned" with scenarios {
+  expect_kept("pool.csv", three, "pool.csv -o ./pool.csv")
+}
+
+test "a pool is kept under any name, even if it can no longer be planned" with scenarios {
+  saved = each(
+    three,
+    // Two names clash only in case.
+    three + "A,100,40,1m\n",
+    // A cell holds a line break.
+    noted_header + "a,100,8,1m,\"two\nlines\"\nb,100,8,1m,\n",
+    // A cell of drain_timeout is bad, missing or below the minimum.
+    timed_header + "a,100,8,1m,{each("soon", "30s", "366d", "1,5m", "5\"", "\"5m")}\n",
+    timed_header + "a,100,8,1m\n",
+    timed_header + "a,100,8,1m,2m\nb,100,8,1m,\n",
+    // Its heading is repeated or misspelled.
+    "drain_timeout,{timed_header}1m,a,100,8,1m,2m\n",
+    "name,capacity,sessions,half_life,timeout\na,100,8,1m,never\nb,100,8,1m,\n",
+  )
+
+  path = each("pool.csv", "next.csv", "next.svg", "next")
+  if path == "pool.csv" {
+    expect_kept(path, saved, "- -o {path}", input: three)
+  } else {
+    expect_kept(path, saved, "pool.csv --min-drain 5m -o {path}")
+  }
 }
 
 test "a saved pool is never replaced, whatever is planned and however it's read" (
@@ -180,12 +168,7 @@ test "a saved pool is never replaced, whatever is planned and however it's read"
     ("-", header + rows[1..].join("") + "spare,100,0,1m\n"),
   )
 
-  with_tool(() => {
-    write_file(path, saved)
-    outcome = run_command("{source} {option}", input: input)
-    expect read_file(path) == saved
-    expect (outcome.exit_code, outcome.stdout) == (2, "")
-  })
+  expect_kept(path, saved, "{source} {option}", input)
 }
 
 test "a file that can't be checked for a pool is kept, and the command exits with 3"
@@ -212,7 +195,7 @@ test "the picture doesn't replace a pool that's copied there during the run" wit
     )
 
     expect read_file("next") == four
-    expect outcome == complaint(2, "the picture would overwrite the pool")
+    expect outcome == complaint(2, overwrites)
   })
 }
 
@@ -244,7 +227,7 @@ test "a pool is kept whenever it's copied there, until the picture has begun to 
     if operation == 25 { expect was_in_time is none }  // So no operation was left out.
     if was_in_time == true {
       expect read_file(path) == four
-      expect outcome == complaint(2, "the picture would overwrite the pool")
+      expect outcome == complaint(2, overwrites)
       expect file_names().filter(name => name != path) == ["pool.csv"]
     }
   })
