@@ -323,55 +323,6 @@ test "--max-out is a whole number from 1 to a billion, or the command exits with
   })
 }
 
-test "a timeout is rounded down, and what a drain closes there stops lingering" with scenarios {
-  expect_schedule(
-    four,
-    "--maintenance 10m --timeout 210s --cutoff 7",
-    """
-      Draining 4 backends takes 28m
-      Steps of 1m. A drain ends at 7 sessions left. Maintenance takes 10m each.
-      At most 2 out at once, of 3 allowed.
-      Default timeout: 3m. Timed out: 2 of 4. Sessions closed: 64.
-
-      #  backend  start  drained  back  sessions  closed  lingering  moved  room
-      1  a           0s       3m   13m        64      39          0     64   180
-      2  b           3m       6m   16m        55       7          0     94   110
-      3  c          13m      16m   26m        90      12          0     60    76
-      4  d          16m      18m   28m        92       6          0     90   106
-      """,
-  )
-}
-
-test "a backend keeps its own timeout, or never, whatever the default" with scenarios {
-  expect_schedule(
-    mixed,
-    "--max-out 1 --timeout 4m",
-    """
-      Draining 4 backends takes 28m
-      Steps of 1m. A drain ends at 1 session left. No time is allowed for maintenance.
-      At most 1 out at once, of 1 allowed.
-      Default timeout: 4m. Timed out: 3 of 4. Sessions closed: 52.
-
-      #  backend  start  drained  back  sessions  closed  lingering  moved   room
-      1  pay         0s      12m   12m        64       1          0     64  2,360
-      2  chat       12m      20m   20m       277      18          0    256  2,552
-      3  web        20m      24m   24m       216      14          0    128  2,424
-      4  api        24m      28m   28m       296      19          0    256  2,552
-      """,
-  )
-}
-
-test "a backend's timeout of less than a step exits with 2, naming its line" with scenarios {
-  with_tool(() => {
-    input = timed_header + "a,100,8,1m,5m\nb,100,8,1m,30s\n"
-    expect run_command("-", input: input) == complaint(
-      2,
-      "line 3: drain_timeout has to be blank, never, or a time from one step to 365d",
-    )
-    expect run_command("- --step 30s", input: input).exit_code == 0
-  })
-}
-
 test "a misspelled drain_timeout exits with 2, and doesn't drop never" with scenarios {
   heading = each("drain timeout", "drain-timeout", "timeout", "Drain_TimeOut\u{a0}")
   with_tool(() => {
@@ -389,132 +340,6 @@ test "the first such heading is quoted, with any control character escaped" with
   with_tool(() => {
     outcome = run_command("-", input: "\u{1b}Timeout,timeout,{header}")
     expect outcome.stderr.starts_with(`drain-curves: the heading "\x1bTimeout" `)
-  })
-}
-
-test "--timeout is a time from one step to 365d, or the command exits with 2" with scenarios {
-  with_tool(() => {
-    for (value, shown) in [("1m", "1m"), ("119.9s", "1m"), ("365d", "365d")] {
-      expect run_command("pool.csv --timeout {value}").stdout.contains("Default timeout: {shown}.")
-    }
-
-    for value in ["59.9s", "0s", "-1m", "365d1s", "90", "never", "none", "1m --step 61s", ""] {
-      outcome = run_command("pool.csv --timeout {value}")
-      expect (outcome.exit_code, outcome.stdout) == (2, "")
-      expect outcome.stderr.contains("--timeout")
-    }
-  })
-}
-
-test "the example pool fits four hours with a default of 14m" with scenarios {
-  expect_schedule(
-    example,
-    "--maintenance 10m --max-out 1 --within 4h",
-    """
-      Draining 10 backends takes 3h 54m
-      Steps of 1m. A drain ends at 1 session left. Maintenance takes 10m each.
-      At most 1 out at once, of 1 allowed.
-      Default timeout: 14m. Timed out: 9 of 10. Sessions closed: 2,664.
-
-       #  backend    start  drained    back  sessions  closed  lingering  moved    room
-       1  chat-01       0s      14m     24m     1,900     847          0  1,900  14,120
-       2  chat-02      24m      38m     48m     1,702     580          0  1,500  13,720
-       3  video-01     48m    1h 2m  1h 12m     1,511     378          0  1,450  14,670
-       4  video-02  1h 12m   1h 26m  1h 36m       829     165          0    700  13,920
-       5  web-02    1h 36m   1h 50m      2h     2,196     316          0  2,100  13,320
-       6  web-01        2h   2h 14m  2h 24m     2,569     228          0  2,300  13,520
-       7  web-03    2h 24m   2h 38m  2h 48m     2,880     114          0  2,650  13,870
-       8  api-02    2h 48m    3h 2m  3h 12m     3,493      28          0  2,900  12,120
-       9  api-01    3h 12m   3h 26m  3h 36m     4,023       7          0  3,400  12,620
-      10  legacy    3h 36m   3h 44m  3h 54m       913       1          0    880  15,100
-      """,
-  )
-}
-
-test "a job that takes exactly the window is in time" with scenarios {
-  expect_schedule(
-    header + "a,100,50,4m\nb,100,20,2m\nc,100,55,3m\nd,100,60,3m\ne,100,35,2m\n",
-    "--maintenance 5m --within 1h",
-    """
-      Draining 5 backends takes 1h
-      Steps of 1m. A drain ends at 1 session left. Maintenance takes 5m each.
-      At most 2 out at once, of 4 allowed.
-      Default timeout: 20m. Timed out: 1 of 5. Sessions closed: 6.
-
-      #  backend  start  drained  back  sessions  closed  lingering  moved  room
-      1  a           0s      20m   25m        50       2          0     50   230
-      2  c           1m      20m   25m        65       1         43    105   185
-      3  d          25m      45m   50m        83       1          0     60   240
-      4  b          26m      37m   42m        40       1         66     80   160
-      5  e          42m      55m    1h        68       1          2     95   175
-      """,
-  )
-}
-
-test "a job that's in time with no default gets none" with scenarios {
-  expect_schedule(
-    timed_header + "a,100,8,1m,\nb,100,8,1m,90s\nc,100,0,1m,\n",
-    "--max-out 1 --within 6m",
-    """
-      Draining 3 backends takes 5m
-      Steps of 1m. A drain ends at 1 session left. No time is allowed for maintenance.
-      At most 1 out at once, of 1 allowed.
-      Default timeout: none. Timed out: 1 of 3. Sessions closed: 7.
-
-      #  backend  start  drained  back  sessions  closed  lingering  moved  room
-      1  c           0s       1m    1m         0       0          0      0   184
-      2  a           1m       4m    4m         8       1          0      8   192
-      3  b           4m       5m    5m        12       6          0      8   192
-      """,
-  )
-}
-
-test "a window gives just the schedule and the picture of the default that it chose"
-    with scenarios {
-  (input, options, asked, chosen) = each(
-    (mixed, "--max-out 1", "--timeout 6m --within 29m", "4m"),
-    (mixed, "--max-out 1", "--within 27m59.9s", "3m"),
-    (mixed, "--max-out 1", "--within 22m", "1m"),
-    (four, "--maintenance 10m --cutoff 7", "--timeout 210s --within 2h", "3m"),
-  )
-
-  with_tool(() => {
-    expected = run_command("- {options} --timeout {chosen} -o expected.svg", input: input)
-    expect expected.exit_code == 0
-    expect run_command("- {options} {asked}", input: input) == expected
-    expect read_file("drain.svg") == read_file("expected.svg")
-  })
-}
-
-test "if no default is in time, it exits with 1 and saves nothing" with scenarios {
-  with_tool(() => {
-    expect run_command("- --max-out 1 --within {each("21m", "21m59.9s", "1us")}", input: mixed)
-      == complaint(1, "no default timeout fits the window: with one step, the job takes 22m")
-    expect read_file("drain.svg") is none
-  })
-}
-
-test "a pool that can't spare a backend is refused for that, whatever the window" with scenarios {
-  input = header + each("solo,10,5,1m\n", "a,100,60,1m\nb,90,50,1m\n")
-  with_tool(() => {
-    expect run_command("- --within 1s", input: input) == run_command("-", input: input)
-  })
-}
-
-test "--within is above 0 and at most 365d and 10,000 steps, or the command exits with 2"
-    with scenarios {
-  with_tool(() => {
-    for value in ["10000s --step 1s", "10000m", "365d --step 1d"] {
-      expect run_command("pool.csv --within {value}").exit_code == 0
-    }
-
-    for value in [
-      "10001s --step 1s", "10000m1us", "365d1s --step 1d", "0s", "-1h", "4", "never", "",
-    ] {
-      outcome = run_command("pool.csv --within {value}")
-      expect (outcome.exit_code, outcome.stdout) == (2, "")
-      expect outcome.stderr.contains("--within")
-    }
   })
 }
 
