@@ -1,6 +1,6 @@
 // Runs the real main on a simulated machine. The tests in command/ share these helpers, and have a
 // file for each topic.
-import server/scenarios { CommandResult, run_command }
+import server/scenarios { CommandResult, main_host, read_file, run_command, write_file }
 import ./samples { header, three }
 
 pub fn with_tool(scene: fn()) {
@@ -50,6 +50,23 @@ pub const schedule_of_three = """
 pub fn expect_schedule(input: Str, options: Str, lines: Str) {
   with_tool(() => {
     expect run_command("- {options}", input: input) == CommandResult { stdout: "{lines}\n{key}" }
+  })
+}
+
+pub fn file_names() -> List<Text> {
+  var names = List<Text>()
+  main_host().edit_disk(disk => { names = disk.files.keys() })
+  names.sorted()
+}
+
+// With these files on the disk, the command ends as expected, and neither changes nor adds any.
+pub fn expect_refusal(files: [(Text, Text)], arguments: Str, expected: CommandResult) {
+  with_tool(() => {
+    for (path, contents) in files { write_file(path, contents) }
+    at_start = file_names()
+    expect run_command(arguments) == expected
+    expect file_names() == at_start
+    for (path, contents) in files { expect read_file(path) == contents }
   })
 }
 

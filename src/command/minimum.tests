@@ -1,6 +1,6 @@
 // The minimum drain time, and how it limits timeouts and the window.
 import server/scenarios { CommandResult, read_file, run_command }
-import ../main { complaint, expect_schedule, too_short, with_tool }
+import ../main { complaint, expect_refusal, expect_schedule, too_short, with_tool }
 import ../samples { example, header, timed_header }
 
 const quiet = header + "a,1000,1,1m\nb,1000,1,1m\nc,1000,1,1m\n"
@@ -179,6 +179,14 @@ test "a backend's timeout below the minimum exits with 2, naming the first such 
   })
 }
 
+test "if a backend's timeout is below the minimum too, the refusal names --timeout" with scenarios {
+  expect_refusal(
+    [("pool.csv", timed_header + "a,100,8,1m,3m\nb,100,8,1m,\n")],
+    "pool.csv --min-drain 5m --timeout 2m",
+    too_short("--timeout", "2m", "5m"),
+  )
+}
+
 test "a timeout may equal the minimum once both are rounded, or be never" with scenarios {
   expect_schedule(
     """
@@ -243,6 +251,25 @@ test "a window may choose a default that's equal to the minimum" with scenarios 
        8  api-02    1h 45m   1h 50m      2h     3,493     618          0  2,900  12,120
        9  api-01        2h    2h 5m  2h 15m     4,023     400          0  3,400  12,620
       10  legacy    2h 15m   2h 20m  2h 30m       913       9          0    880  15,100
+      """,
+  )
+}
+
+test "the longest default is chosen, though one below the minimum is late" with scenarios {
+  expect_schedule(
+    timed_header + "a,100,20,4m,never\nb,100,10,3m,\nc,100,40,3m,\nd,100,0,2m,never\n",
+    "--cutoff 10 --min-drain 4m --within 9m",
+    """
+      Draining 4 backends takes 9m
+      Steps of 1m. A drain ends at 10 sessions left. No time is allowed for maintenance. Minimum drain: 4m.
+      At most 3 out at once, of 3 allowed.
+      Default timeout: 7m. Timed out: 1 of 4. Sessions closed: 36.
+
+      #  backend  start  drained  back  sessions  closed  lingering  moved  room
+      1  a           0s       4m    4m        20      10          0     20   250
+      2  b           1m       5m    5m        18       8         17     30   160
+      3  c           2m       9m    9m        52      11         30     70   100
+      4  d           5m       9m    9m        28       7         26     40   170
       """,
   )
 }

@@ -1,11 +1,13 @@
 // Where the picture is saved, and which files it may replace.
 import sim
 import server/scenarios { CommandResult, main_host, read_file, run_command, write_file }
-import ../main { complaint, schedule_of_three, with_tool }
+import ../main { complaint, expect_refusal, file_names, schedule_of_three, with_tool }
 import ../samples { Samples, four, header, noted_header, three, timed_header }
 
 const misnamed = "--out has to end in .svg, or be a name with no dot"
 const overwrites = "the picture would overwrite the pool"
+
+const two = header + "a,100,8,1m\nb,100,8,1m\n"
 
 // ## Saving
 
@@ -42,10 +44,11 @@ test "a refused pool saves nothing" with scenarios {
 }
 
 test "a picture that can't be saved exits with 3" with scenarios {
-  with_tool(() => {
-    expect run_command("pool.csv -o nowhere/a.svg")
-      == complaint(3, "the picture wasn't saved: \"nowhere/a.svg\": no such file or folder")
-  })
+  expect_refusal(
+    [("pool.csv", each(three, two))],
+    "pool.csv -o nowhere/a.svg",
+    complaint(3, "the picture wasn't saved: \"nowhere/a.svg\": no such file or folder"),
+  )
 }
 
 // ## The file's name
@@ -144,6 +147,16 @@ test "a pool is kept under any name, even if it can no longer be planned" with s
   }
 }
 
+test "keeping a faulty pool leaves every file as it was, whether or not its name suits"
+    with scenarios {
+  (path, saved) = each(
+    ("next.svg", header + "web,100,8,1m\nWEB,100,8,1m\n"),
+    ("next.csv", timed_header + "a,100,8,1m,soon\nb,100,8,1m\n"),
+  )
+
+  expect_refusal([("pool.csv", two), (path, saved)], "pool.csv -o {path}", complaint(2, overwrites))
+}
+
 test "a saved pool is never replaced, whatever is planned and however it's read" (
   samples: Samples<2, 6, 8>,
   is_from_spreadsheet: Bool,
@@ -197,12 +210,6 @@ test "the picture doesn't replace a pool that's copied there during the run" wit
     expect read_file("next") == four
     expect outcome == complaint(2, overwrites)
   })
-}
-
-fn file_names() -> List<Text> {
-  var names = List<Text>()
-  main_host().edit_disk(disk => { names = disk.files.keys() })
-  names.sorted()
 }
 
 test "a pool is kept whenever it's copied there, until the picture has begun to be written"

@@ -1,7 +1,26 @@
-// Slips in the pool's file that could lose a backend or its `never`, or count one twice.
+// The pool's file, and the slips in it that could lose a backend or its `never`.
 import server/scenarios { CommandResult, read_file, run_command }
-import ../main { complaint, with_tool }
+import ../main { complaint, expect_schedule, with_tool }
 import ../samples { header, noted_header, timed_header }
+
+test "a spreadsheet's export is planned, with its other columns ignored" with scenarios {
+  expect_schedule(
+    "\u{feff}Half_Life, Name,notes, SESSIONS,notes,Capacity\r\n"
+      + "2m, web-1 ,old,40,,100\r\n\r\n1m,web-2,,30,\"a, b\",100\r\n1.5m,web-3,,20,,100\r\n",
+    "--maintenance 5m",
+    """
+      Draining 3 backends takes 28m
+      Steps of 1m. A drain ends at 1 session left. Maintenance takes 5m each.
+      At most 2 out at once, of 2 allowed.
+      Default timeout: none. Timed out: 0 of 3. Sessions closed: 3.
+
+      #  backend  start  drained  back  sessions  closed  lingering  moved  room
+      1  web-1       0s      11m   16m        40       1          0     40   150
+      2  web-3       4m      13m   18m        42       1         10     60    70
+      3  web-2      16m      23m   28m        90       1          0     50    60
+      """,
+  )
+}
 
 test "a host that's listed again in capitals is refused as a repeat" with scenarios {
   with_tool(() => {

@@ -71,6 +71,25 @@ test "a count that's a hair over a whole number is printed rounded up" with scen
   })
 }
 
+test "a backend that's over its capacity takes no moved load" with scenarios {
+  expect_schedule(
+    header + "a,100,40,2m\nover,100,120,1m\nc,100,20,1m\nd,200,10,30s\n",
+    "--maintenance 2m",
+    """
+      Draining 4 backends takes 19m
+      Steps of 1m. A drain ends at 1 session left. Maintenance takes 2m each.
+      At most 3 out at once, of 3 allowed.
+      Default timeout: none. Timed out: 0 of 4. Sessions closed: 4.
+
+      #  backend  start  drained  back  sessions  closed  lingering  moved  room
+      1  a           0s      11m   13m        40       1          0     40   250
+      2  c           1m       6m    8m        32       1         29     60   170
+      3  over        5m      12m   14m       120       1         10    180   190
+      4  d          13m      17m   19m       123       1          0    130   140
+      """,
+  )
+}
+
 // ## The limit on how many are out
 
 test "with --max-out 1, backends go one at a time" with scenarios {

@@ -1,6 +1,6 @@
 // The default timeout that --within chooses, and its refusals.
 import server/scenarios { read_file, run_command }
-import ../main { complaint, expect_schedule, with_tool }
+import ../main { complaint, expect_refusal, expect_schedule, with_tool }
 import ../samples { example, four, header, mixed, timed_header }
 
 test "the example pool fits four hours with a default of 14m" with scenarios {
@@ -96,6 +96,17 @@ test "a pool that can't spare a backend is refused for that, whatever the window
   with_tool(() => {
     expect run_command("- --within 1s", input: input) == run_command("-", input: input)
   })
+}
+
+test "with a window, a refusal for capacity leaves every file as it was" with scenarios {
+  expect_refusal(
+    [("pool.csv", header + "a,100,60,1m\nb,90,50,1m\n")],
+    "pool.csv --within 1m",
+    complaint(
+      1,
+      "a can't be drained: the pool has 110 sessions, and the other backends can hold only 90",
+    ),
+  )
 }
 
 test "--within is above 0 and at most 365d and 10,000 steps, or the command exits with 2"
