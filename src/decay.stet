@@ -1,10 +1,7 @@
 // How a draining backend's session count falls, step by step.
-import ./pool { Count, HalfLife, PositiveCount, year }
 import ./powers
 import ./scaling { scaled }
-
-pub type StepLength = Duration
-  where 1s <= it <= year and it.round_down(1s) == it, "has to be whole seconds, from 1s to 365d"
+import ./units { Count, HalfLife, PositiveCount, StepLength }
 
 const max_halvings = 30  // 2^30 is more than any count.
 

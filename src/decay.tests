@@ -1,4 +1,5 @@
 import big { Nat }
+import ./units { year }
 
 test "a count halves with each half-life, and is rounded up" {
   curve = Curve { sessions: 100, half_life: 2m, step: 1m }

@@ -1,9 +1,8 @@
 // One backend's time out of service. Times are counted in steps from the start of the job.
-import ./decay { Curve, StepLength }
-import ./pool { Backend, Count, PositiveCount, year }
+import ./decay { Curve }
+import ./pool { Backend }
 import ./timeout { Timeout }
-
-pub type Downtime = Duration where 0s <= it <= year, "has to be from 0s to 365d"
+import ./units { Count, Downtime, PositiveCount, StepLength }
 
 // A drain ends when at most `cutoff` sessions are left and it has lasted `min_drain`, or at its
 // timeout if that comes first, and the backend's maintenance follows.

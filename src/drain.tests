@@ -1,3 +1,5 @@
+import ./units { year }
+
 const web = Backend { name: "web", capacity: 100, sessions: 8, half_life: 1m }
 
 fn lingering_from_start(drain: Drain, steps: Size) -> List<Int> {

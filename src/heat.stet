@@ -1,6 +1,6 @@
 // The color for a backend's load, relative to its capacity.
 import shading { Rgb, srgb }
-import ./pool { Count, PositiveCount }
+import ./units { Count, PositiveCount }
 
 // The load in percent, rounded up. Any load above the capacity has the one hottest level.
 pub const overloaded = 101

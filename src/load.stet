@@ -3,7 +3,8 @@
 // The pool's demand is steady. A backend's own sessions stand for its traffic, all of which moves
 // to the survivors for as long as it's out. Sessions that linger on it are counted on top of that.
 import ./drain { Drain }
-import ./pool { Backend, Count }
+import ./pool { Backend }
+import ./units { Count }
 
 // What decides whether a drain may start.
 pub data Gate {

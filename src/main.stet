@@ -3,13 +3,13 @@
 import cli
 import io
 import system
-import ./decay { StepLength }
-import ./drain { Downtime, Drain, Timing }
+import ./drain { Drain, Timing }
 import ./picture
-import ./pool { Backend, PositiveCount }
+import ./pool { Backend }
 import ./report
 import ./schedule
 import ./timeout
+import ./units { Downtime, PositiveCount, StepLength }
 import ./window
 
 // Plans a rolling drain of load-balancer backends, prints the schedule, and saves heat strips.

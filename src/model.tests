@@ -1,10 +1,10 @@
 // A slow, plain simulation of the job, step by step, which shares no logic with the planner.
-import ./decay
 import ./drain { Timing }
 import ./pool { Backend }
 import ./samples { Samples, Small, backends_from }
 import ./schedule
 import ./timeout { Timeout }
+import ./units { StepLength, year }
 
 pub data Server {
   backend: Backend,
@@ -144,22 +144,22 @@ test "the plan matches a minute-by-minute simulation" (
 // Half-lives run from a fraction of a step to several steps, and aren't whole seconds.
 test "the plan matches the simulation at any step, with times that aren't whole steps" (
   samples: Samples<2, 9, 8>,
-  step: decay.StepLength,
+  step: StepLength,
   maintenance: Small,
   cutoff: Small,
   max_out: Small?,
   default_timeout: Small?,
   min_drain: Small?,
 ) {
-  backends = backends_from(samples, half_life: number => min(step * number / 3, pool.year))
-  downtime = min(step * (maintenance - 1) / 3, pool.year)
+  backends = backends_from(samples, half_life: number => min(step * number / 3, year))
+  downtime = min(step * (maintenance - 1) / 3, year)
   expect_same_plan(backends, Timing {
     step,
     maintenance: downtime,
     cutoff,
     max_out,
     default_timeout,
-    min_drain: min(step * (min_drain else 0) * 4 / 3, pool.year),
+    min_drain: min(step * (min_drain else 0) * 4 / 3, year),
   })
 }
 

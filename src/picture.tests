@@ -1,10 +1,10 @@
 import time
-import ./decay
 import ./reader
+import ./units { HalfLife, StepLength }
 
 const timing = Timing { step: 1m, maintenance: 1m, cutoff: 1 }
 
-fn draw(names: [Str], half_life: pool.HalfLife) -> Text {
+fn draw(names: [Str], half_life: HalfLife) -> Text {
   backends = names.map(name => Backend { name, capacity: 16, sessions: 8, half_life })
   svg(backends, schedule.plan(backends, timing), timing)
 }
@@ -16,7 +16,7 @@ test "each step is drawn in its place, in its load's color" {
   expect (heat_fill(0), heat_fill(100)) == ("#141a38", "#fce45c")
 }
 
-test "strips fill the plot without gaps, however long the job is" (half_life: pool.HalfLife) {
+test "strips fill the plot without gaps, however long the job is" (half_life: HalfLife) {
   drawing = reader.read(draw(["a", "b"], half_life))
   expect drawing.strip_pixels().map(row => row.size) == [900, 900]
 }
@@ -60,10 +60,7 @@ test "each of the legend's colors is the strips' color for its load, and brighte
   expect not colors.has(timed_out_color)
 }
 
-test "each time label stands at its time along the strips" (
-  half_life: pool.HalfLife,
-  step: decay.StepLength,
-) {
+test "each time label stands at its time along the strips" (half_life: HalfLife, step: StepLength) {
   backends = ["a", "b"].map(name => Backend { name, capacity: 16, sessions: 8, half_life })
   stepped = Timing { ..timing, step }
   drains = schedule.plan(backends, stepped)

@@ -2,16 +2,8 @@
 import csv
 import time
 import unicode
-import ./decay { StepLength }
 import ./timeout { Timeout, TimeoutRule }
-
-// Limits on counts and times, which keep a decay curve's numbers within what a float holds exactly.
-const max_count = 1_000_000_000
-pub const year = 365 * 24h
-
-pub type Count = Int where 0 <= it <= max_count, "has to be from 0 to 1,000,000,000"
-pub type PositiveCount = Int where 1 <= it <= max_count, "has to be from 1 to 1,000,000,000"
-pub type HalfLife = Duration where 0s < it <= year
+import ./units { Count, HalfLife, PositiveCount, StepLength }
 
 pub data Backend {
   name: Text,

@@ -1,5 +1,5 @@
 import big { Nat }
-import ./pool { PositiveCount }
+import ./units { PositiveCount }
 
 type Exponent = Int where 1 <= it <= 200
 

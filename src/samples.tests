@@ -1,6 +1,7 @@
 // The pools that tests share: files that are written out, and backends made from drawn numbers.
-import ./pool { Backend, HalfLife }
+import ./pool { Backend }
 import ./timeout { TimeoutRule }
+import ./units { HalfLife }
 
 pub const header = "name,capacity,sessions,half_life\n"
 pub const timed_header = "name,capacity,sessions,half_life,drain_timeout\n"

@@ -1,11 +1,8 @@
+import ./units { Count, HalfLife, PositiveCount }
+
 const each_minute = Timing { step: 1m, maintenance: 0s, cutoff: 1 }
 
-fn backend(
-  name: Str,
-  capacity: pool.PositiveCount,
-  sessions: pool.Count,
-  half_life: pool.HalfLife,
-) -> Backend {
+fn backend(name: Str, capacity: PositiveCount, sessions: Count, half_life: HalfLife) -> Backend {
   Backend { name, capacity, sessions, half_life }
 }
 

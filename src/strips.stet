@@ -2,8 +2,9 @@
 import ./drain { Drain, lingering_never_rises }
 import ./heat { Level }
 import ./load { Spread }
-import ./pool { Backend, Count }
+import ./pool { Backend }
 import ./schedule
+import ./units { Count }
 
 // What a drain's backend holds at a step, whether it's in service or not.
 pub spec fn sessions_on(backends: [Backend], drains: [Drain], drain: Drain, at: Size) -> Int {

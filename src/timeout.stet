@@ -1,7 +1,6 @@
 // How long a drain may last before the load balancer closes what's left.
 import time
-import ./decay { StepLength }
-import ./pool { PositiveCount, year }
+import ./units { PositiveCount, StepLength, year }
 
 // A length in steps.
 pub type Timeout = PositiveCount

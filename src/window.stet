@@ -1,10 +1,10 @@
 // The default timeout that makes the job fit a maintenance window. Times are counted in steps.
 import parallel
-import ./decay { StepLength }
 import ./drain { Timing }
-import ./pool { Backend, Count, year }
+import ./pool { Backend }
 import ./schedule { job_steps }
 import ./timeout { Timeout }
+import ./units { Count, StepLength, year }
 
 const max_steps = 10_000
 

@@ -1,0 +1,13 @@
+// The counts and the lengths of time that every part of the program uses.
+
+// Limits on counts and times, which keep a decay curve's numbers within what a float holds exactly.
+const max_count = 1_000_000_000
+pub const year = 365 * 24h
+
+pub type Count = Int where 0 <= it <= max_count, "has to be from 0 to 1,000,000,000"
+pub type PositiveCount = Int where 1 <= it <= max_count, "has to be from 1 to 1,000,000,000"
+pub type HalfLife = Duration where 0s < it <= year
+pub type Downtime = Duration where 0s <= it <= year, "has to be from 0s to 365d"
+
+pub type StepLength = Duration
+  where 1s <= it <= year and it.round_down(1s) == it, "has to be whole seconds, from 1s to 365d"
