@@ -5,19 +5,24 @@
 part of schedule
 
 // If this is true, the job is late with a default of `shortest`, and with any that's longer.
-pub fn is_late_from(backends: [Backend], timing: Timing, shortest: Timeout, window: Size) -> Bool {
+pub fn is_late_from(
+  backends: [Backend],
+  settings: Settings,
+  shortest: Timeout,
+  window: Size,
+) -> Bool {
   claim fails == any backend in backends { not can_spare(backends, backend) }
   claim if succeeds and result {
     every steps: Timeout {
       if steps >= shortest {
-        if job_steps(backends, timing.with_default(steps)) returns length { length > window }
+        if job_steps(backends, settings.with_default(steps)) returns length { length > window }
       }
     }
   }
 
-  shortened = timing.with_default(shortest)
+  shortened = settings.with_default(shortest)
   best = best_case(backends, shortened)
-  prove every longer: Timing {
+  prove every longer: Settings {
     every real: List<Drain> {
       if is_shorter(shortened, longer)
           and is_plan(backends, real, longer)
@@ -38,10 +43,10 @@ pub fn is_late_from(backends: [Backend], timing: Timing, shortest: Timeout, wind
 
 // Until the default cuts a drain short, a longer default changes nothing, so this is the plan
 // itself. From then on, each drain begins with only the sessions that the file gives.
-fn best_case(backends: [Backend], timing: Timing) -> List<Drain> {
+fn best_case(backends: [Backend], settings: Settings) -> List<Drain> {
   claim fails == any backend in backends { not can_spare(backends, backend) }
   claim if succeeds { result.map(drain => drain.backend) == drain_order(backends) }
-  claim if succeeds { is_best_case(backends, result, timing) }
+  claim if succeeds { is_best_case(backends, result, settings) }
 
   require_spare_backend(backends)
 
@@ -50,15 +55,15 @@ fn best_case(backends: [Backend], timing: Timing) -> List<Drain> {
   for next in order {
     invariant if backends.size > 0 { always_has_capacity(backends, drains) }
 
-    start = earliest_start(backends, drains, next, timing)
+    start = earliest_start(backends, drains, next, settings)
     proof load.capacity_gives_room(backends, order, drains, max(start - 1, 0))
-    sessions = if is_any_cut_short(drains, start, timing) {
+    sessions = if is_any_cut_short(drains, start, settings) {
       next.sessions
     } else {
       Spread(backends, drains, max(start - 1, 0)).sessions_on(next)
     }
 
-    planned = Drain(next, sessions, start, timing)
+    planned = Drain(next, sessions, start, settings)
     proof start_keeps_capacity(backends, drains, planned)
     drains.push(planned)
   }
@@ -66,11 +71,13 @@ fn best_case(backends: [Backend], timing: Timing) -> List<Drain> {
   drains
 }
 
-fn is_any_cut_short(drains: [Drain], at: Size, timing: Timing) -> Bool {
-  claim result == is_in_doubt(drains, at, timing)
+fn is_any_cut_short(drains: [Drain], at: Size, settings: Settings) -> Bool {
+  claim result == is_in_doubt(drains, at, settings)
 
   for drain in drains {
-    if drain.drained <= at and drain.backend.timeout is :default and not drain.is_complete(timing) {
+    if drain.drained <= at
+        and drain.backend.timeout is :default
+        and not drain.is_complete(settings) {
       return true
     }
   }
@@ -79,29 +86,35 @@ fn is_any_cut_short(drains: [Drain], at: Size, timing: Timing) -> Bool {
 }
 
 // By this step the default has cut some drain short, so a longer one gives another plan.
-spec fn is_in_doubt(drains: [Drain], at: Size, timing: Timing) -> Bool {
-  any drain in drains { drain.drained <= at and is_cut_short(drain, timing) }
+spec fn is_in_doubt(drains: [Drain], at: Size, settings: Settings) -> Bool {
+  any drain in drains { drain.drained <= at and is_cut_short(drain, settings) }
 }
 
 // The default ended this drain above the cutoff, or before the minimum.
-spec fn is_cut_short(drain: Drain, timing: Timing) -> Bool {
-  drain.backend.timeout is :default and not timing.is_done(drain.curve, drain.drained - drain.start)
+spec fn is_cut_short(drain: Drain, settings: Settings) -> Bool {
+  drain.backend.timeout is :default
+    and not settings.is_done(drain.curve, drain.drained - drain.start)
 }
 
-spec fn begins_at_best(backends: [Backend], drains: [Drain], turn: Int, timing: Timing) -> Bool {
+spec fn begins_at_best(
+  backends: [Backend],
+  drains: [Drain],
+  turn: Int,
+  settings: Settings,
+) -> Bool {
   require 0 <= turn < drains.size
 
-  if is_in_doubt(drains[..turn], drains[turn].start, timing) {
+  if is_in_doubt(drains[..turn], drains[turn].start, settings) {
     drains[turn].curve.sessions == drains[turn].backend.sessions
   } else {
     begins_with_its_load(backends, drains, turn)
   }
 }
 
-spec fn is_best_case(backends: [Backend], drains: [Drain], timing: Timing) -> Bool {
+spec fn is_best_case(backends: [Backend], drains: [Drain], settings: Settings) -> Bool {
   every turn in 0..drains.size {
-    starts_on_time(backends, drains, turn, timing)
-      and drains[turn].follows(timing)
-      and begins_at_best(backends, drains, turn, timing)
+    starts_on_time(backends, drains, turn, settings)
+      and drains[turn].follows(settings)
+      and begins_at_best(backends, drains, turn, settings)
   }
 }

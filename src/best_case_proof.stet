@@ -1,24 +1,24 @@
 // Why no plan with a longer default beats the best case. The two are compared drain by drain.
 part of schedule
 
-spec fn is_plan(backends: [Backend], drains: [Drain], timing: Timing) -> Bool {
+spec fn is_plan(backends: [Backend], drains: [Drain], settings: Settings) -> Bool {
   every turn in 0..drains.size {
-    starts_on_time(backends, drains, turn, timing)
-      and drains[turn].follows(timing)
+    starts_on_time(backends, drains, turn, settings)
+      and drains[turn].follows(settings)
       and begins_with_its_load(backends, drains, turn)
   }
 }
 
-// The timings differ only in that `longer` has the longer default.
-spec fn is_shorter(timing: Timing, longer: Timing) -> Bool {
-  timing.default_timeout is some(short)
+// The settings differ only in that `longer` has the longer default.
+spec fn is_shorter(settings: Settings, longer: Settings) -> Bool {
+  settings.default_timeout is some(short)
     and longer.default_timeout is some(long)
     and short <= long
-    and timing.step == longer.step
-    and timing.maintenance == longer.maintenance
-    and timing.cutoff == longer.cutoff
-    and timing.min_drain == longer.min_drain
-    and timing.max_out == longer.max_out
+    and settings.step == longer.step
+    and settings.maintenance == longer.maintenance
+    and settings.cutoff == longer.cutoff
+    and settings.min_drain == longer.min_drain
+    and settings.max_out == longer.max_out
 }
 
 // The same backend, at no later times and with no more sessions.
@@ -33,45 +33,45 @@ spec fn is_ahead(best: Drain, real: Drain) -> Bool {
 }
 
 // The two are the same drain, unless the default cuts the best case's short.
-spec fn is_level(best: Drain, real: Drain, timing: Timing) -> Bool {
+spec fn is_level(best: Drain, real: Drain, settings: Settings) -> Bool {
   best.start == real.start
     and best.curve == real.curve
-    and (is_cut_short(best, timing) or (best.drained == real.drained and best.back == real.back))
+    and (is_cut_short(best, settings) or (best.drained == real.drained and best.back == real.back))
 }
 
 // Each of the best case's drains is ahead of the plan's, and level with it if it isn't in doubt.
-spec fn keeps_pace(best: [Drain], real: [Drain], turn: Int, timing: Timing) -> Bool {
+spec fn keeps_pace(best: [Drain], real: [Drain], turn: Int, settings: Settings) -> Bool {
   require 0 <= turn < best.size, turn < real.size
 
   is_ahead(best[turn], real[turn])
-    and (is_in_doubt(best[..turn], best[turn].start, timing)
-      or is_level(best[turn], real[turn], timing))
+    and (is_in_doubt(best[..turn], best[turn].start, settings)
+      or is_level(best[turn], real[turn], settings))
 }
 
 proof fn never_beaten(
   backends: [Backend],
   best: [Drain],
   real: [Drain],
-  timing: Timing,
-  longer: Timing,
+  settings: Settings,
+  longer: Settings,
   count: Int,
 ) {
-  require is_shorter(timing, longer),
-    is_best_case(backends, best, timing),
+  require is_shorter(settings, longer),
+    is_best_case(backends, best, settings),
     is_plan(backends, real, longer)
   require best.map(drain => drain.backend) == real.map(drain => drain.backend)
   require 0 <= count <= best.size
 
   decreases count
 
-  claim every turn in 0..count { keeps_pace(best, real, turn, timing) }
+  claim every turn in 0..count { keeps_pace(best, real, turn, settings) }
   claim every turn in 0..count {
     best[turn].start < next_turn(best[..count]) and real[turn].start < next_turn(real[..count])
   }
 
   if count > 0 {
     turn = count - 1
-    never_beaten(backends, best, real, timing, longer, turn)
+    never_beaten(backends, best, real, settings, longer, turn)
     starts_no_later(
       backends,
       best[..turn],
@@ -79,10 +79,10 @@ proof fn never_beaten(
       best[turn].backend,
       best[turn].start,
       real[turn].start,
-      timing,
+      settings,
       longer,
     )
-    if not is_in_doubt(best[..turn], best[turn].start, timing) {
+    if not is_in_doubt(best[..turn], best[turn].start, settings) {
       starts_level(
         backends,
         best[..turn],
@@ -90,12 +90,12 @@ proof fn never_beaten(
         best[turn].backend,
         best[turn].start,
         real[turn].start,
-        timing,
+        settings,
         longer,
       )
     }
 
-    ends_no_later(best[turn], real[turn], timing, longer)
+    ends_no_later(best[turn], real[turn], settings, longer)
   }
 }
 
@@ -106,15 +106,15 @@ proof fn starts_no_later(
   next: Backend,
   best_start: Size,
   real_start: Size,
-  timing: Timing,
-  longer: Timing,
+  settings: Settings,
+  longer: Settings,
 ) {
-  require timing.max_out == longer.max_out, best.size == real.size
+  require settings.max_out == longer.max_out, best.size == real.size
   require every turn in 0..best.size {
     is_ahead(best[turn], real[turn]) and real[turn].start < next_turn(real)
   }
 
-  require is_first_chance(backends, best, next, best_start, timing)
+  require is_first_chance(backends, best, next, best_start, settings)
   require is_first_chance(backends, real, next, real_start, longer)
 
   claim best_start <= real_start
@@ -122,7 +122,7 @@ proof fn starts_no_later(
   less_is_out(best, real, real_start)
 
   // The best case could start when the plan does, and it takes its first chance.
-  prove next_turn(best) <= real_start and may_start(backends, best, next, real_start, timing)
+  prove next_turn(best) <= real_start and may_start(backends, best, next, real_start, settings)
 }
 
 proof fn less_is_out(best: [Drain], real: [Drain], at: Size) {
@@ -150,33 +150,39 @@ proof fn starts_level(
   next: Backend,
   best_start: Size,
   real_start: Size,
-  timing: Timing,
-  longer: Timing,
+  settings: Settings,
+  longer: Settings,
 ) {
-  require timing.max_out == longer.max_out, best.size == real.size, best_start <= real_start
+  require settings.max_out == longer.max_out, best.size == real.size, best_start <= real_start
   require every turn in 0..best.size {
-    is_ahead(best[turn], real[turn]) and is_level(best[turn], real[turn], timing)
+    is_ahead(best[turn], real[turn]) and is_level(best[turn], real[turn], settings)
   }
 
-  require not is_in_doubt(best, best_start, timing)
-  require is_first_chance(backends, best, next, best_start, timing)
+  require not is_in_doubt(best, best_start, settings)
+  require is_first_chance(backends, best, next, best_start, settings)
   require is_first_chance(backends, real, next, real_start, longer)
 
   claim best_start == real_start
   claim load.held(backends, best, next, max(best_start - 1, 0))
     == load.held(backends, real, next, max(real_start - 1, 0))
 
-  same_is_out(backends, best, real, best_start, timing)
-  same_is_out(backends, best, real, max(best_start - 1, 0), timing)
+  same_is_out(backends, best, real, best_start, settings)
+  same_is_out(backends, best, real, max(best_start - 1, 0), settings)
 
   // So far the two are alike, so the plan could start when the best case does.
   prove next_turn(real) <= best_start and may_start(backends, real, next, best_start, longer)
 }
 
-proof fn same_is_out(backends: [Backend], best: [Drain], real: [Drain], at: Size, timing: Timing) {
-  require best.size == real.size, not is_in_doubt(best, at, timing)
+proof fn same_is_out(
+  backends: [Backend],
+  best: [Drain],
+  real: [Drain],
+  at: Size,
+  settings: Settings,
+) {
+  require best.size == real.size, not is_in_doubt(best, at, settings)
   require every turn in 0..best.size {
-    is_ahead(best[turn], real[turn]) and is_level(best[turn], real[turn], timing)
+    is_ahead(best[turn], real[turn]) and is_level(best[turn], real[turn], settings)
   }
 
   decreases best.size
@@ -189,20 +195,20 @@ proof fn same_is_out(backends: [Backend], best: [Drain], real: [Drain], at: Size
 
   if best.size > 0 {
     last = best.size - 1
-    same_is_out(backends, best[..last], real[..last], at, timing)
+    same_is_out(backends, best[..last], real[..last], at, settings)
     prove best[last].is_away(at) == real[last].is_away(at)
   }
 }
 
-proof fn ends_no_later(best: Drain, real: Drain, timing: Timing, longer: Timing) {
-  require is_shorter(timing, longer), best.follows(timing), real.follows(longer)
+proof fn ends_no_later(best: Drain, real: Drain, settings: Settings, longer: Settings) {
+  require is_shorter(settings, longer), best.follows(settings), real.follows(longer)
   require best.backend == real.backend,
     best.start <= real.start,
     best.curve.sessions <= real.curve.sessions
 
   claim is_ahead(best, real)
   claim if best.start == real.start and best.curve.sessions == real.curve.sessions {
-    is_level(best, real, timing)
+    is_level(best, real, settings)
   }
 
   best_length = best.drained - best.start

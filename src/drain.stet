@@ -2,45 +2,45 @@
 import ./decay { Curve }
 import ./pool { Backend }
 import ./timeout { Timeout }
-import ./units { Count, Downtime, PositiveCount, StepLength }
+import ./units { Count, Period, PositiveCount, StepLength }
 
-// A drain ends when at most `cutoff` sessions are left and it has lasted `min_drain`, or at its
-// timeout if that comes first, and the backend's maintenance follows.
-pub data Timing {
+// What the engineer chose for the whole job. A drain ends when at most `cutoff` sessions are left
+// and it has lasted `min_drain`, or at its timeout if that comes first, and maintenance follows.
+pub data Settings {
   step: StepLength,
-  maintenance: Downtime,
+  maintenance: Period,
   cutoff: PositiveCount,
   max_out: PositiveCount? = none,  // the most backends that may be out at once
   default_timeout: Timeout? = none,
-  min_drain: Downtime = 0s,
+  min_drain: Period = 0s,
 }
 
-pub fn Timing.with_default(self, steps: Timeout) -> Timing {
-  Timing { ..self, default_timeout: steps }
+pub fn Settings.with_default(self, steps: Timeout) -> Settings {
+  Settings { ..self, default_timeout: steps }
 }
 
 // The fewest whole steps that are at least this long.
-fn Timing.steps_for(self, length: Downtime) -> Size { length.micros().ceil_div(@step.micros()) }
+fn Settings.steps_for(self, length: Period) -> Size { length.micros().ceil_div(@step.micros()) }
 
 // The fewest steps that a drain lasts: the minimum, rounded up, and at least one.
-pub fn Timing.shortest_drain(self) -> Timeout {
+pub fn Settings.shortest_drain(self) -> Timeout {
   claim every steps: Timeout { (steps >= result) == @lasts_minimum(steps) }
 
   max(1, @steps_for(@min_drain))
 }
 
-pub spec fn Timing.lasts_minimum(self, steps: Int) -> Bool {
+pub spec fn Settings.lasts_minimum(self, steps: Int) -> Bool {
   steps * @step.micros() >= @min_drain.micros()
 }
 
-pub spec fn Timing.has_no_short_timeout(self, backends: [Backend]) -> Bool {
+pub spec fn Settings.has_no_short_timeout(self, backends: [Backend]) -> Bool {
   (if @default_timeout is some(steps) { @lasts_minimum(steps) } else { true })
     and every backend in backends {
       if backend.timeout is :after(own) { @lasts_minimum(own) }
     }
 }
 
-fn Timing.timeout_for(self, backend: Backend) -> Timeout? {
+fn Settings.timeout_for(self, backend: Backend) -> Timeout? {
   match backend.timeout {
     :default => @default_timeout
     :unlimited => none
@@ -53,42 +53,42 @@ pub data Drain { backend: Backend, curve: Curve, start: Size, drained: Size, bac
   where start < drained <= back
 
 // Drains a backend that holds `sessions` at `start`. Even an idle one takes a step.
-pub fn Drain.new(backend: Backend, sessions: Count, start: Size, timing: Timing) -> Drain {
+pub fn Drain.new(backend: Backend, sessions: Count, start: Size, settings: Settings) -> Drain {
   claim result.backend == backend and result.start == start
-  claim result.curve.sessions == sessions and result.follows(timing)
+  claim result.curve.sessions == sessions and result.follows(settings)
 
-  curve = Curve { sessions, half_life: backend.half_life, step: timing.step }
-  var length = max(timing.shortest_drain(), curve.steps_until(timing.cutoff))
+  curve = Curve { sessions, half_life: backend.half_life, step: settings.step }
+  var length = max(settings.shortest_drain(), curve.steps_until(settings.cutoff))
 
   // This can't cut the minimum short, since the command refuses any timeout that would.
-  if timing.timeout_for(backend) is some(steps) { length = min(length, steps) }
+  if settings.timeout_for(backend) is some(steps) { length = min(length, steps) }
 
   drained = start + length
-  back = drained + timing.steps_for(timing.maintenance)
+  back = drained + settings.steps_for(settings.maintenance)
   Drain { backend, curve, start, drained, back }
 }
 
 // The drain decays by its own backend's half-life. It ends at the first step after its start at
 // which it's done or has reached its timeout, and its maintenance is the fewest whole steps that
 // are long enough.
-pub spec fn Drain.follows(self, timing: Timing) -> Bool {
+pub spec fn Drain.follows(self, settings: Settings) -> Bool {
   length = @drained - @start
-  maintenance = (@back - @drained) * timing.step.micros()
+  maintenance = (@back - @drained) * settings.step.micros()
   @curve.half_life == @backend.half_life
-    and @curve.step == timing.step
-    and (timing.is_done(@curve, length) or timing.is_overdue(@backend, length))
-    and not timing.is_overdue(@backend, length - 1)
-    and (length == 1 or not timing.is_done(@curve, length - 1))
-    and maintenance - timing.step.micros() < timing.maintenance.micros() <= maintenance
+    and @curve.step == settings.step
+    and (settings.is_done(@curve, length) or settings.is_overdue(@backend, length))
+    and not settings.is_overdue(@backend, length - 1)
+    and (length == 1 or not settings.is_done(@curve, length - 1))
+    and maintenance - settings.step.micros() < settings.maintenance.micros() <= maintenance
 }
 
 // At this age, a drain is down to the cutoff and has lasted the minimum.
-pub spec fn Timing.is_done(self, curve: Curve, age: Int) -> Bool {
+pub spec fn Settings.is_done(self, curve: Curve, age: Int) -> Bool {
   curve.rounded_up(age) <= @cutoff and @lasts_minimum(age)
 }
 
 // At this age, the backend's drain has reached its timeout.
-pub spec fn Timing.is_overdue(self, backend: Backend, age: Int) -> Bool {
+pub spec fn Settings.is_overdue(self, backend: Backend, age: Int) -> Bool {
   (backend.timeout is :after(own) and age >= own)
     or (backend.timeout is :default and @default_timeout is some(steps) and age >= steps)
 }
@@ -124,17 +124,17 @@ pub fn Drain.closed(self) -> Count {
   @curve.count_after(@drained - @start)
 }
 
-pub fn Drain.has_timed_out(self, timing: Timing) -> Bool {
-  claim result == (@left_at_end() > timing.cutoff)
+pub fn Drain.has_timed_out(self, settings: Settings) -> Bool {
+  claim result == (@left_at_end() > settings.cutoff)
 
-  @closed() > timing.cutoff
+  @closed() > settings.cutoff
 }
 
 // Whether the drain would have ended here even with no timeout.
-pub fn Drain.is_complete(self, timing: Timing) -> Bool {
-  claim result == timing.is_done(@curve, @drained - @start)
+pub fn Drain.is_complete(self, settings: Settings) -> Bool {
+  claim result == settings.is_done(@curve, @drained - @start)
 
-  @closed() <= timing.cutoff and @drained - @start >= timing.steps_for(timing.min_drain)
+  @closed() <= settings.cutoff and @drained - @start >= settings.steps_for(settings.min_drain)
 }
 
 pub proof fn lingering_never_rises(drain: Drain, at: Size, later: Size) {
@@ -147,11 +147,12 @@ pub proof fn lingering_never_rises(drain: Drain, at: Size, later: Size) {
 
 // The harm: before its timeout, a backend's sessions stop counting, or it's worked on, while more
 // than the cutoff are left.
-pub proof fn no_session_is_forgotten(drain: Drain, timing: Timing, at: Size) {
-  require drain.follows(timing), drain.start <= at
+pub proof fn no_session_is_forgotten(drain: Drain, settings: Settings, at: Size) {
+  require drain.follows(settings), drain.start <= at
 
   spec projected = drain.curve.rounded_up(at - drain.start)
-  claim if projected > timing.cutoff and not timing.is_overdue(drain.backend, at - drain.start) {
+  claim if projected > settings.cutoff
+      and not settings.is_overdue(drain.backend, at - drain.start) {
     at < drain.drained and drain.sessions_left(at) == projected
   }
 
@@ -162,12 +163,12 @@ pub proof fn no_session_is_forgotten(drain: Drain, timing: Timing, at: Size) {
 
 // The harm: before its timeout, a backend is worked on, or its last few sessions stop counting,
 // while the load balancer may still be taking it out of rotation.
-pub proof fn no_drain_is_hurried(drain: Drain, timing: Timing, at: Size) {
-  require drain.follows(timing), drain.start <= at
+pub proof fn no_drain_is_hurried(drain: Drain, settings: Settings, at: Size) {
+  require drain.follows(settings), drain.start <= at
 
   spec age = at - drain.start
-  claim if age * timing.step.micros() < timing.min_drain.micros()
-      and not timing.is_overdue(drain.backend, age) {
+  claim if age * settings.step.micros() < settings.min_drain.micros()
+      and not settings.is_overdue(drain.backend, age) {
     at < drain.drained
       and drain.is_away(at)
       and drain.sessions_left(at) == drain.curve.rounded_up(age)

@@ -3,13 +3,13 @@
 import cli
 import io
 import system
-import ./drain { Drain, Timing }
+import ./drain { Drain, Settings }
 import ./picture
 import ./pool { Backend }
 import ./report
 import ./schedule
 import ./timeout
-import ./units { Downtime, PositiveCount, StepLength }
+import ./units { Period, PositiveCount, StepLength }
 import ./window
 
 // Plans a rolling drain of load-balancer backends, prints the schedule, and saves heat strips.
@@ -19,14 +19,14 @@ import ./window
 // or heading may hold a line break.
 data Options {
   pool: cli.FileOrDash,
-  out: cli.File?,  // save the picture as NAME.svg, or with no dot (drain.svg by default)
-  step: StepLength = 1m,  // the time from one step of the plan to the next
-  maintenance: Downtime = 0s,  // how long each backend stays out after it has drained
+  out: cli.File?,             // save the picture as NAME.svg, or with no dot (drain.svg by default)
+  step: StepLength = 1m,      // the time from one step of the plan to the next
+  maintenance: Period = 0s,   // how long each backend stays out after it has drained
   cutoff: PositiveCount = 1,  // end a drain when N sessions are left, and close them
-  max_out: PositiveCount?,  // the most backends that may be out at once (all but one by default)
-  min_drain: Downtime = 0s,  // the shortest that a drain lasts. No timeout may be shorter
-  timeout: Duration?,  // the default timeout, at which a drain's sessions are closed
-  within: Duration?,  // shorten the default timeout, down to --min-drain, to finish in TIME
+  max_out: PositiveCount?,    // the most backends that may be out at once (all but one by default)
+  min_drain: Period = 0s,     // the shortest that a drain lasts. No timeout may be shorter
+  timeout: Duration?,         // the default timeout, at which a drain's sessions are closed
+  within: Duration?,          // shorten the default timeout, down to --min-drain, to finish in TIME
 }
 
 Options is cli.Cli {
@@ -49,16 +49,16 @@ table Fault   | exit_code: u8 {
 
 data Failure { fault: Fault, message: Text }
 
-fn read_pool(source: cli.FileOrDash, timing: Timing) -> List<Backend> {
+fn read_pool(source: cli.FileOrDash, settings: Settings) -> List<Backend> {
   bytes = io.reader_or_stdin(source.path()).read_all() catch e {
     fail Failure { fault: :bad_input, message: "{e}" }
   }
 
   text = bytes.utf8() else fail Failure { fault: :bad_input, message: "the pool isn't UTF-8 text" }
-  pool.parse(text, timing.step, timing.shortest_drain()) catch e {
+  pool.parse(text, settings.step, settings.shortest_drain()) catch e {
     message = match e {
       pool.ShortTimeout(short) =>
-        report.short_timeout("line {short.line}: drain_timeout", short.steps, timing)
+        report.short_timeout("line {short.line}: drain_timeout", short.steps, settings)
       else => "{e}"
     }
 
@@ -114,8 +114,8 @@ fn save_picture(out: Path, svg: Str) {
   }
 }
 
-fn read_timing(options: Options) -> Timing {
-  var timing = Timing {
+fn read_settings(options: Options) -> Settings {
+  var settings = Settings {
     step: options.step,
     maintenance: options.maintenance,
     cutoff: options.cutoff,
@@ -126,14 +126,17 @@ fn read_timing(options: Options) -> Timing {
   if options.timeout is some(length) {
     steps = timeout.in_steps(length, options.step)
       else fail Failure { fault: :bad_input, message: "--timeout has to be from one step to 365d" }
-    if steps < timing.shortest_drain() {
-      fail Failure { fault: :bad_input, message: report.short_timeout("--timeout", steps, timing) }
+    if steps < settings.shortest_drain() {
+      fail Failure {
+        fault: :bad_input,
+        message: report.short_timeout("--timeout", steps, settings),
+      }
     }
 
-    timing.default_timeout = steps
+    settings.default_timeout = steps
   }
 
-  timing
+  settings
 }
 
 fn read_window(options: Options) -> Size? {
@@ -157,17 +160,17 @@ fn run(options: Options) {
   claim before report.schedule_text(_, shown, _) { all_last_the_minimum(shown, options) }
   claim before picture.svg(_, shown, _) { all_last_the_minimum(shown, options) }
 
-  var timing = read_timing(options)
+  var settings = read_settings(options)
   within = read_window(options)
-  backends = read_pool(options.pool, timing)
+  backends = read_pool(options.pool, settings)
   out: Path = if options.out is some(file) { file.path() } else { "drain.svg" }
   refuse_unsuitable(out)
 
   if within is some(steps) {
-    timing = window.fit(backends, timing, steps) catch e {
+    settings = window.fit(backends, settings, steps) catch e {
       message = match e {
         schedule.CannotSpare(problem) => report.refusal(problem)
-        window.TooLate(problem) => report.lateness(problem, timing)
+        window.TooLate(problem) => report.lateness(problem, settings)
       }
 
       fail Failure { fault: :no_plan, message }
@@ -175,16 +178,16 @@ fn run(options: Options) {
   }
 
   // A shorter timeout would cut the minimum, but none was accepted, and the window chose none.
-  prove timing.has_no_short_timeout(backends)
+  prove settings.has_no_short_timeout(backends)
 
-  drains = schedule.plan(backends, timing) catch e {
+  drains = schedule.plan(backends, settings) catch e {
     fail Failure { fault: :no_plan, message: report.refusal(e) }
   }
 
   // This comes first, so that a reader who stops early, as `head` does, still gets the picture.
-  save_picture(out, picture.svg(backends, drains, timing))
+  save_picture(out, picture.svg(backends, drains, settings))
 
-  io.with_stdout(add => add(report.schedule_text(backends, drains, timing))) catch e {
+  io.with_stdout(add => add(report.schedule_text(backends, drains, settings))) catch e {
     fail Failure { fault: :lost_output, message: "the schedule is incomplete: {e}" }
   }
 }

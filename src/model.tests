@@ -1,5 +1,5 @@
 // A slow, plain simulation of the job, step by step, which shares no logic with the planner.
-import ./drain { Timing }
+import ./drain { Settings }
 import ./pool { Backend }
 import ./samples { Samples, Small, backends_from }
 import ./schedule
@@ -38,21 +38,21 @@ fn queue(backends: [Backend]) -> List<Backend> {
 
 fn spare(server: Server) -> Int { max(0, server.backend.capacity - server.backend.sessions) }
 
-fn timeout_of(server: Server, timing: Timing) -> Int? {
+fn timeout_of(server: Server, settings: Settings) -> Int? {
   if server.backend.timeout is :after(steps) { return steps }
   if server.backend.timeout is :unlimited { return none }
-  timing.default_timeout.map(steps => Int(steps))
+  settings.default_timeout.map(steps => Int(steps))
 }
 
 // The shortest timeout, in steps, that isn't shorter than the minimum.
-pub fn shortest_timeout(timing: Timing) -> Timeout {
+pub fn shortest_timeout(settings: Settings) -> Timeout {
   var steps = 1
-  while timing.step * steps < timing.min_drain { steps += 1 }
+  while settings.step * steps < settings.min_drain { steps += 1 }
   steps
 }
 
 // Returns the servers in the order that they drain, or none if the job gets stuck.
-pub fn simulate_job(backends: [Backend], timing: Timing) -> List<Server>? {
+pub fn simulate_job(backends: [Backend], settings: Settings) -> List<Server>? {
   var servers = queue(backends).map(backend => Server { backend, held: backend.sessions })
   var turn = 0, now = 0
   demand = backends.sum(backend => Int(backend.sessions))
@@ -62,17 +62,18 @@ pub fn simulate_job(backends: [Backend], timing: Timing) -> List<Server>? {
       if server.is_out and server.start is some(start) {
         if server.drained is none {
           server.held =
-            projected(server.at_start, server.backend.half_life, timing.step * (now - start))
-          has_lasted = timing.step * (now - start) >= timing.min_drain
-          if (server.held <= timing.cutoff and has_lasted)
-              or timeout_of(server, timing) == now - start {
+            projected(server.at_start, server.backend.half_life, settings.step * (now - start))
+          has_lasted = settings.step * (now - start) >= settings.min_drain
+          if (server.held <= settings.cutoff and has_lasted)
+              or timeout_of(server, settings) == now - start {
             server.closed = server.held
             server.held = 0
             server.drained = now
           }
         }
 
-        if server.drained is some(drained) and timing.step * (now - drained) >= timing.maintenance {
+        if server.drained is some(drained)
+            and settings.step * (now - drained) >= settings.maintenance {
           server.is_out = false
           server.back = now
         }
@@ -84,7 +85,8 @@ pub fn simulate_job(backends: [Backend], timing: Timing) -> List<Server>? {
       survivors = servers.filter(server => not server.is_out and server.backend.name != next)
       lingering = servers.filter(server => server.is_out).sum(server => server.held)
       fits = lingering + demand <= survivors.sum(server => Int(server.backend.capacity))
-      is_at_limit = timing.max_out is some(most) and servers.count(server => server.is_out) >= most
+      is_at_limit =
+        settings.max_out is some(most) and servers.count(server => server.is_out) >= most
       if fits and not survivors.is_empty() and not is_at_limit {
         own = survivors.sum(server => Int(server.backend.sessions))
         room = survivors.sum(server => server.backend.capacity - server.backend.sessions)
@@ -131,7 +133,7 @@ test "the plan matches a minute-by-minute simulation" (
   min_drain: Small?,
 ) {
   backends = backends_from(samples, half_life: number => number * 1m)
-  expect_same_plan(backends, Timing {
+  expect_same_plan(backends, Settings {
     step: 1m,
     maintenance: (maintenance - 1) * 1m,
     cutoff,
@@ -153,7 +155,7 @@ test "the plan matches the simulation at any step, with times that aren't whole 
 ) {
   backends = backends_from(samples, half_life: number => min(step * number / 3, year))
   downtime = min(step * (maintenance - 1) / 3, year)
-  expect_same_plan(backends, Timing {
+  expect_same_plan(backends, Settings {
     step,
     maintenance: downtime,
     cutoff,
@@ -163,13 +165,13 @@ test "the plan matches the simulation at any step, with times that aren't whole 
   })
 }
 
-fn expect_same_plan(backends: [Backend], timing: Timing) {
-  expected = simulate_job(backends, timing) else {
-    expect schedule.plan(backends, timing) fails :too_little_capacity(_, _, _)
+fn expect_same_plan(backends: [Backend], settings: Settings) {
+  expected = simulate_job(backends, settings) else {
+    expect schedule.plan(backends, settings) fails :too_little_capacity(_, _, _)
     return
   }
 
-  drains = schedule.plan(backends, timing)
+  drains = schedule.plan(backends, settings)
   expect drains.map(d => "{d.backend.name} {d.curve.sessions} {[d.start, d.drained, d.back]}")
     == expected.map(server => "{server.backend.name} {server.at_start} {server.times()}")
   expect drains.map(drain => Int(drain.closed())) == expected.map(server => server.closed)

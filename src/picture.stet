@@ -1,7 +1,7 @@
 // The heat strips as an SVG picture. All lengths are in pixels.
 import markup
 import unicode
-import ./drain { Drain, Timing }
+import ./drain { Drain, Settings }
 import ./heat { Level }
 import ./load
 import ./plot { Axis, Patch }
@@ -24,7 +24,7 @@ const draining_color = "#4fd1c5"
 const maintenance_color = "#7c869f"
 const timed_out_color = "#ff7ad9"
 
-pub fn svg(backends: [Backend], drains: [Drain], timing: Timing) -> Text {
+pub fn svg(backends: [Backend], drains: [Drain], settings: Settings) -> Text {
   require not drains.is_empty()
   proved require load.always_has_room(backends, drains)
 
@@ -44,23 +44,23 @@ pub fn svg(backends: [Backend], drains: [Drain], timing: Timing) -> Text {
       <g transform="translate(0 {plot_top + row * row_height})">
       <text x="{axis.left - 12}" y="18" text-anchor="end" font-family="monospace" font-size="13" fill="{ink}">{drains[row].backend.name}</text>
       <g class="strip">{strip(patches)}</g>
-      {phase_bars(drains[row], axis, timing)}
+      {phase_bars(drains[row], axis, settings)}
       </g>
 
       """)
   }
 
-  headline = report.headline(drains, timing)
+  headline = report.headline(drains, settings)
   picture: Html = """
     <svg xmlns="http://www.w3.org/2000/svg" width="{width}" height="{height}" viewBox="0 0 {width} {height}" font-family="sans-serif" font-size="12" fill="{faint_ink}" shape-rendering="crispEdges">
     <title>{headline}</title>
     <rect width="{width}" height="{height}" fill="#090b12"/>
     <text x="{margin}" y="48" font-size="24" font-weight="bold" fill="{ink}">{headline}</text>
-    <text x="{margin}" y="72" font-size="13">{report.assumptions(timing)}</text>
-    <text x="{margin}" y="90" font-size="13">{report.overlap(backends, drains, timing)}</text>
-    <text x="{margin}" y="108" font-size="13">{report.closures(drains, timing)}</text>
-    {time_ticks(axis, timing, plot_bottom)}
-    {rows}<g transform="translate({axis.left} {plot_bottom + 28})">{legend()}{peak_note(axis, timing)}</g>
+    <text x="{margin}" y="72" font-size="13">{report.assumptions(settings)}</text>
+    <text x="{margin}" y="90" font-size="13">{report.overlap(backends, drains, settings)}</text>
+    <text x="{margin}" y="108" font-size="13">{report.closures(drains, settings)}</text>
+    {time_ticks(axis, settings, plot_bottom)}
+    {rows}<g transform="translate({axis.left} {plot_bottom + 28})">{legend()}{peak_note(axis, settings)}</g>
     </svg>
 
     """
@@ -72,7 +72,7 @@ fn strip(patches: [Patch]) -> List<Html> {
 }
 
 // These go below the strip, since anything drawn over it would change its heat.
-fn phase_bars(drain: Drain, axis: Axis, timing: Timing) -> List<Html> {
+fn phase_bars(drain: Drain, axis: Axis, settings: Settings) -> List<Html> {
   phases = [
     (drain.start, drain.drained, draining_color),
     (drain.drained, drain.back, maintenance_color),
@@ -84,7 +84,7 @@ fn phase_bars(drain: Drain, axis: Axis, timing: Timing) -> List<Html> {
     bars.push(block(left, max(axis.x(to), left + 1), bar_top, bar_height, fill))
   }
 
-  if drain.has_timed_out(timing) {
+  if drain.has_timed_out(settings) {
     bars.push(timeout_mark(axis.x(drain.drained), bar_top + bar_height))
   }
 
@@ -94,8 +94,8 @@ fn phase_bars(drain: Drain, axis: Axis, timing: Timing) -> List<Html> {
 // This hangs from the end of a bar, so that it doesn't hide a short one.
 fn timeout_mark(x: Int, top: Int) -> Html { block(x - 3, x + 3, top, 6, timed_out_color) }
 
-fn time_ticks(axis: Axis, timing: Timing, plot_bottom: Int) -> List<Html> {
-  total = axis.steps * timing.step.seconds()
+fn time_ticks(axis: Axis, settings: Settings, plot_bottom: Int) -> List<Html> {
+  total = axis.steps * settings.step.seconds()
   seconds_axis = Axis { ..axis, steps: total }
   var ticks = List<Html>()
   for seconds in 0..=total by tick_seconds(total) {
@@ -151,11 +151,11 @@ fn legend() -> Html {
 }
 
 // This goes below the legend, and only if a column covers several steps.
-fn peak_note(axis: Axis, timing: Timing) -> Html {
+fn peak_note(axis: Axis, settings: Settings) -> Html {
   steps = axis.steps_per_column()
   if steps == 1 { return "" }
 
-  length = report.span(steps * timing.step.seconds())
+  length = report.span(steps * settings.step.seconds())
   "<text x='0' y='52'>Each column shows the highest load in {length}.</text>"
 }
 

@@ -2,11 +2,11 @@ import time
 import ./reader
 import ./units { HalfLife, StepLength }
 
-const timing = Timing { step: 1m, maintenance: 1m, cutoff: 1 }
+const settings = Settings { step: 1m, maintenance: 1m, cutoff: 1 }
 
 fn draw(names: [Str], half_life: HalfLife) -> Text {
   backends = names.map(name => Backend { name, capacity: 16, sessions: 8, half_life })
-  svg(backends, schedule.plan(backends, timing), timing)
+  svg(backends, schedule.plan(backends, settings), settings)
 }
 
 test "each step is drawn in its place, in its load's color" {
@@ -62,7 +62,7 @@ test "each of the legend's colors is the strips' color for its load, and brighte
 
 test "each time label stands at its time along the strips" (half_life: HalfLife, step: StepLength) {
   backends = ["a", "b"].map(name => Backend { name, capacity: 16, sessions: 8, half_life })
-  stepped = Timing { ..timing, step }
+  stepped = Settings { ..settings, step }
   drains = schedule.plan(backends, stepped)
   total = schedule.finish(drains) * step.seconds()
   drawing = reader.read(svg(backends, drains, stepped))

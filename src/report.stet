@@ -1,7 +1,7 @@
 // The schedule in words, for a terminal.
 import printf
 import unicode
-import ./drain { Drain, Timing }
+import ./drain { Drain, Settings }
 import ./load { Gate }
 import ./pool { Backend }
 import ./schedule
@@ -18,7 +18,7 @@ const key = """
   A drain also waits until one more backend may be out.
   """
 
-pub fn schedule_text(backends: [Backend], drains: [Drain], timing: Timing) -> Text {
+pub fn schedule_text(backends: [Backend], drains: [Drain], settings: Settings) -> Text {
   var rows: List<List<Text>> = [
     [
       "#", "backend", "start", "drained", "back", "sessions", "closed", "lingering", "moved",
@@ -27,7 +27,7 @@ pub fn schedule_text(backends: [Backend], drains: [Drain], timing: Timing) -> Te
   ]
   for turn, drain in drains {
     gate = Gate(backends, drains[..turn], drain.backend, drain.start)
-    times = [drain.start, drain.drained, drain.back].map(at => elapsed(at, timing))
+    times = [drain.start, drain.drained, drain.back].map(at => elapsed(at, settings))
     counts = [drain.curve.sessions, drain.closed(), gate.lingering, gate.moved, gate.room].map(
       n => n.with_commas()
     )
@@ -37,10 +37,10 @@ pub fn schedule_text(backends: [Backend], drains: [Drain], timing: Timing) -> Te
   alignments =
     List.filled_by(rows[0].size, column => if column == 1 { unicode.Align.left } else { :right })
   """
-    {headline(drains, timing)}
-    {assumptions(timing)}
-    {overlap(backends, drains, timing)}
-    {closures(drains, timing)}
+    {headline(drains, settings)}
+    {assumptions(settings)}
+    {overlap(backends, drains, settings)}
+    {closures(drains, settings)}
 
     {unicode.format_table(rows, alignments)}
     {key}
@@ -48,37 +48,37 @@ pub fn schedule_text(backends: [Backend], drains: [Drain], timing: Timing) -> Te
     """
 }
 
-pub fn headline(drains: [Drain], timing: Timing) -> Text {
-  total = elapsed(schedule.finish(drains), timing)
+pub fn headline(drains: [Drain], settings: Settings) -> Text {
+  total = elapsed(schedule.finish(drains), settings)
   "Draining {drains.size.with_noun("backend", "backends")} takes {total}"
 }
 
-pub fn assumptions(timing: Timing) -> Text {
-  cutoff = timing.cutoff.with_noun("session", "sessions")
-  maintenance = if timing.maintenance == 0s {
+pub fn assumptions(settings: Settings) -> Text {
+  cutoff = settings.cutoff.with_noun("session", "sessions")
+  maintenance = if settings.maintenance == 0s {
     "No time is allowed for maintenance."
   } else {
-    "Maintenance takes {span(timing.maintenance.round_up(timing.step).seconds())} each."
+    "Maintenance takes {span(settings.maintenance.round_up(settings.step).seconds())} each."
   }
 
-  minimum = if timing.min_drain == 0s {
+  minimum = if settings.min_drain == 0s {
     ""
   } else {
-    " Minimum drain: {span(timing.min_drain.round_up(timing.step).seconds())}."
+    " Minimum drain: {span(settings.min_drain.round_up(settings.step).seconds())}."
   }
 
-  "Steps of {span(timing.step.seconds())}. A drain ends at {cutoff} left. {maintenance}{minimum}"
+  "Steps of {span(settings.step.seconds())}. A drain ends at {cutoff} left. {maintenance}{minimum}"
 }
 
-pub fn overlap(backends: [Backend], drains: [Drain], timing: Timing) -> Text {
+pub fn overlap(backends: [Backend], drains: [Drain], settings: Settings) -> Text {
   most = schedule.most_out(drains)
-  allowed = schedule.allowed_out(backends, timing)
+  allowed = schedule.allowed_out(backends, settings)
   "At most {most.with_commas()} out at once, of {allowed.with_commas()} allowed."
 }
 
-pub fn closures(drains: [Drain], timing: Timing) -> Text {
-  length = timing.default_timeout.map(steps => elapsed(steps, timing)) else "none"
-  timed_out = drains.count(drain => drain.has_timed_out(timing))
+pub fn closures(drains: [Drain], settings: Settings) -> Text {
+  length = settings.default_timeout.map(steps => elapsed(steps, settings)) else "none"
+  timed_out = drains.count(drain => drain.has_timed_out(settings))
   "Default timeout: {length}. "
     + "Timed out: {timed_out.with_commas()} of {drains.size.with_commas()}. "
     + "Sessions closed: {schedule.total_closed(drains).with_commas()}."
@@ -97,24 +97,24 @@ pub fn refusal(problem: schedule.CannotSpare) -> Text {
   "{printf.replace_control_chars(name)} can't be drained: {reason}"
 }
 
-pub fn lateness(problem: window.TooLate, timing: Timing) -> Text {
-  shortest = if timing.min_drain == 0s {
+pub fn lateness(problem: window.TooLate, settings: Settings) -> Text {
+  shortest = if settings.min_drain == 0s {
     "one step"
   } else {
-    "the minimum of {elapsed(timing.shortest_drain(), timing)}"
+    "the minimum of {elapsed(settings.shortest_drain(), settings)}"
   }
 
   "no default timeout fits the window: "
-    + "with {shortest}, the job takes {elapsed(problem.steps, timing)}"
+    + "with {shortest}, the job takes {elapsed(problem.steps, settings)}"
 }
 
 // `source` says where the timeout was written.
-pub fn short_timeout(source: Str, steps: Timeout, timing: Timing) -> Text {
-  "{source} is shorter than --min-drain: in whole steps, the timeout is {elapsed(steps, timing)} "
-    + "and the minimum is {elapsed(timing.shortest_drain(), timing)}"
+pub fn short_timeout(source: Str, steps: Timeout, settings: Settings) -> Text {
+  "{source} is shorter than --min-drain: in whole steps, the timeout is {elapsed(steps, settings)} "
+    + "and the minimum is {elapsed(settings.shortest_drain(), settings)}"
 }
 
-fn elapsed(steps: Size, timing: Timing) -> Text { span(steps * timing.step.seconds()) }
+fn elapsed(steps: Size, settings: Settings) -> Text { span(steps * settings.step.seconds()) }
 
 const units: List<(Int, Text)> = [(86_400, "d"), (3600, "h"), (60, "m"), (1, "s")]
 

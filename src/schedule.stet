@@ -2,7 +2,7 @@
 part best_case, best_case_proof
 
 import ./decay
-import ./drain { Drain, Timing }
+import ./drain { Drain, Settings }
 import ./load {
   Gate, Spread, always_has_room, capacity_out, demand, fits, full_capacity, lingering_total,
   number_out,
@@ -16,7 +16,7 @@ pub type CannotSpare =
   | too_little_capacity(name: Text, sessions: Int, others_capacity: Int)
 
 // Returns the drains in the order that they start.
-pub fn plan(backends: [Backend], timing: Timing) -> List<Drain> {
+pub fn plan(backends: [Backend], settings: Settings) -> List<Drain> {
   claim fails == any backend in backends { not can_spare(backends, backend) }
   claim if succeeds { result.map(drain => drain.backend) == drain_order(backends) }
   claim if succeeds { is_permutation(result.map(drain => drain.backend), backends) }
@@ -25,18 +25,18 @@ pub fn plan(backends: [Backend], timing: Timing) -> List<Drain> {
   }
 
   claim if succeeds {
-    every turn in 0..result.size { starts_on_time(backends, result, turn, timing) }
+    every turn in 0..result.size { starts_on_time(backends, result, turn, settings) }
   }
 
   claim if succeeds {
-    every drain in result { drain.follows(timing) }
+    every drain in result { drain.follows(settings) }
   }
 
   claim if succeeds {
     every turn in 0..result.size { begins_with_its_load(backends, result, turn) }
   }
 
-  claim if succeeds and backends.size > 0 { stays_within_limit(backends, result, timing) }
+  claim if succeeds and backends.size > 0 { stays_within_limit(backends, result, settings) }
 
   // The harm: a drain begins with fewer sessions than the file gives, so too few count as
   // lingering.
@@ -49,7 +49,7 @@ pub fn plan(backends: [Backend], timing: Timing) -> List<Drain> {
     every drain in result {
       match drain.backend.timeout {
         :after(own) => drain.drained <= drain.start + own
-        :default => if timing.default_timeout is some(steps) {
+        :default => if settings.default_timeout is some(steps) {
           drain.drained <= drain.start + steps
         } else {
           true
@@ -62,19 +62,19 @@ pub fn plan(backends: [Backend], timing: Timing) -> List<Drain> {
   // The harm: work starts on a backend too soon, though no timeout forces it.
   claim if succeeds {
     every drain in result {
-      (drain.drained - drain.start) * timing.step.micros() >= timing.min_drain.micros()
-        or timing.is_overdue(drain.backend, drain.drained - drain.start)
+      (drain.drained - drain.start) * settings.step.micros() >= settings.min_drain.micros()
+        or settings.is_overdue(drain.backend, drain.drained - drain.start)
     }
   }
 
-  claim if succeeds and timing.has_no_short_timeout(backends) {
-    every drain in result { timing.lasts_minimum(drain.drained - drain.start) }
+  claim if succeeds and settings.has_no_short_timeout(backends) {
+    every drain in result { settings.lasts_minimum(drain.drained - drain.start) }
   }
 
   // The harm: sessions are closed on a backend that's marked `never`, such as payments.
   claim if succeeds {
     every drain in result {
-      if drain.backend.timeout is :unlimited { drain.left_at_end() <= timing.cutoff }
+      if drain.backend.timeout is :unlimited { drain.left_at_end() <= settings.cutoff }
     }
   }
 
@@ -100,21 +100,21 @@ pub fn plan(backends: [Backend], timing: Timing) -> List<Drain> {
     invariant drains.map(drain => drain.backend) == order[..turn]
 
     // A drain's start depends only on the drains before it, so a later one can't spoil it.
-    invariant every done in 0..drains.size { starts_on_time(backends, drains, done, timing) }
+    invariant every done in 0..drains.size { starts_on_time(backends, drains, done, settings) }
 
     // This is what gives the moved load somewhere to go, in the Spread below.
     invariant if backends.size > 0 { always_has_capacity(backends, drains) }
 
     // Each drain starts below the limit, and from then on the earlier ones only come back.
-    invariant if backends.size > 0 { stays_within_limit(backends, drains, timing) }
+    invariant if backends.size > 0 { stays_within_limit(backends, drains, settings) }
 
-    start = earliest_start(backends, drains, next, timing)
+    start = earliest_start(backends, drains, next, settings)
 
     // The drain begins with all that the backend held a step ago, including its share of moved
     // load.
     proof load.capacity_gives_room(backends, order, drains, max(start - 1, 0))
     sessions = Spread(backends, drains, max(start - 1, 0)).sessions_on(next)
-    planned = Drain(next, sessions, start, timing)
+    planned = Drain(next, sessions, start, settings)
 
     // Without this step, the invariant about capacity takes a long search.
     proof start_keeps_capacity(backends, drains, planned)
@@ -141,10 +141,10 @@ pub fn finish(drains: [Drain]) -> Size {
 }
 
 // How long the planned job takes.
-pub fn job_steps(backends: [Backend], timing: Timing) -> Size {
+pub fn job_steps(backends: [Backend], settings: Settings) -> Size {
   claim fails == any backend in backends { not can_spare(backends, backend) }
 
-  finish(plan(backends, timing))
+  finish(plan(backends, settings))
 }
 
 // The most backends that are out at any step.
@@ -184,10 +184,15 @@ spec fn can_spare(backends: [Backend], backend: Backend) -> Bool {
 
 // A drain starts at the first step after the previous start at which it fits, and one more backend
 // may be out.
-spec fn starts_on_time(backends: [Backend], drains: [Drain], turn: Int, timing: Timing) -> Bool {
+spec fn starts_on_time(
+  backends: [Backend],
+  drains: [Drain],
+  turn: Int,
+  settings: Settings,
+) -> Bool {
   require 0 <= turn < drains.size
 
-  is_first_chance(backends, drains[..turn], drains[turn].backend, drains[turn].start, timing)
+  is_first_chance(backends, drains[..turn], drains[turn].backend, drains[turn].start, settings)
 }
 
 spec fn is_first_chance(
@@ -195,12 +200,12 @@ spec fn is_first_chance(
   earlier: [Drain],
   next: Backend,
   start: Size,
-  timing: Timing,
+  settings: Settings,
 ) -> Bool {
   next_turn(earlier) <= start
-    and may_start(backends, earlier, next, start, timing)
+    and may_start(backends, earlier, next, start, settings)
     and every at: Size {
-      if next_turn(earlier) <= at < start { not may_start(backends, earlier, next, at, timing) }
+      if next_turn(earlier) <= at < start { not may_start(backends, earlier, next, at, settings) }
     }
 }
 
@@ -209,17 +214,17 @@ spec fn may_start(
   earlier: [Drain],
   next: Backend,
   at: Size,
-  timing: Timing,
+  settings: Settings,
 ) -> Bool {
-  fits(backends, earlier, next, at) and may_be_out(number_out(earlier, at) + 1, backends, timing)
+  fits(backends, earlier, next, at) and may_be_out(number_out(earlier, at) + 1, backends, settings)
 }
 
-spec fn may_be_out(count: Int, backends: [Backend], timing: Timing) -> Bool {
-  count < backends.size and if timing.max_out is some(most) { count <= most } else { true }
+spec fn may_be_out(count: Int, backends: [Backend], settings: Settings) -> Bool {
+  count < backends.size and if settings.max_out is some(most) { count <= most } else { true }
 }
 
-spec fn stays_within_limit(backends: [Backend], drains: [Drain], timing: Timing) -> Bool {
-  every at: Size { may_be_out(number_out(drains, at), backends, timing) }
+spec fn stays_within_limit(backends: [Backend], drains: [Drain], settings: Settings) -> Bool {
+  every at: Size { may_be_out(number_out(drains, at), backends, settings) }
 }
 
 spec fn next_turn(earlier: [Drain]) -> Int {
@@ -274,14 +279,19 @@ fn drain_order(backends: [Backend]) -> List<Backend> {
 
 // A drain that may start still may later, and it may once every backend is back, so this can
 // bisect.
-fn earliest_start(backends: [Backend], earlier: [Drain], next: Backend, timing: Timing) -> Size {
+fn earliest_start(
+  backends: [Backend],
+  earlier: [Drain],
+  next: Backend,
+  settings: Settings,
+) -> Size {
   proved require can_spare(backends, next)
   proved require every drain in earlier { drain.start < next_turn(earlier) }
 
-  claim is_first_chance(backends, earlier, next, result, timing)
+  claim is_first_chance(backends, earlier, next, result, settings)
 
   first: Size = if earlier.last() is some(previous) { previous.start + 1 } else { 0 }
-  if can_start(backends, earlier, next, first, timing) { return first }
+  if can_start(backends, earlier, next, first, settings) { return first }
 
   var closed: Size = first, open: Size = finish(earlier)
 
@@ -289,15 +299,19 @@ fn earliest_start(backends: [Backend], earlier: [Drain], next: Backend, timing: 
   prove lingering_total(earlier, open) == 0 and capacity_out(earlier, open) == 0
   while open - closed > 1 {
     invariant first <= closed < open
-    invariant may_start(backends, earlier, next, open, timing)
-    invariant not may_start(backends, earlier, next, closed, timing)
+    invariant may_start(backends, earlier, next, open, settings)
+    invariant not may_start(backends, earlier, next, closed, settings)
 
     middle = (closed + open) / 2
-    if can_start(backends, earlier, next, middle, timing) { open = middle } else { closed = middle }
+    if can_start(backends, earlier, next, middle, settings) {
+      open = middle
+    } else {
+      closed = middle
+    }
   }
 
   prove every at: Size {
-    if first <= at <= closed { not may_start(backends, earlier, next, at, timing) }
+    if first <= at <= closed { not may_start(backends, earlier, next, at, settings) }
   } by {
     if first <= at <= closed { waiting_only_helps(earlier, at, closed) }
   }
@@ -310,20 +324,20 @@ fn can_start(
   earlier: [Drain],
   next: Backend,
   at: Size,
-  timing: Timing,
+  settings: Settings,
 ) -> Bool {
-  claim result == may_start(backends, earlier, next, at, timing)
+  claim result == may_start(backends, earlier, next, at, settings)
 
-  load.count_out(earlier, at) < allowed_out(backends, timing)
+  load.count_out(earlier, at) < allowed_out(backends, settings)
     and Gate(backends, earlier, next, at).is_open()
 }
 
 // The most backends that may be out at once. One always stays in service.
-pub fn allowed_out(backends: [Backend], timing: Timing) -> Int {
-  claim may_be_out(result, backends, timing) and not may_be_out(result + 1, backends, timing)
+pub fn allowed_out(backends: [Backend], settings: Settings) -> Int {
+  claim may_be_out(result, backends, settings) and not may_be_out(result + 1, backends, settings)
 
   all_but_one = backends.size - 1
-  if timing.max_out is some(most) { min(most, all_but_one) } else { all_but_one }
+  if settings.max_out is some(most) { min(most, all_but_one) } else { all_but_one }
 }
 
 // What's out only comes back after a start, so capacity that's enough then is enough later.

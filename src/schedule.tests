@@ -1,6 +1,6 @@
 import ./units { Count, HalfLife, PositiveCount }
 
-const each_minute = Timing { step: 1m, maintenance: 0s, cutoff: 1 }
+const each_minute = Settings { step: 1m, maintenance: 0s, cutoff: 1 }
 
 fn backend(name: Str, capacity: PositiveCount, sessions: Count, half_life: HalfLife) -> Backend {
   Backend { name, capacity, sessions, half_life }
@@ -20,7 +20,7 @@ test "a drain waits for lingering sessions to fit, or for a backend to return" {
 
 test "a pool that can only just spare a backend drains one after another" {
   backends = [backend("a", 16, 8, 1m), backend("b", 16, 8, 1m)]
-  drains = plan(backends, Timing { ..each_minute, maintenance: 10m })
+  drains = plan(backends, Settings { ..each_minute, maintenance: 10m })
   expect outline(drains) == ["a 8 0-3-13", "b 16 13-17-27"]
   expect finish(drains) == 27
 }
@@ -32,7 +32,7 @@ test "even in an idle pool, only one drain starts at each step" {
 
 test "at the limit, a drain starts at the very step at which another backend is back" {
   backends = ["a", "b", "c"].map(name => backend(name, 100, 8, 1m))
-  expect outline(plan(backends, Timing { ..each_minute, maintenance: 30m, max_out: 1 }))
+  expect outline(plan(backends, Settings { ..each_minute, maintenance: 30m, max_out: 1 }))
     == ["a 8 0-3-33", "b 12 33-37-67", "c 12 67-71-101"]
 }
 
@@ -46,5 +46,5 @@ test "a pool is refused if it can't spare its largest backend" {
 
 test "a job of decades is planned by the second without visiting each step" {
   backends = ["a", "b"].map(name => backend(name, 1_000_000_000, 500_000_000, 365 * 24h))
-  expect finish(plan(backends, Timing { ..each_minute, step: 1s })) == 911_306_920 + 942_842_920
+  expect finish(plan(backends, Settings { ..each_minute, step: 1s })) == 911_306_920 + 942_842_920
 }

@@ -1,9 +1,9 @@
-import ./drain { Timing }
+import ./drain { Settings }
 import ./samples { Sample, Samples, Scale, UpTo, backends_from }
 
 test "a strip cools as it drains, is idle in maintenance, and heats up while another is out" {
   backends = ["a", "b"].map(name => Backend { name, capacity: 16, sessions: 8, half_life: 1m })
-  drains = schedule.plan(backends, Timing { step: 1m, maintenance: 1m, cutoff: 1 })
+  drains = schedule.plan(backends, Settings { step: 1m, maintenance: 1m, cutoff: 1 })
   expect levels(backends, drains, 1)
     == [[50, 25, 13, 0, 100, 100, 100, 100, 100], [100, 100, 100, 100, 100, 50, 25, 13, 0]]
   expect levels(backends, drains, 2) == [[50, 13, 100, 100, 100], [100, 100, 100, 25, 0]]
@@ -31,7 +31,7 @@ test "a wide column is the peak of its steps" (
   maintenance: UpTo<9>,
 ) {
   backends = pool_of(samples)
-  drains = schedule.plan(backends, Timing { step: 1m, maintenance: maintenance * 1m, cutoff: 1 })
+  drains = schedule.plan(backends, Settings { step: 1m, maintenance: maintenance * 1m, cutoff: 1 })
   peaks = levels(backends, drains, 1)
     .map(row => row.chunks(width).map(steps => steps.max() else panic("a chunk has steps")))
   expect levels(backends, drains, width) == peaks
@@ -41,7 +41,7 @@ test "no strip overheats unless it began that way, or warms while it's out" (
   samples: Samples<0, 8, 9>,
 ) {
   backends = pool_of(samples)
-  drains = schedule.plan(backends, Timing { step: 1m, maintenance: 2m, cutoff: 1 })
+  drains = schedule.plan(backends, Settings { step: 1m, maintenance: 2m, cutoff: 1 })
   for index, row in levels(backends, drains, 1) {
     drain = drains[index]
     expect drain.backend.name == "over" or not row.has(heat.overloaded)

@@ -7,7 +7,9 @@ pub const year = 365 * 24h
 pub type Count = Int where 0 <= it <= max_count, "has to be from 0 to 1,000,000,000"
 pub type PositiveCount = Int where 1 <= it <= max_count, "has to be from 1 to 1,000,000,000"
 pub type HalfLife = Duration where 0s < it <= year
-pub type Downtime = Duration where 0s <= it <= year, "has to be from 0s to 365d"
+
+// A time that may be zero, as maintenance and the minimum drain may.
+pub type Period = Duration where 0s <= it <= year, "has to be from 0s to 365d"
 
 pub type StepLength = Duration
   where 1s <= it <= year and it.round_down(1s) == it, "has to be whole seconds, from 1s to 365d"

@@ -1,6 +1,6 @@
 // The default timeout that makes the job fit a maintenance window. Times are counted in steps.
 import parallel
-import ./drain { Timing }
+import ./drain { Settings }
 import ./pool { Backend }
 import ./schedule { job_steps }
 import ./timeout { Timeout }
@@ -23,22 +23,22 @@ pub fn in_steps(length: Duration, step: StepLength) -> Size? {
 // No default is in time. With the shortest that lasts the minimum, the job takes `steps`.
 pub data TooLate { steps: Size }
 
-// Returns `timing` if the job is in time with it, and otherwise with the longest default that is.
+// Returns `settings` if the job is in time with it, and otherwise with the longest default that is.
 // It never chooses one that's shorter than the minimum.
-pub fn fit(backends: [Backend], timing: Timing, window: Size) -> Timing {
+pub fn fit(backends: [Backend], settings: Settings, window: Size) -> Settings {
   // The harm: the job runs past the window.
   claim if succeeds { job_steps(backends, result) <= window }
 
   // The harm: to save time, a backend is worked on while it's still in rotation.
-  claim if succeeds and result != timing {
+  claim if succeeds and result != settings {
     result.default_timeout is some(chosen)
-      and chosen * timing.step.micros() >= timing.min_drain.micros()
+      and chosen * settings.step.micros() >= settings.min_drain.micros()
   }
 
   // A job that's in time is left alone, and a pool that can't spare a backend is refused for that.
-  claim if job_steps(backends, timing) returns as_given {
+  claim if job_steps(backends, settings) returns as_given {
     if as_given <= window {
-      succeeds and result == timing
+      succeeds and result == settings
     } else {
       succeeds or fails TooLate { .. }
     }
@@ -47,53 +47,60 @@ pub fn fit(backends: [Backend], timing: Timing, window: Size) -> Timing {
   }
 
   // A default that's chosen is all that changes, and any longer one is late.
-  claim if succeeds and result != timing {
+  claim if succeeds and result != settings {
     result.default_timeout is some(chosen)
-      and result == timing.with_default(chosen)
-      and is_allowed(chosen, timing)
+      and result == settings.with_default(chosen)
+      and is_allowed(chosen, settings)
       and every steps: Timeout {
-        if steps > chosen and is_allowed(steps, timing) {
-          if job_steps(backends, timing.with_default(steps)) returns length { length > window }
+        if steps > chosen and is_allowed(steps, settings) {
+          if job_steps(backends, settings.with_default(steps)) returns length { length > window }
         }
       }
   }
 
   // The harm: I'm refused for time, though some default would have done.
   claim if fails TooLate { steps: reported } {
-    reported == job_steps(backends, timing.with_default(timing.shortest_drain()))
+    reported == job_steps(backends, settings.with_default(settings.shortest_drain()))
       and every steps: Timeout {
-        if is_allowed(steps, timing) {
-          if job_steps(backends, timing.with_default(steps)) returns length { length > window }
+        if is_allowed(steps, settings) {
+          if job_steps(backends, settings.with_default(steps)) returns length { length > window }
         }
       }
   }
 
-  if job_steps(backends, timing) <= window { return timing }
+  if job_steps(backends, settings) <= window { return settings }
 
-  longest = longest_worth_trying(backends, timing, window)
-  chosen = longest_in_time(backends, timing, window, longest)
-    else fail TooLate { steps: job_steps(backends, timing.with_default(timing.shortest_drain())) }
-  timing.with_default(chosen)
+  longest = longest_worth_trying(backends, settings, window)
+  chosen = longest_in_time(backends, settings, window, longest) else fail TooLate {
+    steps: job_steps(backends, settings.with_default(settings.shortest_drain())),
+  }
+
+  settings.with_default(chosen)
 }
 
 // A shorter default can make a longer job, so this has to try each one, from `longest` down.
-fn longest_in_time(backends: [Backend], timing: Timing, window: Size, longest: Count) -> Timeout? {
-  claim if job_steps(backends, timing) succeeds { succeeds }
+fn longest_in_time(
+  backends: [Backend],
+  settings: Settings,
+  window: Size,
+  longest: Count,
+) -> Timeout? {
+  claim if job_steps(backends, settings) succeeds { succeeds }
   claim if succeeds and result is some(chosen) {
-    timing.lasts_minimum(chosen)
+    settings.lasts_minimum(chosen)
       and chosen <= longest
-      and job_steps(backends, timing.with_default(chosen)) <= window
+      and job_steps(backends, settings.with_default(chosen)) <= window
   }
 
   claim if succeeds {
     every steps: Timeout {
-      if timing.lasts_minimum(steps) and (result else 0) < steps <= longest {
-        if job_steps(backends, timing.with_default(steps)) returns length { length > window }
+      if settings.lasts_minimum(steps) and (result else 0) < steps <= longest {
+        if job_steps(backends, settings.with_default(steps)) returns length { length > window }
       }
     }
   }
 
-  shortest = timing.shortest_drain()
+  shortest = settings.shortest_drain()
   if longest < shortest { return none }
 
   defaults: List<Timeout> = List.filled_by(longest - shortest + 1, index => longest - index)
@@ -103,52 +110,52 @@ fn longest_in_time(backends: [Backend], timing: Timing, window: Size, longest: C
 
   found = parallel.find_where(
     defaults,
-    steps => job_steps(backends, timing.with_default(steps)) <= window,
+    steps => job_steps(backends, settings.with_default(steps)) <= window,
   )
 
   defaults[try found]
 }
 
-spec fn is_allowed(steps: Timeout, timing: Timing) -> Bool {
-  timing.lasts_minimum(steps) and is_short_enough(steps, timing)
+spec fn is_allowed(steps: Timeout, settings: Settings) -> Bool {
+  settings.lasts_minimum(steps) and is_short_enough(steps, settings)
 }
 
 // A default is never more than the one that was given, or than 365d if none was.
-spec fn is_short_enough(steps: Timeout, timing: Timing) -> Bool {
-  if timing.default_timeout is some(given) {
+spec fn is_short_enough(steps: Timeout, settings: Settings) -> Bool {
+  if settings.default_timeout is some(given) {
     steps <= given
   } else {
-    steps * timing.step.micros() <= year.micros()
+    steps * settings.step.micros() <= year.micros()
   }
 }
 
 // Any longer default is late. This can bisect, since a best case that's late rules out its own
 // default and all longer ones.
-fn longest_worth_trying(backends: [Backend], timing: Timing, window: Size) -> Size {
-  claim if job_steps(backends, timing) succeeds { succeeds }
-  claim if succeeds { result <= longest_allowed(timing) }
+fn longest_worth_trying(backends: [Backend], settings: Settings, window: Size) -> Size {
+  claim if job_steps(backends, settings) succeeds { succeeds }
+  claim if succeeds { result <= longest_allowed(settings) }
   claim if succeeds {
     every steps: Timeout {
-      if result < steps <= longest_allowed(timing) {
-        if job_steps(backends, timing.with_default(steps)) returns length { length > window }
+      if result < steps <= longest_allowed(settings) {
+        if job_steps(backends, settings.with_default(steps)) returns length { length > window }
       }
     }
   }
 
-  var possible: Size = 0, late: Size = longest_allowed(timing) + 1
+  var possible: Size = 0, late: Size = longest_allowed(settings) + 1
   while late - possible > 1 {
-    invariant possible < late <= longest_allowed(timing) + 1
+    invariant possible < late <= longest_allowed(settings) + 1
 
     // Nothing is known of `possible`, but from `late` on, every default is late.
     invariant every steps: Timeout {
-      if late <= steps <= longest_allowed(timing) {
-        if job_steps(backends, timing.with_default(steps)) returns length { length > window }
+      if late <= steps <= longest_allowed(settings) {
+        if job_steps(backends, settings.with_default(steps)) returns length { length > window }
       }
     }
 
     // Short defaults are much quicker to plan, so this goes up by doubling.
     middle = min((possible + late) / 2, 2 * possible + 1)
-    if schedule.is_late_from(backends, timing, middle, window) {
+    if schedule.is_late_from(backends, settings, middle, window) {
       late = middle
     } else {
       possible = middle
@@ -158,8 +165,8 @@ fn longest_worth_trying(backends: [Backend], timing: Timing, window: Size) -> Si
   possible
 }
 
-fn longest_allowed(timing: Timing) -> Timeout {
-  claim every steps: Timeout { (steps <= result) == is_short_enough(steps, timing) }
+fn longest_allowed(settings: Settings) -> Timeout {
+  claim every steps: Timeout { (steps <= result) == is_short_enough(steps, settings) }
 
-  timing.default_timeout else year.micros() / timing.step.micros()
+  settings.default_timeout else year.micros() / settings.step.micros()
 }

@@ -1,6 +1,6 @@
 // Jobs whose schedule and picture are read back, and compared with the slow model's.
 import server/scenarios { read_file, run_command }
-import ../drain { Timing }
+import ../drain { Settings }
 import ../main { with_tool }
 import ../model
 import ../pool { Backend }
@@ -17,7 +17,7 @@ test "the schedule and the saved picture show the simulated job" (
   min_drain: Small?,
 ) with scenarios {
   backends = backends_from(samples, half_life: number => number * 12.5s)
-  timing = Timing {
+  settings = Settings {
     step: step * 7s,
     maintenance: (maintenance - 1) * 10s,
     cutoff,
@@ -26,19 +26,19 @@ test "the schedule and the saved picture show the simulated job" (
     min_drain: (min_drain else 0) * 25s,
   }
 
-  expect_simulated_job(backends, timing)
+  expect_simulated_job(backends, settings)
 
   // Many of those are refused for a timeout below the minimum, so try them with it raised.
-  if short_timeout(backends, timing) is none { return }
-  shortest = model.shortest_timeout(timing)
+  if short_timeout(backends, settings) is none { return }
+  shortest = model.shortest_timeout(settings)
   raised = backends.map(backend => {
     :after(steps) = backend.timeout else return backend
     Backend { ..backend, timeout: :after(max(steps, shortest)) }
   })
 
-  expect_simulated_job(raised, Timing {
-    ..timing,
-    default_timeout: timing.default_timeout.map(steps => max(steps, shortest)),
+  expect_simulated_job(raised, Settings {
+    ..settings,
+    default_timeout: settings.default_timeout.map(steps => max(steps, shortest)),
   })
 }
 
@@ -49,7 +49,7 @@ test "around 900 steps, a column goes from showing one step to the peak of sever
     Backend { name: "b", capacity: 16, sessions: 8, half_life: each(1s, 1.25s) },
   ]
   maintenance = each(446s, 447s, 896s, 897s, 1400s)
-  expect_simulated_job(backends, Timing { step: 1s, maintenance, cutoff: 1 })
+  expect_simulated_job(backends, Settings { step: 1s, maintenance, cutoff: 1 })
 }
 
 test "in a long job with overlapping drains, each column shows its peak" with scenarios {
@@ -60,7 +60,7 @@ test "in a long job with overlapping drains, each column shows its peak" with sc
     Backend { name: "idle", capacity: 700, sessions: 0, half_life: 1m },
     Backend { name: "middling", capacity: 800, sessions: 300, half_life: 45s },
   ]
-  expect_simulated_job(backends, Timing {
+  expect_simulated_job(backends, Settings {
     step: 1s,
     maintenance: each(0s, 1s, 500s),
     cutoff: 2,
@@ -75,7 +75,7 @@ test "in a long job, the strips and the bars cover the extra time" with scenario
     Backend { name: "cut", capacity: 500, sessions: 90, half_life: 1m, timeout: :after(300) },
     Backend { name: "idle", capacity: 700, sessions: 0, half_life: 1m },
   ]
-  expect_simulated_job(backends, Timing { step: 1s, maintenance: 2m, cutoff: 100, min_drain: 5m })
+  expect_simulated_job(backends, Settings { step: 1s, maintenance: 2m, cutoff: 100, min_drain: 5m })
 }
 
 test "a long job's picture says that it shows peaks, and over how long" with scenarios {
