@@ -22,7 +22,9 @@ pub fn Settings.with_default(self, steps: Timeout) -> Settings {
 // The fewest whole steps that are at least this long.
 fn Settings.steps_for(self, length: Period) -> Size { length.micros().ceil_div(@step.micros()) }
 
-// The fewest steps that a drain lasts: the minimum, rounded up, and at least one.
+pub fn Settings.maintenance_steps(self) -> Size { @steps_for(@maintenance) }
+
+// The minimum as the running code knows it: rounded up to whole steps, and at least one.
 pub fn Settings.shortest_drain(self) -> Timeout {
   claim every steps: Timeout { (steps >= result) == @lasts_minimum(steps) }
 
@@ -60,11 +62,14 @@ pub fn Drain.new(backend: Backend, sessions: Count, start: Size, settings: Setti
   curve = Curve { sessions, half_life: backend.half_life, step: settings.step }
   var length = max(settings.shortest_drain(), curve.steps_until(settings.cutoff))
 
-  // This can't cut the minimum short, since the command refuses any timeout that would.
+  // A timeout wins even over the minimum. That happens only while window.longest_worth_trying rules
+  // out long defaults, by trying best cases with defaults from one step up. Those are just bounds,
+  // and are never shown. A timeout that's written below the minimum is refused, and window.fit
+  // never chooses one, so main.run proves that every drain that it shows lasts the minimum.
   if settings.timeout_for(backend) is some(steps) { length = min(length, steps) }
 
   drained = start + length
-  back = drained + settings.steps_for(settings.maintenance)
+  back = drained + settings.maintenance_steps()
   Drain { backend, curve, start, drained, back }
 }
 
@@ -134,7 +139,7 @@ pub fn Drain.has_timed_out(self, settings: Settings) -> Bool {
 pub fn Drain.is_complete(self, settings: Settings) -> Bool {
   claim result == settings.is_done(@curve, @drained - @start)
 
-  @closed() <= settings.cutoff and @drained - @start >= settings.steps_for(settings.min_drain)
+  @closed() <= settings.cutoff and @drained - @start >= settings.shortest_drain()
 }
 
 pub proof fn lingering_never_rises(drain: Drain, at: Size, later: Size) {

@@ -177,7 +177,7 @@ fn run(options: Options) {
     }
   }
 
-  // A shorter timeout would cut the minimum, but none was accepted, and the window chose none.
+  // The claims above rest on this. Drain.new says why.
   prove settings.has_no_short_timeout(backends)
 
   drains = schedule.plan(backends, settings) catch e {

@@ -58,13 +58,13 @@ pub fn assumptions(settings: Settings) -> Text {
   maintenance = if settings.maintenance == 0s {
     "No time is allowed for maintenance."
   } else {
-    "Maintenance takes {span(settings.maintenance.round_up(settings.step).seconds())} each."
+    "Maintenance takes {elapsed(settings.maintenance_steps(), settings)} each."
   }
 
   minimum = if settings.min_drain == 0s {
     ""
   } else {
-    " Minimum drain: {span(settings.min_drain.round_up(settings.step).seconds())}."
+    " Minimum drain: {elapsed(settings.shortest_drain(), settings)}."
   }
 
   "Steps of {span(settings.step.seconds())}. A drain ends at {cutoff} left. {maintenance}{minimum}"
