@@ -19,16 +19,13 @@ pub fn Settings.with_default(self, steps: Timeout) -> Settings {
   Settings { ..self, default_timeout: steps }
 }
 
-// The fewest whole steps that are at least this long.
-fn Settings.steps_for(self, length: Period) -> Size { length.micros().ceil_div(@step.micros()) }
-
-pub fn Settings.maintenance_steps(self) -> Size { @steps_for(@maintenance) }
+pub fn Settings.maintenance_steps(self) -> Size { units.steps_covering(@maintenance, @step) }
 
 // The minimum as the running code knows it: rounded up to whole steps, and at least one.
 pub fn Settings.shortest_drain(self) -> Timeout {
   claim every steps: Timeout { (steps >= result) == @lasts_minimum(steps) }
 
-  max(1, @steps_for(@min_drain))
+  max(1, units.steps_covering(@min_drain, @step))
 }
 
 pub spec fn Settings.lasts_minimum(self, steps: Int) -> Bool {

@@ -124,7 +124,7 @@ fn read_settings(options: Options) -> Settings {
   }
 
   if options.timeout is some(length) {
-    steps = timeout.in_steps(length, options.step)
+    steps = timeout.to_timeout(length, options.step)
       else fail Failure { fault: :bad_input, message: "--timeout has to be from one step to 365d" }
     if steps < settings.shortest_drain() {
       fail Failure {
@@ -141,7 +141,7 @@ fn read_settings(options: Options) -> Settings {
 
 fn read_window(options: Options) -> Size? {
   length = try options.within
-  steps = window.in_steps(length, options.step) else fail Failure {
+  steps = window.to_window(length, options.step) else fail Failure {
     fault: :bad_input,
     message: "--within has to be above 0, and at most both 365d and 10,000 steps",
   }

@@ -11,16 +11,14 @@ pub type TimeoutRule = default | unlimited | after(Timeout)
 pub fn parse_rule(cell: Str, step: StepLength) -> TimeoutRule? {
   if cell.is_empty() { return :default }
   if cell.equals_no_case_ascii("never") { return :unlimited }
-  :after(try in_steps(try time.parse_duration(cell), step))
+  :after(try to_timeout(try time.parse_duration(cell), step))
 }
 
 // Rounds down to whole steps. Returns none unless `length` is from one step to 365d.
-pub fn in_steps(length: Duration, step: StepLength) -> Timeout? {
+pub fn to_timeout(length: Duration, step: StepLength) -> Timeout? {
   claim (result is not none) == (step <= length <= year)
-  claim if result is some(steps) {
-    steps * step.micros() <= length.micros() < (steps + 1) * step.micros()
-  }
+  claim if result is some(steps) { units.is_rounded_down(steps, length, step) }
 
   if length < step or length > year { return none }
-  length.micros() / step.micros()
+  units.steps_within(length, step)
 }

@@ -13,3 +13,19 @@ pub type Period = Duration where 0s <= it <= year, "has to be from 0s to 365d"
 
 pub type StepLength = Duration
   where 1s <= it <= year and it.round_down(1s) == it, "has to be whole seconds, from 1s to 365d"
+
+// The most whole steps that fit in `length`.
+pub fn steps_within(length: Period, step: StepLength) -> Size {
+  claim is_rounded_down(result, length, step)
+
+  length.micros() / step.micros()
+}
+
+// The fewest whole steps that are at least as long as `length`.
+pub fn steps_covering(length: Period, step: StepLength) -> Size {
+  length.micros().ceil_div(step.micros())
+}
+
+pub spec fn is_rounded_down(steps: Int, length: Duration, step: StepLength) -> Bool {
+  steps * step.micros() <= length.micros() < (steps + 1) * step.micros()
+}

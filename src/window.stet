@@ -10,14 +10,12 @@ const max_steps = 10_000
 
 // The most steps that a job may take. Returns none unless `length` is above 0, and at most both
 // 365d and 10,000 steps.
-pub fn in_steps(length: Duration, step: StepLength) -> Size? {
+pub fn to_window(length: Duration, step: StepLength) -> Size? {
   claim (result is not none) == (0s < length <= year and length.micros() <= 10_000 * step.micros())
-  claim if result is some(steps) {
-    steps * step.micros() <= length.micros() < (steps + 1) * step.micros()
-  }
+  claim if result is some(steps) { units.is_rounded_down(steps, length, step) }
 
   if length <= 0s or length > year or length > step * max_steps { return none }
-  length.micros() / step.micros()
+  units.steps_within(length, step)
 }
 
 // No default is in time. With the shortest that lasts the minimum, the job takes `steps`.
@@ -168,5 +166,5 @@ fn longest_worth_trying(backends: [Backend], settings: Settings, window: Size) -
 fn longest_allowed(settings: Settings) -> Timeout {
   claim every steps: Timeout { (steps <= result) == is_short_enough(steps, settings) }
 
-  settings.default_timeout else year.micros() / settings.step.micros()
+  settings.default_timeout else units.steps_within(year, settings.step)
 }
