@@ -57,7 +57,7 @@ fn best_case(backends: [Backend], settings: Settings) -> List<Drain> {
 
     start = earliest_start(backends, drains, next, settings)
     proof load.capacity_gives_room(backends, order, drains, max(start - 1, 0))
-    sessions = if is_any_cut_short(drains, start, settings) {
+    sessions = if is_in_doubt(drains, start, settings) {
       next.sessions
     } else {
       Spread(backends, drains, max(start - 1, 0)).sessions_on(next)
@@ -71,8 +71,8 @@ fn best_case(backends: [Backend], settings: Settings) -> List<Drain> {
   drains
 }
 
-fn is_any_cut_short(drains: [Drain], at: Size, settings: Settings) -> Bool {
-  claim result == is_in_doubt(drains, at, settings)
+fn is_in_doubt(drains: [Drain], at: Size, settings: Settings) -> Bool {
+  claim result == is_in_doubt_spec(drains, at, settings)
 
   for drain in drains {
     if drain.drained <= at
@@ -86,7 +86,7 @@ fn is_any_cut_short(drains: [Drain], at: Size, settings: Settings) -> Bool {
 }
 
 // By this step the default has cut some drain short, so a longer one gives another plan.
-spec fn is_in_doubt(drains: [Drain], at: Size, settings: Settings) -> Bool {
+spec fn is_in_doubt_spec(drains: [Drain], at: Size, settings: Settings) -> Bool {
   any drain in drains { drain.drained <= at and is_cut_short(drain, settings) }
 }
 
@@ -104,7 +104,7 @@ spec fn begins_at_best(
 ) -> Bool {
   require 0 <= turn < drains.size
 
-  if is_in_doubt(drains[..turn], drains[turn].start, settings) {
+  if is_in_doubt_spec(drains[..turn], drains[turn].start, settings) {
     drains[turn].curve.sessions == drains[turn].backend.sessions
   } else {
     begins_with_its_load(backends, drains, turn)

@@ -44,7 +44,7 @@ spec fn keeps_pace(best: [Drain], real: [Drain], turn: Int, settings: Settings) 
   require 0 <= turn < best.size, turn < real.size
 
   is_ahead(best[turn], real[turn])
-    and (is_in_doubt(best[..turn], best[turn].start, settings)
+    and (is_in_doubt_spec(best[..turn], best[turn].start, settings)
       or is_level(best[turn], real[turn], settings))
 }
 
@@ -82,7 +82,7 @@ proof fn never_beaten(
       settings,
       longer,
     )
-    if not is_in_doubt(best[..turn], best[turn].start, settings) {
+    if not is_in_doubt_spec(best[..turn], best[turn].start, settings) {
       starts_level(
         backends,
         best[..turn],
@@ -122,7 +122,7 @@ proof fn starts_no_later(
   less_is_out(best, real, real_start)
 
   // The best case could start when the plan does, and it takes its first chance.
-  prove next_turn(best) <= real_start and may_start(backends, best, next, real_start, settings)
+  prove next_turn(best) <= real_start and may_start_spec(backends, best, next, real_start, settings)
 }
 
 proof fn less_is_out(best: [Drain], real: [Drain], at: Size) {
@@ -131,9 +131,9 @@ proof fn less_is_out(best: [Drain], real: [Drain], at: Size) {
 
   decreases best.size
 
-  claim lingering_total(best, at) <= lingering_total(real, at)
+  claim lingering_total_spec(best, at) <= lingering_total_spec(real, at)
   claim capacity_out(best, at) <= capacity_out(real, at)
-  claim number_out(best, at) <= number_out(real, at)
+  claim number_out_spec(best, at) <= number_out_spec(real, at)
 
   if best.size > 0 {
     last = best.size - 1
@@ -158,7 +158,7 @@ proof fn starts_level(
     is_ahead(best[turn], real[turn]) and is_level(best[turn], real[turn], settings)
   }
 
-  require not is_in_doubt(best, best_start, settings)
+  require not is_in_doubt_spec(best, best_start, settings)
   require is_first_chance(backends, best, next, best_start, settings)
   require is_first_chance(backends, real, next, real_start, longer)
 
@@ -170,7 +170,7 @@ proof fn starts_level(
   same_is_out(backends, best, real, max(best_start - 1, 0), settings)
 
   // So far the two are alike, so the plan could start when the best case does.
-  prove next_turn(real) <= best_start and may_start(backends, real, next, best_start, longer)
+  prove next_turn(real) <= best_start and may_start_spec(backends, real, next, best_start, longer)
 }
 
 proof fn same_is_out(
@@ -180,23 +180,23 @@ proof fn same_is_out(
   at: Size,
   settings: Settings,
 ) {
-  require best.size == real.size, not is_in_doubt(best, at, settings)
+  require best.size == real.size, not is_in_doubt_spec(best, at, settings)
   require every turn in 0..best.size {
     is_ahead(best[turn], real[turn]) and is_level(best[turn], real[turn], settings)
   }
 
   decreases best.size
 
-  claim lingering_total(best, at) == lingering_total(real, at)
+  claim lingering_total_spec(best, at) == lingering_total_spec(real, at)
   claim capacity_out(best, at) == capacity_out(real, at)
-  claim number_out(best, at) == number_out(real, at)
-  claim load.load_out(best, at) == load.load_out(real, at)
+  claim number_out_spec(best, at) == number_out_spec(real, at)
+  claim load.moved_load_spec(best, at) == load.moved_load_spec(real, at)
   claim load.spare_in_service(backends, best, at) == load.spare_in_service(backends, real, at)
 
   if best.size > 0 {
     last = best.size - 1
     same_is_out(backends, best[..last], real[..last], at, settings)
-    prove best[last].is_away(at) == real[last].is_away(at)
+    prove best[last].is_out_spec(at) == real[last].is_out_spec(at)
   }
 }
 

@@ -16,7 +16,7 @@ pub spec fn Curve.is_down_to(self, count: Int, age: Int) -> Bool {
 }
 
 // What's left after `age` steps, rounded up: the least whole count that the curve is down to.
-pub spec fn Curve.rounded_up(self, age: Int) -> Int {
+pub spec fn Curve.count_after_spec(self, age: Int) -> Int {
   claim 0 <= result <= @sessions
 
   @least_from(0, age)
@@ -33,7 +33,7 @@ spec fn Curve.least_from(self, count: Int, age: Int) -> Int {
 
 // The sessions left after `age` steps, rounded up.
 pub fn Curve.count_after(self, age: Int) -> Count {
-  claim result == @rounded_up(age)
+  claim result == @count_after_spec(age)
   claim min(1, @sessions) <= result <= @sessions
   claim if age <= 0 { result == @sessions }
 
@@ -58,9 +58,9 @@ pub fn Curve.count_after(self, age: Int) -> Count {
 
 // The number of steps until at most `count` sessions are left.
 pub fn Curve.steps_until(self, count: PositiveCount) -> Size {
-  claim @rounded_up(result) <= count
-  claim result == 0 or @rounded_up(result - 1) > count
-  claim every age: Size { (@rounded_up(age) <= count) == (age >= result) } by {
+  claim @count_after_spec(result) <= count
+  claim result == 0 or @count_after_spec(result - 1) > count
+  claim every age: Size { (@count_after_spec(age) <= count) == (age >= result) } by {
     if age >= result {
       count_never_rises(self, result, age)
     } else {
@@ -79,7 +79,7 @@ pub fn Curve.steps_until(self, count: PositiveCount) -> Size {
 }
 
 fn Curve.has_reached(self, count: Count, age: Size) -> Bool {
-  claim result == (@rounded_up(age) <= count)
+  claim result == (@count_after_spec(age) <= count)
 
   proof rounds_up(self, count, age)
   powers.is_at_most(@sessions, count, @half_life.micros(), age * @step.micros())
@@ -88,27 +88,27 @@ fn Curve.has_reached(self, count: Count, age: Size) -> Bool {
 // A whole number covers the rounded count exactly when it covers the unrounded one.
 pub proof fn rounds_up(curve: Curve, count: Int, age: Int) {
   claim if count >= 0 {
-    (curve.rounded_up(age) <= count) == curve.is_down_to(count, age)
+    (curve.count_after_spec(age) <= count) == curve.is_down_to(count, age)
   }
 
   if count >= 0 {
-    least = curve.rounded_up(age)
+    least = curve.count_after_spec(age)
     half_life = curve.half_life.micros()
     if least <= count { power_grows_with_base(least, count, half_life) }
   }
 }
 
 proof fn starts_full(curve: Curve, age: Int) {
-  claim curve.rounded_up(age) >= min(1, curve.sessions)
-  claim if age <= 0 { curve.rounded_up(age) == curve.sessions }
+  claim curve.count_after_spec(age) >= min(1, curve.sessions)
+  claim if age <= 0 { curve.count_after_spec(age) == curve.sessions }
 
-  powers.powers_keep_order(curve.sessions, curve.rounded_up(age), curve.half_life.micros())
+  powers.powers_keep_order(curve.sessions, curve.count_after_spec(age), curve.half_life.micros())
 }
 
 proof fn runs_out(curve: Curve, age: Int) {
   require age * curve.step.micros() >= max_halvings * curve.half_life.micros()
 
-  claim curve.rounded_up(age) <= 1
+  claim curve.count_after_spec(age) <= 1
 
   half_life = curve.half_life.micros()
   power_grows_with_base(curve.sessions, Int(2).power(max_halvings), half_life)
@@ -119,7 +119,7 @@ proof fn runs_out(curve: Curve, age: Int) {
 pub proof fn count_never_rises(curve: Curve, age: Int, later: Int) {
   require age <= later
 
-  claim curve.rounded_up(later) <= curve.rounded_up(age)
+  claim curve.count_after_spec(later) <= curve.count_after_spec(age)
 
   power_grows_with_exponent(2, max(age * curve.step.micros(), 0), later * curve.step.micros())
 }
@@ -129,7 +129,7 @@ pub proof fn fewer_stay_fewer(fewer: Curve, more: Curve, age: Int) {
     fewer.half_life == more.half_life,
     fewer.step == more.step
 
-  claim fewer.rounded_up(age) <= more.rounded_up(age)
+  claim fewer.count_after_spec(age) <= more.count_after_spec(age)
 
   power_grows_with_base(fewer.sessions, more.sessions, more.half_life.micros())
 }

@@ -86,7 +86,7 @@ pub spec fn Drain.follows(self, settings: Settings) -> Bool {
 
 // At this age, a drain is down to the cutoff and has lasted the minimum.
 pub spec fn Settings.is_done(self, curve: Curve, age: Int) -> Bool {
-  curve.rounded_up(age) <= @cutoff and @lasts_minimum(age)
+  curve.count_after_spec(age) <= @cutoff and @lasts_minimum(age)
 }
 
 // At this age, the backend's drain has reached its timeout.
@@ -96,38 +96,38 @@ pub spec fn Settings.is_overdue(self, backend: Backend, age: Int) -> Bool {
 }
 
 // A backend is out of service from the start of its drain to the end of its maintenance.
-pub spec fn Drain.is_away(self, at: Size) -> Bool { @start <= at < @back }
+pub spec fn Drain.is_out_spec(self, at: Size) -> Bool { @start <= at < @back }
 
 pub fn Drain.is_out(self, at: Size) -> Bool {
-  claim result == @is_away(at)
+  claim result == @is_out_spec(at)
 
   @start <= at < @back
 }
 
 // The sessions that are still on the backend while it drains, and 0 at any other time.
-pub spec fn Drain.sessions_left(self, at: Size) -> Int {
+pub spec fn Drain.lingering_spec(self, at: Size) -> Int {
   claim result >= 0
 
-  if @start <= at < @drained { @curve.rounded_up(at - @start) } else { 0 }
+  if @start <= at < @drained { @curve.count_after_spec(at - @start) } else { 0 }
 }
 
 pub fn Drain.lingering(self, at: Size) -> Count {
-  claim result == @sessions_left(at)
+  claim result == @lingering_spec(at)
 
   if @start <= at < @drained { @curve.count_after(at - @start) } else { 0 }
 }
 
 // The sessions that are left when the drain ends, which the load balancer closes.
-pub spec fn Drain.left_at_end(self) -> Int { @curve.rounded_up(@drained - @start) }
+pub spec fn Drain.closed_spec(self) -> Int { @curve.count_after_spec(@drained - @start) }
 
 pub fn Drain.closed(self) -> Count {
-  claim result == @left_at_end()
+  claim result == @closed_spec()
 
   @curve.count_after(@drained - @start)
 }
 
 pub fn Drain.has_timed_out(self, settings: Settings) -> Bool {
-  claim result == (@left_at_end() > settings.cutoff)
+  claim result == (@closed_spec() > settings.cutoff)
 
   @closed() > settings.cutoff
 }
@@ -142,7 +142,7 @@ pub fn Drain.is_complete(self, settings: Settings) -> Bool {
 pub proof fn lingering_never_rises(drain: Drain, at: Size, later: Size) {
   require drain.start <= at <= later
 
-  claim 0 <= drain.sessions_left(later) <= drain.sessions_left(at)
+  claim 0 <= drain.lingering_spec(later) <= drain.lingering_spec(at)
 
   decay.count_never_rises(drain.curve, at - drain.start, later - drain.start)
 }
@@ -152,10 +152,10 @@ pub proof fn lingering_never_rises(drain: Drain, at: Size, later: Size) {
 pub proof fn no_session_is_forgotten(drain: Drain, settings: Settings, at: Size) {
   require drain.follows(settings), drain.start <= at
 
-  spec projected = drain.curve.rounded_up(at - drain.start)
+  spec projected = drain.curve.count_after_spec(at - drain.start)
   claim if projected > settings.cutoff
       and not settings.is_overdue(drain.backend, at - drain.start) {
-    at < drain.drained and drain.sessions_left(at) == projected
+    at < drain.drained and drain.lingering_spec(at) == projected
   }
 
   if at >= drain.drained {
@@ -172,8 +172,8 @@ pub proof fn no_drain_is_hurried(drain: Drain, settings: Settings, at: Size) {
   claim if age * settings.step.micros() < settings.min_drain.micros()
       and not settings.is_overdue(drain.backend, age) {
     at < drain.drained
-      and drain.is_away(at)
-      and drain.sessions_left(at) == drain.curve.rounded_up(age)
+      and drain.is_out_spec(at)
+      and drain.lingering_spec(at) == drain.curve.count_after_spec(age)
   }
 }
 
@@ -182,9 +182,9 @@ pub proof fn no_drain_is_hurried(drain: Drain, settings: Settings, at: Size) {
 pub proof fn closed_sessions_are_counted(drain: Drain, at: Size) {
   require drain.start <= at
 
-  spec projected = drain.curve.rounded_up(at - drain.start)
-  claim projected <= if at < drain.drained { drain.sessions_left(at) } else { drain.left_at_end() }
-  claim if at >= drain.drained { drain.sessions_left(at) == 0 }
+  spec projected = drain.curve.count_after_spec(at - drain.start)
+  claim projected <= if at < drain.drained { drain.lingering_spec(at) } else { drain.closed_spec() }
+  claim if at >= drain.drained { drain.lingering_spec(at) == 0 }
 
   if at >= drain.drained {
     decay.count_never_rises(drain.curve, drain.drained - drain.start, at - drain.start)

@@ -6,14 +6,14 @@ import ./units { Count, PositiveCount }
 pub const overloaded = 101
 pub type Level = Int where 0 <= it <= overloaded
 
-pub spec fn level_for(sessions: Int, capacity: PositiveCount) -> Int {
+pub spec fn level_spec(sessions: Int, capacity: PositiveCount) -> Int {
   claim if sessions >= 0 { 0 <= result <= overloaded }
 
   if sessions > capacity { overloaded } else { (sessions * 100 + capacity - 1) / capacity }
 }
 
 pub fn level(sessions: Count, capacity: PositiveCount) -> Level {
-  claim result == level_for(sessions, capacity)
+  claim result == level_spec(sessions, capacity)
   claim (result == overloaded) == (sessions > capacity)
   claim if sessions <= capacity {
     (result - 1) * capacity < sessions * 100 <= result * capacity
@@ -83,10 +83,10 @@ pub proof fn levels_keep_order(
 ) {
   require light >= 0, heavy >= 0, light * heavy_capacity <= heavy * light_capacity
 
-  claim level_for(light, light_capacity) <= level_for(heavy, heavy_capacity)
+  claim level_spec(light, light_capacity) <= level_spec(heavy, heavy_capacity)
 
   if heavy <= heavy_capacity {
-    percent = level_for(heavy, heavy_capacity)
+    percent = level_spec(heavy, heavy_capacity)
     prove light * 100 * heavy_capacity <= percent * light_capacity * heavy_capacity
   }
 }

@@ -16,8 +16,8 @@ pub data Gate {
 // The gate for starting to drain `next` at a step, after the `earlier` drains have started.
 pub fn Gate.new(backends: [Backend], earlier: [Drain], next: Backend, at: Size) -> Gate {
   claim result.is_open() == fits(backends, earlier, next, at)
-  claim result.lingering == lingering_total(earlier, at)
-  claim result.moved == load_out(earlier, at) + next.sessions
+  claim result.lingering == lingering_total_spec(earlier, at)
+  claim result.moved == moved_load_spec(earlier, at) + next.sessions
   claim result.room + demand(backends) - result.moved
     == full_capacity(backends) - capacity_out(earlier, at) - next.capacity
 
@@ -25,14 +25,14 @@ pub fn Gate.new(backends: [Backend], earlier: [Drain], next: Backend, at: Size) 
   lost = earlier.sum(drain => if drain.is_out(at) { Int(drain.backend.capacity) } else { 0 })
   capacity = backends.sum(backend => Int(backend.capacity)) - lost - next.capacity
   own = backends.sum(backend => Int(backend.sessions)) - moved
-  Gate { lingering: count_lingering(earlier, at), moved, room: capacity - own }
+  Gate { lingering: lingering_total(earlier, at), moved, room: capacity - own }
 }
 
 pub fn Gate.is_open(self) -> Bool { @lingering + @moved <= @room }
 
 // The rule for a start: the survivors can hold the whole pool's sessions, and all that linger.
 pub spec fn fits(backends: [Backend], earlier: [Drain], next: Backend, at: Size) -> Bool {
-  lingering_total(earlier, at) + demand(backends)
+  lingering_total_spec(earlier, at) + demand(backends)
     <= full_capacity(backends) - capacity_out(earlier, at) - next.capacity
 }
 
@@ -42,33 +42,33 @@ pub spec fn full_capacity(backends: [Backend]) -> Int {
   backends.sum(backend => Int(backend.capacity))
 }
 
-pub spec fn lingering_total(drains: [Drain], at: Size) -> Int {
-  drains.sum(drain => drain.sessions_left(at))
+pub spec fn lingering_total_spec(drains: [Drain], at: Size) -> Int {
+  drains.sum(drain => drain.lingering_spec(at))
 }
 
-pub spec fn number_out(drains: [Drain], at: Size) -> Int {
-  drains.count(drain => drain.is_away(at))
+pub spec fn number_out_spec(drains: [Drain], at: Size) -> Int {
+  drains.count(drain => drain.is_out_spec(at))
 }
 
 pub spec fn capacity_out(drains: [Drain], at: Size) -> Int {
-  drains.sum(drain => if drain.is_away(at) { Int(drain.backend.capacity) } else { 0 })
+  drains.sum(drain => if drain.is_out_spec(at) { Int(drain.backend.capacity) } else { 0 })
 }
 
-pub spec fn load_out(drains: [Drain], at: Size) -> Int {
-  drains.sum(drain => if drain.is_away(at) { Int(drain.backend.sessions) } else { 0 })
+pub spec fn moved_load_spec(drains: [Drain], at: Size) -> Int {
+  drains.sum(drain => if drain.is_out_spec(at) { Int(drain.backend.sessions) } else { 0 })
 }
 
 // What the backends in service could hold, beyond their own sessions.
 pub spec fn spare_in_service(backends: [Backend], drains: [Drain], at: Size) -> Int {
-  backends.sum(backend => headroom(backend))
-    - drains.sum(drain => if drain.is_away(at) { headroom(drain.backend) } else { 0 })
+  backends.sum(backend => spare_of_spec(backend))
+    - drains.sum(drain => if drain.is_out_spec(at) { spare_of_spec(drain.backend) } else { 0 })
 }
 
-spec fn headroom(backend: Backend) -> Int { max(backend.capacity - backend.sessions, 0) }
+spec fn spare_of_spec(backend: Backend) -> Int { max(backend.capacity - backend.sessions, 0) }
 
 // The load that has moved is within the survivors' spare capacity.
 pub spec fn has_room(backends: [Backend], drains: [Drain], at: Size) -> Bool {
-  load_out(drains, at) <= spare_in_service(backends, drains, at)
+  moved_load_spec(drains, at) <= spare_in_service(backends, drains, at)
 }
 
 pub spec fn always_has_room(backends: [Backend], drains: [Drain]) -> Bool {
@@ -79,19 +79,19 @@ pub spec fn always_has_room(backends: [Backend], drains: [Drain]) -> Bool {
 pub spec fn held(backends: [Backend], drains: [Drain], survivor: Backend, at: Size) -> Int {
   claim result >= survivor.sessions
 
-  prove load_out(drains, at) >= 0
+  prove moved_load_spec(drains, at) >= 0
 
-  with_share(survivor, load_out(drains, at), spare_in_service(backends, drains, at))
+  with_share(survivor, moved_load_spec(drains, at), spare_in_service(backends, drains, at))
 }
 
 spec fn with_share(survivor: Backend, moved: Int, spare: Int) -> Int {
   if spare <= 0 { return survivor.sessions }
-  survivor.sessions + (headroom(survivor) * moved + spare - 1) / spare
+  survivor.sessions + (spare_of_spec(survivor) * moved + spare - 1) / spare
 }
 
 // This is a loop because a proof can't assume that `lingering` returns inside a `sum`.
-fn count_lingering(drains: [Drain], at: Size) -> Int {
-  claim result == lingering_total(drains, at)
+fn lingering_total(drains: [Drain], at: Size) -> Int {
+  claim result == lingering_total_spec(drains, at)
 
   var total = 0
   for drain in drains { total += drain.lingering(at) }
@@ -99,13 +99,15 @@ fn count_lingering(drains: [Drain], at: Size) -> Int {
   total
 }
 
-pub fn count_out(drains: [Drain], at: Size) -> Size {
-  claim result == number_out(drains, at)
+pub fn number_out(drains: [Drain], at: Size) -> Size {
+  claim result == number_out_spec(drains, at)
 
   drains.count(drain => drain.is_out(at))
 }
 
 fn moved_load(drains: [Drain], at: Size) -> Int {
+  claim result == moved_load_spec(drains, at)
+
   drains.sum(drain => if drain.is_out(at) { Int(drain.backend.sessions) } else { 0 })
 }
 
@@ -115,7 +117,7 @@ pub data Spread { moved: Int, spare: Int } where 0 <= moved <= spare
 pub fn Spread.new(backends: [Backend], drains: [Drain], at: Size) -> Spread {
   proved require has_room(backends, drains, at)
 
-  claim result.moved == load_out(drains, at)
+  claim result.moved == moved_load_spec(drains, at)
   claim result.spare == spare_in_service(backends, drains, at)
 
   lost = drains.sum(drain => if drain.is_out(at) { spare_of(drain.backend) } else { 0 })
@@ -137,7 +139,11 @@ pub fn Spread.sessions_on(self, survivor: Backend) -> Count {
   survivor.sessions + (spare_of(survivor).mul_div(@moved, @spare, :ceiling) else never)
 }
 
-fn spare_of(backend: Backend) -> Int { max(backend.capacity - backend.sessions, 0) }
+fn spare_of(backend: Backend) -> Int {
+  claim result == spare_of_spec(backend)
+
+  max(backend.capacity - backend.sessions, 0)
+}
 
 // Enough capacity in service means enough spare capacity, as long as no backend is out twice over.
 // `order` is the pool, beginning with the backends of `drains`.
@@ -150,8 +156,8 @@ pub proof fn capacity_gives_room(backends: [Backend], order: [Backend], drains: 
   claim has_room(backends, drains, at)
 
   // Spare capacity is capacity less sessions, plus the excess of backends that are over capacity.
-  excess_out = drains.sum(drain => if drain.is_away(at) { excess(drain.backend) } else { 0 })
-  prove spare_in_service(backends, drains, at) - load_out(drains, at)
+  excess_out = drains.sum(drain => if drain.is_out_spec(at) { excess(drain.backend) } else { 0 })
+  prove spare_in_service(backends, drains, at) - moved_load_spec(drains, at)
     == full_capacity(backends)
       - demand(backends)
       - capacity_out(drains, at)

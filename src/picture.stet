@@ -152,7 +152,7 @@ fn legend() -> Html {
 
 // This goes below the legend, and only if a column covers several steps.
 fn peak_note(axis: Axis, settings: Settings) -> Html {
-  steps = axis.steps_per_column()
+  steps = axis.column_steps()
   if steps == 1 { return "" }
 
   length = report.span(steps * settings.step.seconds())

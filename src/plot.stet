@@ -21,23 +21,23 @@ pub fn Axis.x(self, step: Int) -> Int {
 }
 
 // A column is the fewest steps that fill a pixel.
-pub spec fn Axis.column_steps(self) -> Int {
+pub spec fn Axis.column_steps_spec(self) -> Int {
   claim (result - 1) * width < @steps <= result * width
 
   (@steps + width - 1) / width
 }
 
-pub fn Axis.steps_per_column(self) -> Size {
-  claim result == @column_steps()
+pub fn Axis.column_steps(self) -> Size {
+  claim result == @column_steps_spec()
 
   @steps.ceil_div(width)
 }
 
-spec fn Axis.columns(self) -> Int { (@steps + @column_steps() - 1) / @column_steps() }
+spec fn Axis.columns(self) -> Int { (@steps + @column_steps_spec() - 1) / @column_steps_spec() }
 
 // A column's first pixel, or the plot's right edge for the one after the last.
 spec fn Axis.edge(self, column: Int) -> Int {
-  @left + min(column * @column_steps(), @steps) * width / @steps
+  @left + min(column * @column_steps_spec(), @steps) * width / @steps
 }
 
 // A stretch of one strip that's drawn in one color.
@@ -53,7 +53,7 @@ pub fn patches(backends: [Backend], drains: [Drain], axis: Axis) -> List<List<Pa
     every patch in result[row] { shows_load(patch, backends, drains, drain, axis) }
   }
 
-  column_steps = axis.steps_per_column()
+  column_steps = axis.column_steps()
   var rows = List<List<Patch>>()
   for row, levels in strips.levels(backends, drains, column_steps) {
     invariant rows.size == row
@@ -87,7 +87,7 @@ pub spec fn shows_load(
   every column: Size {
     if patch.covers(column, axis) {
       patch.level
-        == strips.column_peak(backends, drains, drain, column, axis.column_steps(), axis.steps)
+        == strips.column_peak(backends, drains, drain, column, axis.column_steps_spec(), axis.steps)
     }
   }
 }
@@ -99,7 +99,7 @@ spec fn Patch.covers(self, column: Int, axis: Axis) -> Bool {
 
 // One patch for each run of columns that have the same level.
 fn merge_columns(levels: [Level], column_steps: Size, axis: Axis) -> List<Patch> {
-  proved require column_steps == axis.column_steps(), levels.size == axis.columns()
+  proved require column_steps == axis.column_steps_spec(), levels.size == axis.columns()
 
   claim spans(result, axis.left, axis.left + width)
   claim every patch in result {
@@ -152,10 +152,10 @@ pub proof fn heavier_is_never_drawn_cooler(
 ) {
   require shows_load(heavy_patch, backends, drains, heavy, axis)
   require shows_load(light_patch, backends, drains, light, axis)
-  require at < axis.steps, heavy_patch.covers(at / axis.column_steps(), axis)
+  require at < axis.steps, heavy_patch.covers(at / axis.column_steps_spec(), axis)
   require light_patch.covers(column, axis)
   require every step: Size {
-    if step < axis.steps and step / axis.column_steps() == column {
+    if step < axis.steps and step / axis.column_steps_spec() == column {
       strips.sessions_on(backends, drains, light, step) * heavy.backend.capacity
         <= strips.sessions_on(backends, drains, heavy, at) * light.backend.capacity
     }
@@ -164,7 +164,9 @@ pub proof fn heavier_is_never_drawn_cooler(
   claim heat.is_no_darker(heavy_patch.level, light_patch.level)
 
   prove every step: Size {
-    if column * axis.column_steps() <= step < min((column + 1) * axis.column_steps(), axis.steps) {
+    if column * axis.column_steps_spec()
+        <= step
+        < min((column + 1) * axis.column_steps_spec(), axis.steps) {
       strips.heat_at(backends, drains, light, step) <= strips.heat_at(backends, drains, heavy, at)
     }
   } by {

@@ -4,8 +4,8 @@ part best_case, best_case_proof
 import ./decay
 import ./drain { Drain, Settings }
 import ./load {
-  Gate, Spread, always_has_room, capacity_out, demand, fits, full_capacity, lingering_total,
-  number_out,
+  Gate, Spread, always_has_room, capacity_out, demand, fits, full_capacity, lingering_total_spec,
+  number_out_spec,
 }
 import ./pool { Backend }
 import ./timeout { Timeout }
@@ -74,7 +74,7 @@ pub fn plan(backends: [Backend], settings: Settings) -> List<Drain> {
   // The harm: sessions are closed on a backend that's marked `never`, such as payments.
   claim if succeeds {
     every drain in result {
-      if drain.backend.timeout is :unlimited { drain.left_at_end() <= settings.cutoff }
+      if drain.backend.timeout is :unlimited { drain.closed_spec() <= settings.cutoff }
     }
   }
 
@@ -84,7 +84,7 @@ pub fn plan(backends: [Backend], settings: Settings) -> List<Drain> {
   // The harm: an outage, which enough capacity doesn't rule out if there are no sessions.
   claim if succeeds and backends.size > 0 {
     every at: Size {
-      any drain in result { not drain.is_away(at) }
+      any drain in result { not drain.is_out_spec(at) }
     }
   }
 
@@ -149,18 +149,18 @@ pub fn job_steps(backends: [Backend], settings: Settings) -> Size {
 
 // The most backends that are out at any step.
 pub fn most_out(drains: [Drain]) -> Size {
-  claim every at: Size { number_out(drains, at) <= result } by {
+  claim every at: Size { number_out_spec(drains, at) <= result } by {
     peak_is_at_a_start(drains, at, result)
   }
 
-  claim any at: Size { number_out(drains, at) == result }
+  claim any at: Size { number_out_spec(drains, at) == result }
 
-  drains.map(drain => load.count_out(drains, drain.start)).max() else 0
+  drains.map(drain => load.number_out(drains, drain.start)).max() else 0
 }
 
 // All the sessions that the job closes, at the cutoff or at a timeout.
 pub fn total_closed(drains: [Drain]) -> Int {
-  claim result == drains.sum(drain => drain.left_at_end())
+  claim result == drains.sum(drain => drain.closed_spec())
 
   var total = 0
   for drain in drains { total += drain.closed() }
@@ -203,20 +203,23 @@ spec fn is_first_chance(
   settings: Settings,
 ) -> Bool {
   next_turn(earlier) <= start
-    and may_start(backends, earlier, next, start, settings)
+    and may_start_spec(backends, earlier, next, start, settings)
     and every at: Size {
-      if next_turn(earlier) <= at < start { not may_start(backends, earlier, next, at, settings) }
+      if next_turn(earlier) <= at < start {
+        not may_start_spec(backends, earlier, next, at, settings)
+      }
     }
 }
 
-spec fn may_start(
+spec fn may_start_spec(
   backends: [Backend],
   earlier: [Drain],
   next: Backend,
   at: Size,
   settings: Settings,
 ) -> Bool {
-  fits(backends, earlier, next, at) and may_be_out(number_out(earlier, at) + 1, backends, settings)
+  fits(backends, earlier, next, at)
+    and may_be_out(number_out_spec(earlier, at) + 1, backends, settings)
 }
 
 spec fn may_be_out(count: Int, backends: [Backend], settings: Settings) -> Bool {
@@ -224,7 +227,7 @@ spec fn may_be_out(count: Int, backends: [Backend], settings: Settings) -> Bool 
 }
 
 spec fn stays_within_limit(backends: [Backend], drains: [Drain], settings: Settings) -> Bool {
-  every at: Size { may_be_out(number_out(drains, at), backends, settings) }
+  every at: Size { may_be_out(number_out_spec(drains, at), backends, settings) }
 }
 
 spec fn next_turn(earlier: [Drain]) -> Int {
@@ -291,19 +294,19 @@ fn earliest_start(
   claim is_first_chance(backends, earlier, next, result, settings)
 
   first: Size = if earlier.last() is some(previous) { previous.start + 1 } else { 0 }
-  if can_start(backends, earlier, next, first, settings) { return first }
+  if may_start(backends, earlier, next, first, settings) { return first }
 
   var closed: Size = first, open: Size = finish(earlier)
 
   // Once every backend is back, nothing lingers and nothing is out, so `open` allows a start.
-  prove lingering_total(earlier, open) == 0 and capacity_out(earlier, open) == 0
+  prove lingering_total_spec(earlier, open) == 0 and capacity_out(earlier, open) == 0
   while open - closed > 1 {
     invariant first <= closed < open
-    invariant may_start(backends, earlier, next, open, settings)
-    invariant not may_start(backends, earlier, next, closed, settings)
+    invariant may_start_spec(backends, earlier, next, open, settings)
+    invariant not may_start_spec(backends, earlier, next, closed, settings)
 
     middle = (closed + open) / 2
-    if can_start(backends, earlier, next, middle, settings) {
+    if may_start(backends, earlier, next, middle, settings) {
       open = middle
     } else {
       closed = middle
@@ -311,7 +314,7 @@ fn earliest_start(
   }
 
   prove every at: Size {
-    if first <= at <= closed { not may_start(backends, earlier, next, at, settings) }
+    if first <= at <= closed { not may_start_spec(backends, earlier, next, at, settings) }
   } by {
     if first <= at <= closed { waiting_only_helps(earlier, at, closed) }
   }
@@ -319,16 +322,16 @@ fn earliest_start(
   open
 }
 
-fn can_start(
+fn may_start(
   backends: [Backend],
   earlier: [Drain],
   next: Backend,
   at: Size,
   settings: Settings,
 ) -> Bool {
-  claim result == may_start(backends, earlier, next, at, settings)
+  claim result == may_start_spec(backends, earlier, next, at, settings)
 
-  load.count_out(earlier, at) < allowed_out(backends, settings)
+  load.number_out(earlier, at) < allowed_out(backends, settings)
     and Gate(backends, earlier, next, at).is_open()
 }
 
@@ -356,22 +359,22 @@ proof fn start_keeps_capacity(backends: [Backend], earlier: [Drain], next: Drain
 proof fn waiting_only_helps(drains: [Drain], at: Size, later: Size) {
   require at <= later, every drain in drains { drain.start <= at }
 
-  claim 0 <= lingering_total(drains, later) <= lingering_total(drains, at)
+  claim 0 <= lingering_total_spec(drains, later) <= lingering_total_spec(drains, at)
   claim capacity_out(drains, later) <= capacity_out(drains, at)
-  claim number_out(drains, later) <= number_out(drains, at)
+  claim number_out_spec(drains, later) <= number_out_spec(drains, at)
 
-  prove every each in drains { each.sessions_left(later) <= each.sessions_left(at) } by {
+  prove every each in drains { each.lingering_spec(later) <= each.lingering_spec(at) } by {
     drain.lingering_never_rises(each, at, later)
   }
 }
 
 // The number that are out only rises when a drain starts.
 proof fn peak_is_at_a_start(drains: [Drain], at: Size, most: Size) {
-  require every drain in drains { number_out(drains, drain.start) <= most }
+  require every drain in drains { number_out_spec(drains, drain.start) <= most }
 
   decreases at
 
-  claim number_out(drains, at) <= most
+  claim number_out_spec(drains, at) <= most
 
   if at > 0 and every drain in drains { drain.start != at } {
     peak_is_at_a_start(drains, at - 1, most)

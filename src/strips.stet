@@ -10,15 +10,15 @@ import ./units { Count }
 pub spec fn sessions_on(backends: [Backend], drains: [Drain], drain: Drain, at: Size) -> Int {
   claim result >= 0
 
-  if drain.is_away(at) {
-    drain.sessions_left(at)
+  if drain.is_out_spec(at) {
+    drain.lingering_spec(at)
   } else {
     load.held(backends, drains, drain.backend, at)
   }
 }
 
 pub spec fn heat_at(backends: [Backend], drains: [Drain], drain: Drain, at: Size) -> Int {
-  heat.level_for(sessions_on(backends, drains, drain, at), drain.backend.capacity)
+  heat.level_spec(sessions_on(backends, drains, drain, at), drain.backend.capacity)
 }
 
 // The greatest heat at the steps `from..to`.
@@ -202,7 +202,7 @@ proof fn cools_between_changes(
 
   claim heat_at(backends, drains, drain, at) <= heat_at(backends, drains, drain, before)
 
-  prove every each in drains { each.is_away(at) == each.is_away(before) }
+  prove every each in drains { each.is_out_spec(at) == each.is_out_spec(before) }
 
-  if drain.is_away(at) { lingering_never_rises(drain, before, at) }
+  if drain.is_out_spec(at) { lingering_never_rises(drain, before, at) }
 }
