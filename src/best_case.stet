@@ -14,9 +14,7 @@ pub fn is_late_from(
   claim fails == any backend in backends { not can_spare(backends, backend) }
   claim if succeeds and result {
     every steps: Timeout {
-      if steps >= shortest {
-        if job_steps(backends, settings.with_default(steps)) returns length { length > window }
-      }
+      if steps >= shortest { is_late_with(steps, backends, settings, window) }
     }
   }
 

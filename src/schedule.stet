@@ -147,6 +147,16 @@ pub fn job_steps(backends: [Backend], settings: Settings) -> Size {
   finish(plan(backends, settings))
 }
 
+// With a default timeout of `steps`, the job takes longer than the window.
+pub spec fn is_late_with(
+  steps: Timeout,
+  backends: [Backend],
+  settings: Settings,
+  window: Size,
+) -> Bool {
+  if job_steps(backends, settings.with_default(steps)) returns length { length > window }
+}
+
 // The most backends that are out at any step.
 pub fn most_out(drains: [Drain]) -> Size {
   claim every at: Size { number_out_spec(drains, at) <= result } by {

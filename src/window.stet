@@ -1,8 +1,11 @@
 // The default timeout that makes the job fit a maintenance window. Times are counted in steps.
+//
+// The search has two stages. `longest_worth_trying` rules out the long defaults cheaply, by their
+// best cases, and `longest_in_time` then plans the job with each of the rest, longest first.
 import parallel
 import ./drain { Settings }
 import ./pool { Backend }
-import ./schedule { job_steps }
+import ./schedule { is_late_with, job_steps }
 import ./timeout { Timeout }
 import ./units { Count, StepLength, year }
 
@@ -51,7 +54,7 @@ pub fn fit(backends: [Backend], settings: Settings, window: Size) -> Settings {
       and is_allowed(chosen, settings)
       and every steps: Timeout {
         if steps > chosen and is_allowed(steps, settings) {
-          if job_steps(backends, settings.with_default(steps)) returns length { length > window }
+          is_late_with(steps, backends, settings, window)
         }
       }
   }
@@ -60,9 +63,7 @@ pub fn fit(backends: [Backend], settings: Settings, window: Size) -> Settings {
   claim if fails TooLate { steps: reported } {
     reported == job_steps(backends, settings.with_default(settings.shortest_drain()))
       and every steps: Timeout {
-        if is_allowed(steps, settings) {
-          if job_steps(backends, settings.with_default(steps)) returns length { length > window }
-        }
+        if is_allowed(steps, settings) { is_late_with(steps, backends, settings, window) }
       }
   }
 
@@ -74,6 +75,34 @@ pub fn fit(backends: [Backend], settings: Settings, window: Size) -> Settings {
   }
 
   settings.with_default(chosen)
+}
+
+// Any longer default is late. This can bisect, since a best case that's late rules out its own
+// default and all longer ones.
+fn longest_worth_trying(backends: [Backend], settings: Settings, window: Size) -> Size {
+  claim if job_steps(backends, settings) succeeds { succeeds }
+  claim if succeeds { result <= longest_allowed(settings) }
+  claim if succeeds {
+    all_late(result + 1, longest_allowed(settings), backends, settings, window)
+  }
+
+  var possible: Size = 0, late: Size = longest_allowed(settings) + 1
+  while late - possible > 1 {
+    invariant possible < late <= longest_allowed(settings) + 1
+
+    // Nothing is known of `possible`, but from `late` on, every default is late.
+    invariant all_late(late, longest_allowed(settings), backends, settings, window)
+
+    // Short defaults are much quicker to plan, so this goes up by doubling.
+    middle = min((possible + late) / 2, 2 * possible + 1)
+    if schedule.is_late_from(backends, settings, middle, window) {
+      late = middle
+    } else {
+      possible = middle
+    }
+  }
+
+  possible
 }
 
 // A shorter default can make a longer job, so this has to try each one, from `longest` down.
@@ -91,11 +120,13 @@ fn longest_in_time(
   }
 
   claim if succeeds {
-    every steps: Timeout {
-      if settings.lasts_minimum(steps) and (result else 0) < steps <= longest {
-        if job_steps(backends, settings.with_default(steps)) returns length { length > window }
-      }
-    }
+    all_late(
+      max(settings.shortest_drain(), (result else 0) + 1),
+      longest,
+      backends,
+      settings,
+      window,
+    )
   }
 
   shortest = settings.shortest_drain()
@@ -114,6 +145,31 @@ fn longest_in_time(
   defaults[try found]
 }
 
+fn longest_allowed(settings: Settings) -> Timeout {
+  claim every steps: Timeout {
+    is_allowed(steps, settings) == (settings.shortest_drain() <= steps <= result)
+  }
+
+  // That says little if the minimum leaves no default, but the limit is exact then too.
+  claim every steps: Timeout { (steps <= result) == is_short_enough(steps, settings) }
+
+  settings.default_timeout else units.steps_within(year, settings.step)
+}
+
+// The job is late with each default from `first` to `last` steps.
+spec fn all_late(
+  first: Int,
+  last: Int,
+  backends: [Backend],
+  settings: Settings,
+  window: Size,
+) -> Bool {
+  every steps: Timeout {
+    if first <= steps <= last { is_late_with(steps, backends, settings, window) }
+  }
+}
+
+// The defaults that may be chosen.
 spec fn is_allowed(steps: Timeout, settings: Settings) -> Bool {
   settings.lasts_minimum(steps) and is_short_enough(steps, settings)
 }
@@ -125,46 +181,4 @@ spec fn is_short_enough(steps: Timeout, settings: Settings) -> Bool {
   } else {
     steps * settings.step.micros() <= year.micros()
   }
-}
-
-// Any longer default is late. This can bisect, since a best case that's late rules out its own
-// default and all longer ones.
-fn longest_worth_trying(backends: [Backend], settings: Settings, window: Size) -> Size {
-  claim if job_steps(backends, settings) succeeds { succeeds }
-  claim if succeeds { result <= longest_allowed(settings) }
-  claim if succeeds {
-    every steps: Timeout {
-      if result < steps <= longest_allowed(settings) {
-        if job_steps(backends, settings.with_default(steps)) returns length { length > window }
-      }
-    }
-  }
-
-  var possible: Size = 0, late: Size = longest_allowed(settings) + 1
-  while late - possible > 1 {
-    invariant possible < late <= longest_allowed(settings) + 1
-
-    // Nothing is known of `possible`, but from `late` on, every default is late.
-    invariant every steps: Timeout {
-      if late <= steps <= longest_allowed(settings) {
-        if job_steps(backends, settings.with_default(steps)) returns length { length > window }
-      }
-    }
-
-    // Short defaults are much quicker to plan, so this goes up by doubling.
-    middle = min((possible + late) / 2, 2 * possible + 1)
-    if schedule.is_late_from(backends, settings, middle, window) {
-      late = middle
-    } else {
-      possible = middle
-    }
-  }
-
-  possible
-}
-
-fn longest_allowed(settings: Settings) -> Timeout {
-  claim every steps: Timeout { (steps <= result) == is_short_enough(steps, settings) }
-
-  settings.default_timeout else units.steps_within(year, settings.step)
 }
