@@ -41,6 +41,9 @@ pub fn is_late_from(
 
 // Until the default cuts a drain short, a longer default changes nothing, so this is the plan
 // itself. From then on, each drain begins with only the sessions that the file gives.
+//
+// This takes the same steps as `plan`, but has its own loop. It breaks `plan`'s claim that each
+// drain begins with its load, and that claim should have no exception for a job that can't be run.
 fn best_case(backends: [Backend], settings: Settings) -> List<Drain> {
   claim fails == any backend in backends { not can_spare(backends, backend) }
   claim if succeeds { result.map(drain => drain.backend) == drain_order(backends) }
@@ -54,11 +57,10 @@ fn best_case(backends: [Backend], settings: Settings) -> List<Drain> {
     invariant if backends.size > 0 { always_has_capacity(backends, drains) }
 
     start = earliest_start(backends, drains, next, settings)
-    proof load.capacity_gives_room(backends, order, drains, max(start - 1, 0))
     sessions = if is_in_doubt(drains, start, settings) {
       next.sessions
     } else {
-      Spread(backends, drains, max(start - 1, 0)).sessions_on(next)
+      load_at_start(backends, drains, next, start)
     }
 
     planned = Drain(next, sessions, start, settings)

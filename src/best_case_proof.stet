@@ -163,8 +163,8 @@ proof fn starts_level(
   require is_first_chance(backends, real, next, real_start, longer)
 
   claim best_start == real_start
-  claim load.held(backends, best, next, max(best_start - 1, 0))
-    == load.held(backends, real, next, max(real_start - 1, 0))
+  claim load_at_start_spec(backends, best, next, best_start)
+    == load_at_start_spec(backends, real, next, real_start)
 
   same_is_out(backends, best, real, best_start, settings)
   same_is_out(backends, best, real, max(best_start - 1, 0), settings)

@@ -9,6 +9,7 @@ import ./load {
 }
 import ./pool { Backend }
 import ./timeout { Timeout }
+import ./units { Count }
 
 // Why a backend can't be taken out, even with every other one in service.
 pub type CannotSpare =
@@ -102,18 +103,14 @@ pub fn plan(backends: [Backend], settings: Settings) -> List<Drain> {
     // A drain's start depends only on the drains before it, so a later one can't spoil it.
     invariant every done in 0..drains.size { starts_on_time(backends, drains, done, settings) }
 
-    // This is what gives the moved load somewhere to go, in the Spread below.
+    // This is what gives the moved load somewhere to go, in `load_at_start`.
     invariant if backends.size > 0 { always_has_capacity(backends, drains) }
 
     // Each drain starts below the limit, and from then on the earlier ones only come back.
     invariant if backends.size > 0 { stays_within_limit(backends, drains, settings) }
 
     start = earliest_start(backends, drains, next, settings)
-
-    // The drain begins with all that the backend held a step ago, including its share of moved
-    // load.
-    proof load.capacity_gives_room(backends, order, drains, max(start - 1, 0))
-    sessions = Spread(backends, drains, max(start - 1, 0)).sessions_on(next)
+    sessions = load_at_start(backends, drains, next, start)
     planned = Drain(next, sessions, start, settings)
 
     // Without this step, the invariant about capacity takes a long search.
@@ -249,8 +246,16 @@ spec fn begins_with_its_load(backends: [Backend], drains: [Drain], turn: Int) ->
   require 0 <= turn < drains.size
 
   drain = drains[turn]
-  drain.curve.sessions
-    == load.held(backends, drains[..turn], drain.backend, max(drain.start - 1, 0))
+  drain.curve.sessions == load_at_start_spec(backends, drains[..turn], drain.backend, drain.start)
+}
+
+spec fn load_at_start_spec(
+  backends: [Backend],
+  earlier: [Drain],
+  next: Backend,
+  start: Size,
+) -> Int {
+  load.held(backends, earlier, next, max(start - 1, 0))
 }
 
 spec fn always_has_capacity(backends: [Backend], drains: [Drain]) -> Bool {
@@ -343,6 +348,19 @@ fn may_start(
 
   load.number_out(earlier, at) < allowed_out(backends, settings)
     and Gate(backends, earlier, next, at).is_open()
+}
+
+// A drain begins with all that its backend held a step earlier, including its share of moved load.
+fn load_at_start(backends: [Backend], earlier: [Drain], next: Backend, start: Size) -> Count {
+  proved require earlier.size <= backends.size, always_has_capacity(backends, earlier)
+  proved require earlier.map(drain => drain.backend) == drain_order(backends)[..earlier.size]
+
+  claim result == load_at_start_spec(backends, earlier, next, start)
+
+  // Only the first drain starts at step 0, and nothing has moved by then.
+  step_before = max(start - 1, 0)
+  proof load.capacity_gives_room(backends, drain_order(backends), earlier, step_before)
+  Spread(backends, earlier, step_before).sessions_on(next)
 }
 
 // The most backends that may be out at once. One always stays in service.
