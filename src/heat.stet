@@ -61,6 +61,8 @@ fn luminance(hex: u32) -> Int {
 type Rising = List<Int> where it.size == overloaded + 1 and it.is_sorted()
 const brightness: Rising = List.filled_by(overloaded + 1, heat => luminance(color(heat)))
 
+// The rule for any two loads, as far as their colors. `levels_keep_order` stops short of the
+// colors, and plot.heavier_is_never_drawn_cooler is only about the loads in a plan's strips.
 pub proof fn heavier_is_never_cooler(
   light: Count,
   light_capacity: PositiveCount,
@@ -75,6 +77,7 @@ pub proof fn heavier_is_never_cooler(
   levels_keep_order(light, light_capacity, heavy, heavy_capacity)
 }
 
+// A step in the proof above, and in the one about the strips.
 pub proof fn levels_keep_order(
   light: Int,
   light_capacity: PositiveCount,

@@ -16,15 +16,41 @@ pub type CannotSpare =
   | only_backend(name: Text)
   | too_little_capacity(name: Text, sessions: Int, others_capacity: Int)
 
-// Returns the drains in the order that they start.
+// Returns the drains in the order that they start. The claims go by topic. Those on capacity,
+// timeouts and the minimum come first, since they say what harm a plan never does.
 pub fn plan(backends: [Backend], settings: Settings) -> List<Drain> {
+  // Capacity: a pool is refused only for lack of it. At every step, what's in service can hold the
+  // sessions, and moved load has somewhere to go without overloading a survivor.
   claim fails == any backend in backends { not can_spare(backends, backend) }
-  claim if succeeds { result.map(drain => drain.backend) == drain_order(backends) }
+  claim if succeeds and backends.size > 0 { always_has_capacity(backends, result) }
+  claim if succeeds { always_has_room(backends, result) }
+  claim if succeeds { overloads_nobody(backends, result) }
+
+  // Outages: enough capacity doesn't rule one out, since a pool may have no sessions.
+  claim if succeeds and backends.size > 0 { stays_within_limit(backends, result, settings) }
+  claim if succeeds and backends.size > 0 { always_has_one_in_service(result) }
+
+  // Timeouts: none is outlasted, and a backend marked `never` is drained to the cutoff.
+  claim if succeeds { none_outlasts_its_timeout(result, settings) }
+  claim if succeeds { obeys_never(result, settings) }
+
+  // The minimum: no backend is worked on too soon, unless a timeout that's shorter forces it.
+  claim if succeeds { only_timeouts_cut_the_minimum(result, settings) }
+  claim if succeeds and settings.has_no_short_timeout(backends) {
+    every drain in result { settings.lasts_minimum(drain.drained - drain.start) }
+  }
+
+  // The order: every backend is drained once, in its turn. The last claim is for the best case,
+  // whose proof needs the two orders to be the very same.
   claim if succeeds { is_permutation(result.map(drain => drain.backend), backends) }
   claim if succeeds {
     is_in_drain_order(result.map(drain => drain.backend), backends)
   }
 
+  claim if succeeds { result.map(drain => drain.backend) == drain_order(backends) }
+
+  // Each drain: when it starts, how it runs and what it begins with. If that were less than the
+  // file gives, too few sessions would count as lingering.
   claim if succeeds {
     every turn in 0..result.size { starts_on_time(backends, result, turn, settings) }
   }
@@ -37,61 +63,9 @@ pub fn plan(backends: [Backend], settings: Settings) -> List<Drain> {
     every turn in 0..result.size { begins_with_its_load(backends, result, turn) }
   }
 
-  claim if succeeds and backends.size > 0 { stays_within_limit(backends, result, settings) }
-
-  // The harm: a drain begins with fewer sessions than the file gives, so too few count as
-  // lingering.
   claim if succeeds {
     every drain in result { drain.curve.sessions >= drain.backend.sessions }
   }
-
-  // The harm: a drain outlasts its timeout.
-  claim if succeeds {
-    every drain in result {
-      match drain.backend.timeout {
-        :after(own) => drain.drained <= drain.start + own
-        :default => if settings.default_timeout is some(steps) {
-          drain.drained <= drain.start + steps
-        } else {
-          true
-        }
-        :unlimited => true
-      }
-    }
-  }
-
-  // The harm: work starts on a backend too soon, though no timeout forces it.
-  claim if succeeds {
-    every drain in result {
-      (drain.drained - drain.start) * settings.step.micros() >= settings.min_drain.micros()
-        or settings.is_overdue(drain.backend, drain.drained - drain.start)
-    }
-  }
-
-  claim if succeeds and settings.has_no_short_timeout(backends) {
-    every drain in result { settings.lasts_minimum(drain.drained - drain.start) }
-  }
-
-  // The harm: sessions are closed on a backend that's marked `never`, such as payments.
-  claim if succeeds {
-    every drain in result {
-      if drain.backend.timeout is :unlimited { drain.closed_spec() <= settings.cutoff }
-    }
-  }
-
-  // The harm: at no step of the job is there less capacity in service than there are sessions.
-  claim if succeeds and backends.size > 0 { always_has_capacity(backends, result) }
-
-  // The harm: an outage, which enough capacity doesn't rule out if there are no sessions.
-  claim if succeeds and backends.size > 0 {
-    every at: Size {
-      any drain in result { not drain.is_out_spec(at) }
-    }
-  }
-
-  // The harm: moved load has nowhere to go, or pushes a survivor over its own capacity.
-  claim if succeeds { always_has_room(backends, result) }
-  claim if succeeds { overloads_nobody(backends, result) }
 
   require_spare_backend(backends)
 
