@@ -56,13 +56,7 @@ fn read_pool(source: cli.FileOrDash, settings: Settings) -> List<Backend> {
 
   text = bytes.utf8() else fail Failure { fault: :bad_input, message: "the pool isn't UTF-8 text" }
   pool.parse(text, settings.step, settings.shortest_drain()) catch e {
-    message = match e {
-      pool.ShortTimeout(short) =>
-        report.short_timeout("line {short.line}: drain_timeout", short.steps, settings)
-      else => "{e}"
-    }
-
-    fail Failure { fault: :bad_input, message }
+    fail Failure { fault: :bad_input, message: "{e}" }
   }
 }
 
@@ -126,11 +120,10 @@ fn read_settings(options: Options) -> Settings {
   if options.timeout is some(length) {
     steps = timeout.to_timeout(length, options.step)
       else fail Failure { fault: :bad_input, message: "--timeout has to be from one step to 365d" }
-    if steps < settings.shortest_drain() {
-      fail Failure {
-        fault: :bad_input,
-        message: report.short_timeout("--timeout", steps, settings),
-      }
+    shortest = settings.shortest_drain()
+    if steps < shortest {
+      shortfall = timeout.Shortfall { steps, shortest, step: options.step }
+      fail Failure { fault: :bad_input, message: "--timeout {shortfall}" }
     }
 
     settings.default_timeout = steps

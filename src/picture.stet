@@ -8,6 +8,7 @@ import ./plot { Axis, Patch }
 import ./pool { Backend }
 import ./report
 import ./schedule
+import ./units
 
 const margin = 32
 const plot_top = 160
@@ -102,7 +103,7 @@ fn time_ticks(axis: Axis, settings: Settings, plot_bottom: Int) -> List<Html> {
     x = seconds_axis.x(seconds)
     ticks.push(block(x, x + 1, plot_top - 8, plot_bottom - plot_top + 8, "#2b3147"))
     ticks.push(
-      "<text x='{x}' y='{plot_top - 14}' text-anchor='middle'>{report.span(seconds)}</text>"
+      "<text x='{x}' y='{plot_top - 14}' text-anchor='middle'>{units.span(seconds)}</text>"
     )
   }
 
@@ -155,7 +156,7 @@ fn peak_note(axis: Axis, settings: Settings) -> Html {
   steps = axis.column_steps()
   if steps == 1 { return "" }
 
-  length = report.span(steps * settings.step.seconds())
+  length = units.span(steps * settings.step.seconds())
   "<text x='0' y='52'>Each column shows the highest load in {length}.</text>"
 }
 

@@ -2,7 +2,7 @@
 import csv
 import time
 import unicode
-import ./timeout { Timeout, TimeoutRule }
+import ./timeout { Shortfall, Timeout, TimeoutRule }
 import ./units { Count, HalfLife, PositiveCount, StepLength }
 
 pub data Backend {
@@ -31,6 +31,7 @@ pub type InvalidPool =
   | repeated_name(line: Int, first_line: Int)
   | bad_half_life(line: Int)
   | bad_timeout(line: Int)
+  | short_timeout(line: Int, shortfall: Shortfall)
 
 pub InvalidPool is Shown {
   fn text(self) -> Text {
@@ -46,12 +47,10 @@ pub InvalidPool is Shown {
         "line {line}: half_life has to be a time such as 90s or 1.5h, above 0 and at most 365d"
       :bad_timeout(line) =>
         "line {line}: drain_timeout has to be blank, never, or a time from one step to 365d"
+      :short_timeout(line, shortfall) => "line {line}: drain_timeout {shortfall}"
     }
   }
 }
-
-// The backend on this line has a timeout that would end its drain before the minimum.
-pub data ShortTimeout { line: Int, steps: Timeout }
 
 // Returns one backend for each line, in the file's order. No two of them have the same name, even
 // if the case of A to Z is ignored, and none has a timeout of fewer steps than `shortest`.
@@ -142,7 +141,9 @@ fn read_rows(
 
     half_life = parse_half_life(row.half_life) else fail InvalidPool.bad_half_life(line)
     rule = timeout.parse_rule(row.drain_timeout, step) else fail InvalidPool.bad_timeout(line)
-    if rule is :after(steps) and steps < shortest { fail ShortTimeout { line, steps } }
+    if rule is :after(steps) and steps < shortest {
+      fail InvalidPool.short_timeout(line, Shortfall { steps, shortest, step })
+    }
 
     backends.push(Backend {
       name,

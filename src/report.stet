@@ -5,7 +5,7 @@ import ./drain { Drain, Settings }
 import ./load { Gate }
 import ./pool { Backend }
 import ./schedule
-import ./timeout { Timeout }
+import ./units { span }
 import ./window
 
 const key = """
@@ -108,28 +108,4 @@ pub fn lateness(problem: window.TooLate, settings: Settings) -> Text {
     + "with {shortest}, the job takes {elapsed(problem.steps, settings)}"
 }
 
-// `source` says where the timeout was written.
-pub fn short_timeout(source: Str, steps: Timeout, settings: Settings) -> Text {
-  "{source} is shorter than --min-drain: in whole steps, the timeout is {elapsed(steps, settings)} "
-    + "and the minimum is {elapsed(settings.shortest_drain(), settings)}"
-}
-
 fn elapsed(steps: Size, settings: Settings) -> Text { span(steps * settings.step.seconds()) }
-
-const units: List<(Int, Text)> = [(86_400, "d"), (3600, "h"), (60, "m"), (1, "s")]
-
-// A length of time such as "1h 5m", without the units that are zero.
-pub fn span(seconds: Size) -> Text {
-  if seconds == 0 { return "0s" }
-
-  var parts = List<Text>(), left = seconds
-  for (length, symbol) in units {
-    if left >= length { parts.push("{left / length}{symbol}") }
-    left %= length
-  }
-
-  parts.join(" ")
-}
-
-expect [0, 59, 60, 3900, 90_061].map(seconds => span(seconds))
-  == ["0s", "59s", "1m", "1h 5m", "1d 1h 1m 1s"]

@@ -29,3 +29,21 @@ pub fn steps_covering(length: Period, step: StepLength) -> Size {
 pub spec fn is_rounded_down(steps: Int, length: Duration, step: StepLength) -> Bool {
   steps * step.micros() <= length.micros() < (steps + 1) * step.micros()
 }
+
+const time_units: List<(Int, Text)> = [(86_400, "d"), (3600, "h"), (60, "m"), (1, "s")]
+
+// A length of time such as "1h 5m", without the units that are zero.
+pub fn span(seconds: Size) -> Text {
+  if seconds == 0 { return "0s" }
+
+  var parts = List<Text>(), left = seconds
+  for (length, symbol) in time_units {
+    if left >= length { parts.push("{left / length}{symbol}") }
+    left %= length
+  }
+
+  parts.join(" ")
+}
+
+expect [0, 59, 60, 3900, 90_061].map(seconds => span(seconds))
+  == ["0s", "59s", "1m", "1h 5m", "1d 1h 1m 1s"]

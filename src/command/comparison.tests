@@ -5,8 +5,8 @@ import ../main { too_short, with_tool }
 import ../model { Server }
 import ../pool { Backend }
 import ../reader { Drawing }
-import ../report
 import ../samples { timed_header }
+import ../units
 
 pub fn expect_simulated_job(backends: [Backend], settings: Settings) {
   rows = backends.map(backend => csv_row(backend, settings.step)).join("")
@@ -76,7 +76,7 @@ pub fn short_timeout(backends: [Backend], settings: Settings) -> CommandResult? 
   none
 }
 
-fn elapsed(steps: Int, settings: Settings) -> Text { report.span(steps * settings.step.seconds()) }
+fn elapsed(steps: Int, settings: Settings) -> Text { units.span(steps * settings.step.seconds()) }
 
 // The third line counts the servers that are out, and the picture has it under its settings.
 fn expect_overlap(servers: [Server], settings: Settings, lines: [Str], drawing: Drawing) {
