@@ -206,6 +206,14 @@ test "a pool is still a pool with that heading misspelled" {
   expect is_pool("name,capacity,sessions,half_life,drain timeout\na,10,1,5m,never\n")
 }
 
+test "without drain_timeout, it takes a row, and each needs valid numbers and a name of its own" {
+  expect is_pool(header + "a,10,1,5m\nA,10,1,5m\n")
+  expect not is_pool(each("", header))
+  expect not is_pool(
+    header + "a,10,1,5m\n" + each("a,10,1,5m", " ,10,1,5m", "b,0,1,5m", "b,10,1,5")
+  )
+}
+
 test "that heading alone doesn't make a pool" { expect not is_pool("name,drain_timeout\na,5m\n") }
 
 test "counts are whole numbers in range" {
