@@ -41,23 +41,113 @@ Options is cli.Cli {
   within as "--within TIME"
 }
 
-table Fault   | exit_code: u8 {
-  no_plan     | 1
-  bad_input   | 2
-  lost_output | 3
+// Why the command stopped, with the message to print.
+type Failure = no_plan(Text) | bad_input(Text) | lost_output(Text)
+
+fn main() -> u8 {
+  options = cli.read<Options>("drain-curves") catch e { return cli.report(e) }
+  run(options) catch failure {
+    return match failure {
+      :no_plan(message) => complain(1, message)
+      :bad_input(message) => complain(2, message)
+      :lost_output(message) => complain(3, message)
+    }
+  }
+
+  0
 }
 
-data Failure { fault: Fault, message: Text }
+fn complain(exit_code: u8, message: Str) -> u8 {
+  io.report(exit_code, "drain-curves: {system.unquoted_line(message)}")
+}
+
+fn run(options: Options) {
+  // The harm: I'm shown a plan in which a backend is worked on while it's still in rotation.
+  claim before report.schedule_text(_, shown, _) { all_last_the_minimum(shown, options) }
+  claim before picture.svg(_, shown, _) { all_last_the_minimum(shown, options) }
+
+  given = read_settings(options)
+  within = read_window(options)
+  backends = read_pool(options.pool, given)
+  out: Path = if options.out is some(file) { file.path() } else { "drain.svg" }
+  check_out(out)
+
+  settings = fit_window(backends, given, within)
+
+  // The claims above rest on this. Drain.new says why.
+  prove settings.has_no_short_timeout(backends)
+  drains = plan_drains(backends, settings)
+
+  // This comes first, so that a reader who stops early, as `head` does, still gets the picture.
+  save_picture(out, picture.svg(backends, drains, settings))
+  print_schedule(report.schedule_text(backends, drains, settings))
+}
+
+spec fn all_last_the_minimum(drains: [Drain], options: Options) -> Bool {
+  every drain in drains {
+    (drain.drained - drain.start) * options.step.micros() >= options.min_drain.micros()
+  }
+}
+
+fn read_settings(options: Options) -> Settings {
+  settings = Settings {
+    step: options.step,
+    maintenance: options.maintenance,
+    cutoff: options.cutoff,
+    max_out: options.max_out,
+    min_drain: options.min_drain,
+  }
+
+  length = options.timeout else return settings
+  steps = timeout.to_timeout(length, options.step)
+    else fail Failure.bad_input("--timeout has to be from one step to 365d")
+  shortest = settings.shortest_drain()
+  if steps < shortest {
+    shortfall = timeout.Shortfall { steps, shortest, step: options.step }
+    fail Failure.bad_input("--timeout {shortfall}")
+  }
+
+  settings.with_default(steps)
+}
+
+fn read_window(options: Options) -> Size? {
+  steps = window.to_window(try options.within, options.step) else fail Failure.bad_input(
+    "--within has to be above 0, and at most both 365d and 10,000 steps"
+  )
+  steps
+}
 
 fn read_pool(source: cli.FileOrDash, settings: Settings) -> List<Backend> {
-  bytes = io.reader_or_stdin(source.path()).read_all() catch e {
-    fail Failure { fault: :bad_input, message: "{e}" }
+  bytes = io.reader_or_stdin(source.path()).read_all() catch e { fail Failure.bad_input("{e}") }
+  text = bytes.utf8() else fail Failure.bad_input("the pool isn't UTF-8 text")
+  pool.parse(text, settings.step, settings.shortest_drain()) catch e {
+    fail Failure.bad_input("{e}")
+  }
+}
+
+// The rules for --out. If both refusals apply, the one about a pool wins.
+fn check_out(out: Path) {
+  is_well_named = suits_a_picture(out)
+  is_pool = holds_a_pool(out) catch e {
+    // A file that can't be read may be a pool, so it's kept. If its name is bad, that's the reason.
+    if is_well_named { fail unsaved(e) }
+    false
   }
 
-  text = bytes.utf8() else fail Failure { fault: :bad_input, message: "the pool isn't UTF-8 text" }
-  pool.parse(text, settings.step, settings.shortest_drain()) catch e {
-    fail Failure { fault: :bad_input, message: "{e}" }
+  if is_pool {
+    fail Failure.bad_input("the picture would overwrite the pool")
   }
+
+  if not is_well_named {
+    fail Failure.bad_input("--out has to end in .svg, or be a name with no dot")
+  }
+}
+
+// A name with no dot, such as /dev/stdout, isn't meant for any other kind of file. The dots of `.`
+// and `..` aren't an ending, so those pass, and saving then fails as it does for any folder.
+fn suits_a_picture(out: Path) -> Bool {
+  name = out.display().split('/').last() else panic("a split has a part")
+  name is "." | ".." or not name.has('.') or name.lower_ascii().ends_with(".svg")
 }
 
 // This goes by what the file holds, since a pool that's piped in has no name to compare.
@@ -70,129 +160,34 @@ fn holds_a_pool(path: Path) -> Bool {
   pool.is_pool(io.read(path))
 }
 
-fn refuse_to_overwrite(out: Path) {
-  is_pool = holds_a_pool(out) catch e { fail unsaved(e) }
-  if is_pool { fail overwrites_pool() }
+fn fit_window(backends: [Backend], settings: Settings, within: Size?) -> Settings {
+  steps = within else return settings
+  window.fit(backends, settings, steps) catch e {
+    fail Failure.no_plan(match e {
+      schedule.CannotSpare(problem) => report.refusal(problem)
+      window.TooLate(problem) => report.lateness(problem, settings)
+    })
+  }
 }
 
-// A name with no dot, such as /dev/stdout, isn't meant for any other kind of file.
-fn suits_a_picture(out: Path) -> Bool {
-  name = out.display().split('/').last() else panic("a split has a part")
-  name is "." | ".." or not name.has('.') or name.lower_ascii().ends_with(".svg")
-}
-
-fn refuse_unsuitable(out: Path) {
-  if suits_a_picture(out) { return refuse_to_overwrite(out) }
-
-  // This file is kept either way, even if it can't be read. What it holds only picks the message.
-  is_pool = holds_a_pool(out) catch _ { false }
-  if is_pool { fail overwrites_pool() }
-  fail Failure { fault: :bad_input, message: "--out has to end in .svg, or be a name with no dot" }
-}
-
-fn overwrites_pool() -> Failure {
-  Failure { fault: :bad_input, message: "the picture would overwrite the pool" }
-}
-
-fn unsaved(reason: io.Error) -> Failure {
-  Failure { fault: :lost_output, message: "the picture wasn't saved: {reason}" }
+fn plan_drains(backends: [Backend], settings: Settings) -> List<Drain> {
+  schedule.plan(backends, settings) catch e { fail Failure.no_plan(report.refusal(e)) }
 }
 
 fn save_picture(out: Path, svg: Str) {
   io.save_or_print(out, add => {
     // Planning can take minutes, so a pool may have been put there since the first look.
-    refuse_to_overwrite(out)
+    check_out(out)
     add(svg)
   }) catch io.Error(e) {
     fail unsaved(e)
   }
 }
 
-fn read_settings(options: Options) -> Settings {
-  var settings = Settings {
-    step: options.step,
-    maintenance: options.maintenance,
-    cutoff: options.cutoff,
-    max_out: options.max_out,
-    min_drain: options.min_drain,
+fn unsaved(reason: io.Error) -> Failure { :lost_output("the picture wasn't saved: {reason}") }
+
+fn print_schedule(text: Str) {
+  io.with_stdout(add => add(text)) catch e {
+    fail Failure.lost_output("the schedule is incomplete: {e}")
   }
-
-  if options.timeout is some(length) {
-    steps = timeout.to_timeout(length, options.step)
-      else fail Failure { fault: :bad_input, message: "--timeout has to be from one step to 365d" }
-    shortest = settings.shortest_drain()
-    if steps < shortest {
-      shortfall = timeout.Shortfall { steps, shortest, step: options.step }
-      fail Failure { fault: :bad_input, message: "--timeout {shortfall}" }
-    }
-
-    settings.default_timeout = steps
-  }
-
-  settings
-}
-
-fn read_window(options: Options) -> Size? {
-  length = try options.within
-  steps = window.to_window(length, options.step) else fail Failure {
-    fault: :bad_input,
-    message: "--within has to be above 0, and at most both 365d and 10,000 steps",
-  }
-
-  steps
-}
-
-spec fn all_last_the_minimum(drains: [Drain], options: Options) -> Bool {
-  every drain in drains {
-    (drain.drained - drain.start) * options.step.micros() >= options.min_drain.micros()
-  }
-}
-
-fn run(options: Options) {
-  // The harm: I'm shown a plan in which a backend is worked on while it's still in rotation.
-  claim before report.schedule_text(_, shown, _) { all_last_the_minimum(shown, options) }
-  claim before picture.svg(_, shown, _) { all_last_the_minimum(shown, options) }
-
-  var settings = read_settings(options)
-  within = read_window(options)
-  backends = read_pool(options.pool, settings)
-  out: Path = if options.out is some(file) { file.path() } else { "drain.svg" }
-  refuse_unsuitable(out)
-
-  if within is some(steps) {
-    settings = window.fit(backends, settings, steps) catch e {
-      message = match e {
-        schedule.CannotSpare(problem) => report.refusal(problem)
-        window.TooLate(problem) => report.lateness(problem, settings)
-      }
-
-      fail Failure { fault: :no_plan, message }
-    }
-  }
-
-  // The claims above rest on this. Drain.new says why.
-  prove settings.has_no_short_timeout(backends)
-
-  drains = schedule.plan(backends, settings) catch e {
-    fail Failure { fault: :no_plan, message: report.refusal(e) }
-  }
-
-  // This comes first, so that a reader who stops early, as `head` does, still gets the picture.
-  save_picture(out, picture.svg(backends, drains, settings))
-
-  io.with_stdout(add => add(report.schedule_text(backends, drains, settings))) catch e {
-    fail Failure { fault: :lost_output, message: "the schedule is incomplete: {e}" }
-  }
-}
-
-fn main() -> u8 {
-  options = cli.read<Options>("drain-curves") catch e { return cli.report(e) }
-  run(options) catch failure {
-    return io.report(
-      failure.fault.exit_code,
-      "drain-curves: {system.unquoted_line(failure.message)}",
-    )
-  }
-
-  0
 }
