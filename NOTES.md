@@ -36,19 +36,15 @@ The plan
 The options
 - The ranges of the minimum, a timeout and the window apply to the time as it's written, before it's
   rounded. A window needn't be whole steps, and a job that's exactly as long is in time.
-- Counts go up to a billion and times up to 365 days, so that the arithmetic holds. A step is a whole
-  number of seconds, and a window is above 0.
 - Only the column takes `never`. To have no default, leave out `--timeout`.
 - If both `--timeout` and a backend's own are below the minimum, the refusal names `--timeout`.
 
 The pool's file
-- Columns may be in any order or case, and others are ignored.
 - Names can't be blank, and are shown as written.
 - If several headings look like a misspelled `drain_timeout`, the first is quoted.
 - A CR outside quotes that doesn't end a CRLF is refused as a bad line ending, since no quote caused it.
 
-The picture
-- Any load above capacity is white.
+The picture's file
 - For the rule about its name, a link goes by its own name, and a leading dot counts. A bad name is
   refused with 2, even if its file can't be read.
 - The picture replaces any earlier file, unless that holds a valid pool, or can't be read to find out.
