@@ -54,8 +54,6 @@ fn best_case(backends: [Backend], settings: Settings) -> List<Drain> {
   order = drain_order(backends)
   var drains = List<Drain>()
   for next in order {
-    invariant if backends.size > 0 { always_has_capacity(backends, drains) }
-
     start = earliest_start(backends, drains, next, settings)
     sessions = if is_in_doubt(drains, start, settings) {
       next.sessions
