@@ -19,8 +19,8 @@ pub type CannotSpare =
 // Returns the drains in the order that they start. The claims go by topic. Those on capacity,
 // timeouts and the minimum come first, since they say what harm a plan never does.
 pub fn plan(backends: [Backend], settings: Settings) -> List<Drain> {
-  // Capacity: a pool is refused only for lack of it. At every step, what's in service can hold the
-  // sessions, and moved load has somewhere to go without overloading a survivor.
+  // Capacity: a pool is refused only if it can't spare a backend. At every step, what's in service
+  // can hold the sessions, and moved load has somewhere to go without overloading a survivor.
   claim fails == any backend in backends { not can_spare(backends, backend) }
   claim if succeeds and backends.size > 0 { always_has_capacity(backends, result) }
   claim if succeeds { always_has_room(backends, result) }
@@ -49,8 +49,7 @@ pub fn plan(backends: [Backend], settings: Settings) -> List<Drain> {
 
   claim if succeeds { result.map(drain => drain.backend) == drain_order(backends) }
 
-  // Each drain: when it starts, how it runs and what it begins with. If that were less than the
-  // file gives, too few sessions would count as lingering.
+  // Each drain: when it starts, how it runs and what it begins with.
   claim if succeeds {
     every turn in 0..result.size { starts_on_time(backends, result, turn, settings) }
   }
@@ -63,6 +62,7 @@ pub fn plan(backends: [Backend], settings: Settings) -> List<Drain> {
     every turn in 0..result.size { begins_with_its_load(backends, result, turn) }
   }
 
+  // If a drain began with fewer sessions than the file gives, too few would count as lingering.
   claim if succeeds {
     every drain in result { drain.curve.sessions >= drain.backend.sessions }
   }
